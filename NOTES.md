@@ -1,0 +1,24 @@
+# Notes
+
+## Open questions
+- **Is excluded traffic blocked?** The spec names two paths, so no: `exclude` and `direct` both go
+  straight out. They differ only in that a longer `include` can beat a `direct`, and never an `exclude`.
+- **Which wins if one prefix is marked both `include` and `direct`?** The spec doesn't say, so such a
+  policy is refused. So is one that gives an application two different overrides.
+- **Which policy does a laptop follow?** The spec has several policies and one "current version". Each
+  laptop is assigned one policy, and follows its highest-numbered version.
+- **Is `::ffff:10.0.0.1` an IPv4 address?** It's taken as IPv6, so no IPv4 prefix matches it, not even
+  an exclusion. An agent on a dual-stack socket should ask about `10.0.0.1`.
+- **Who manages laptops, and who may use the help-desk page?** Editors and admins manage laptops. Any
+  member may use the page, and there's a `help_desk` role that can look and change nothing.
+
+## Rules that must always hold
+1. My traffic takes the path that the policy says: my application's override first, then any exclusion
+   that covers the address, then the longest include or direct prefix, and then the default.
+2. A stored prefix has no bit set past its length, and an IPv4 prefix never matches an IPv6 address.
+3. Once a version is published, its answers never change.
+4. A mailed password link works at most once.
+5. Revoking a lost laptop cuts off that laptop, and no other.
+6. Only editors and admins change policies or laptops, only admins add colleagues, and a laptop's key
+   can do nothing but ask about that laptop.
+7. I never overwrite or publish a colleague's edit that I haven't seen.
