@@ -1,0 +1,24 @@
+// The tables, and how accounts are kept in them.
+import server/db
+import server/idempotency_sql
+import server/members
+import server/members_sql
+import server/session_sql
+
+// The session is a cookie, so that one sign-in serves both the pages and the API.
+pub const accounts = members_sql.Accounts {
+  options: members.Options { names: :emails, token_transport: :cookie },
+}
+
+pub type Migrations {}
+
+// At startup the server runs any of these that it hasn't run before. To change a table, add a step
+// at the end, and never edit one that has run.
+pub Migrations is db.Schema {
+  steps = [
+    db.app_id("7b19b11c7bfe2b36"),
+    members_sql.create_table,
+    session_sql.create_table,
+    idempotency_sql.create_table,
+  ]
+}
