@@ -1,0 +1,109 @@
+// IPv4 and IPv6 addresses and prefixes. Both families are held in 128 bits, starting at the top, so
+// one mask serves both.
+import addr
+import u128 { U128 }
+
+pub table Family | width: Int {
+  ipv4           | 32
+  ipv6           | 128
+}
+
+// An IPv4-mapped address, such as ::ffff:10.0.0.1, is IPv6.
+pub type Address { pub readonly family: Family, pub readonly bits: U128 }
+  claim is_zero_from(@bits, @family.width)
+
+pub type Length = Int where 0 <= it <= 128
+
+pub type Prefix { pub readonly first: Address, pub readonly length: Length }
+  claim @length <= @first.family.width
+  // Every bit past the length is zero.
+  claim is_zero_from(@first.bits, @length)
+
+// Bit 0 is the first of an address as it's written.
+pub spec fn bit(bits: U128, at: Int) -> Bool {
+  if at < 0 or at >= 128 { return false }
+  if at < 64 { ((bits.high >> (63 - at)) & 1) == 1 } else { ((bits.low >> (127 - at)) & 1) == 1 }
+}
+
+pub spec fn is_zero_from(bits: U128, length: Int) -> Bool {
+  every at in 0..128 {
+    if at >= length { not bit(bits, at) }
+  }
+}
+
+pub spec fn start_alike(a: U128, b: U128, length: Int) -> Bool {
+  every at in 0..128 {
+    if at < length { bit(a, at) == bit(b, at) }
+  }
+}
+
+pub proof fn alike_and_zero_are_equal(a: U128, b: U128, length: Length) {
+  claim if start_alike(a, b, length) and is_zero_from(a, length) and is_zero_from(b, length) {
+    a == b
+  } by bits
+}
+
+fn leading_bits(bits: U128, length: Length) -> U128 {
+  claim start_alike(result, bits, length) and is_zero_from(result, length)
+
+  bits.bit_and(u128.max_value.shl(128 - length))
+}
+
+// Returns the prefix of this length that covers the address, or none if the address is shorter.
+pub fn Prefix.of_address(address: Address, length: Length) -> Prefix? {
+  claim (result is none) == (length > address.family.width)
+  claim if result is some(prefix) { prefix.length == length and prefix.covers(address) }
+
+  if length > address.family.width { return none }
+  first = Address { family: address.family, bits: leading_bits(address.bits, length) }
+  Prefix { first, length }
+}
+
+pub fn Prefix.covers(self, address: Address) -> Bool {
+  claim result
+    == (@first.family == address.family and start_alike(@first.bits, address.bits, @length))
+
+  masked = leading_bits(address.bits, @length)
+  proof alike_and_zero_are_equal(@first.bits, masked, @length)
+  @first.family == address.family and masked == @first.bits
+}
+
+pub Address is Equal
+pub Prefix is Equal
+
+pub Address is Shown {
+  fn text(self) -> Text {
+    written: addr.Addr = match @family {
+      :ipv4 => :v4(u32(@bits.high >> 32))
+      :ipv6 => :v6(@bits.high, @bits.low)
+    }
+
+    "{written}"
+  }
+}
+
+pub Address is FromText {
+  misfit = "must be an IPv4 or IPv6 address"
+
+  fn read(text: Str) -> Address? {
+    match try addr.parse(text) {
+      :v4(number) => Address { family: :ipv4, bits: U128 { high: u64(number) << 32 } }
+      :v6(high, low) => Address { family: :ipv6, bits: U128 { high, low } }
+    }
+  }
+}
+
+pub Prefix is Shown {
+  fn text(self) -> Text { "{@first}/{@length}" }
+}
+
+pub Prefix is FromText {
+  misfit = "must be a prefix, such as 10.0.0.0/8 or 2001:db8::/32"
+
+  // Bits past the length are cleared, so 10.1.2.3/8 is read as 10.0.0.0/8.
+  fn read(text: Str) -> Prefix? {
+    (address, digits) = text.cut('/')
+    length = try Length.of(try (try digits).to_u64())
+    Prefix.of_address(try Address.read(address), length)
+  }
+}
