@@ -1,0 +1,107 @@
+// What a policy says, and which path it gives to an address and an application.
+import json { Json }
+import ./ip { Address, Prefix }
+
+pub type TrafficPath = tunnel | direct
+pub TrafficPath is Json
+
+pub table Action | path: TrafficPath {
+  include        | :tunnel
+  exclude        | :direct
+  direct         | :direct
+}
+
+// Names are kept in lower case, so that Zoom.exe can't slip past an override for zoom.exe. Only
+// ASCII is folded, since a newer version of Unicode mustn't change a published version's answers.
+pub type Application = distinct Text where is_application(it)
+
+fn is_application(name: Str) -> Bool {
+  1 <= name.size <= 255
+    and name == name.trim().lower_ascii()
+    and name.bytes.all(byte => byte >= ' ' and byte != 0x7f)
+}
+
+pub Application is Shown {
+  fn text(self) -> Text { Text(self) }
+}
+
+pub Application is FromText {
+  misfit = "must be a name of 1 to 255 bytes, with no control characters"
+
+  fn read(text: Str) -> Application? { Application.of(text.trim().lower_ascii()) }
+}
+
+pub data Rule { prefix: Prefix, action: Action }
+pub data Override { application: Application, path: TrafficPath }
+
+pub data Policy { default: TrafficPath, rules: List<Rule> = [], overrides: List<Override> = [] }
+pub Policy is Json
+
+pub type Matched = override(Override) | rule(Rule) | default
+pub Matched is Json { tag = :member("kind") }
+
+pub data Decision { path: TrafficPath, matched: Matched }
+
+spec fn Policy.has_override(self, application: Application) -> Bool {
+  any override in @overrides { override.application == application }
+}
+
+spec fn Policy.excludes(self, address: Address) -> Bool {
+  any rule in @rules { rule.action == :exclude and rule.prefix.covers(address) }
+}
+
+pub fn Policy.decide(self, address: Address, application: Application) -> Decision {
+  // An override for the application decides first.
+  claim if @has_override(application) {
+    result.matched is :override(found)
+      and @overrides.has(found)
+      and found.application == application
+      and result.path == found.path
+  }
+
+  // Otherwise an exclusion that covers the address sends it straight out, however short it is.
+  claim if not @has_override(application) and @excludes(address) {
+    result.matched is :rule(found)
+      and @rules.has(found)
+      and found.action == :exclude
+      and found.prefix.covers(address)
+      and result.path == :direct
+  }
+
+  // Otherwise the longest prefix that covers it decides, or the default if there's none.
+  claim if not @has_override(application) and not @excludes(address) {
+    match result.matched {
+      :override(_) => false
+      :rule(found) => @rules.has(found)
+        and found.prefix.covers(address)
+        and (result.path == :tunnel) == (found.action == :include)
+        and every rule in @rules {
+          if rule.prefix.covers(address) { rule.prefix.length <= found.prefix.length }
+        }
+      :default => result.path == @default
+        and every rule in @rules { not rule.prefix.covers(address) }
+    }
+  }
+
+  // The harm: traffic that's only ever included never leaks out of the tunnel.
+  claim if not @has_override(application)
+      and (any rule in @rules { rule.prefix.covers(address) })
+      and (every rule in @rules {
+        if rule.prefix.covers(address) { rule.action == :include }
+      }) {
+    result.path == :tunnel
+  }
+
+  if @overrides.first_where(override => override.application == application) is some(override) {
+    return Decision { path: override.path, matched: :override(override) }
+  }
+
+  covering = @rules.filter(rule => rule.prefix.covers(address))
+  exclusions = covering.filter(rule => rule.action == :exclude)
+  match longest(exclusions) else longest(covering) {
+    some(rule) => Decision { path: rule.action.path, matched: :rule(rule) }
+    none => Decision { path: @default, matched: :default }
+  }
+}
+
+fn longest(rules: [Rule]) -> Rule? { rules.max_by(rule => rule.prefix.length) }

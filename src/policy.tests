@@ -1,0 +1,83 @@
+fn rule(action: Action, prefix: Str) -> Rule {
+  Rule { prefix: Prefix.read(prefix) else panic("not a prefix"), action }
+}
+
+fn application(name: Str) -> Application { Application.read(name) else panic("not a name") }
+
+fn ask(policy: Policy, address: Str, name: Str = "curl") -> Decision {
+  policy.decide(Address.read(address) else panic("not an address"), application(name))
+}
+
+fn by_rule(path: TrafficPath, action: Action, prefix: Str) -> Decision {
+  Decision { path, matched: :rule(rule(action, prefix)) }
+}
+
+test "the longest include or direct prefix decides, in whatever order they're written" {
+  rules = [
+    rule(:include, "10.0.0.0/8"),
+    rule(:direct, "10.1.0.0/16"),
+    rule(:include, "10.1.2.0/24"),
+  ]
+  policy = Policy {
+    default: :direct,
+    rules: if each(true, false) { rules.reversed() } else { rules },
+  }
+
+  expect ask(policy, "10.2.0.1") == by_rule(:tunnel, :include, "10.0.0.0/8")
+  expect ask(policy, "10.1.3.1") == by_rule(:direct, :direct, "10.1.0.0/16")
+  expect ask(policy, "10.1.2.1") == by_rule(:tunnel, :include, "10.1.2.0/24")
+}
+
+test "an exclusion beats any include, however short it is" {
+  policy = Policy {
+    default: :tunnel,
+    rules: [rule(:include, "2001:db8::1/128"), rule(:include, "::/0"), rule(:exclude, "::/0")],
+  }
+
+  expect ask(policy, "2001:db8::1") == by_rule(:direct, :exclude, "::/0")
+}
+
+test "of several exclusions, the longest is shown" {
+  policy = Policy {
+    default: :tunnel,
+    rules: [rule(:exclude, "0.0.0.0/0"), rule(:exclude, "10.0.0.0/8")],
+  }
+
+  expect ask(policy, "10.0.0.1") == by_rule(:direct, :exclude, "10.0.0.0/8")
+}
+
+test "an override beats an exclusion and an include, for its application alone" {
+  bank = Override { application: application("bank"), path: :tunnel }
+  zoom = Override { application: application("Zoom.exe"), path: :direct }
+  policy = Policy {
+    default: :direct,
+    rules: [rule(:exclude, "8.8.8.8/32"), rule(:include, "10.0.0.0/8")],
+    overrides: [bank, zoom],
+  }
+
+  expect ask(policy, "8.8.8.8", "bank") == Decision { path: :tunnel, matched: :override(bank) }
+  expect ask(policy, "10.0.0.1", " ZOOM.EXE")
+    == Decision { path: :direct, matched: :override(zoom) }
+  expect ask(policy, "10.0.0.1", "zoom") == by_rule(:tunnel, :include, "10.0.0.0/8")
+}
+
+test "the default applies when nothing matches" {
+  default = each(TrafficPath.all)
+  unmatched = Decision { path: default, matched: :default }
+  expect ask(Policy { default }, "10.0.0.1") == unmatched
+  expect ask(Policy { default, rules: [rule(:exclude, "0.0.0.0/0")] }, "::ffff:10.0.0.1")
+    == unmatched
+}
+
+test "an application's name has 1 to 255 bytes, and no control characters" {
+  expect Application.read(each("", "  ", "a\nb", "a\u{0}b", "a".repeat(256))) is none
+  expect Application.read("É".repeat(127) + "A") == Application.of("É".repeat(127) + "a")
+}
+
+test "a policy reads back from its JSON" {
+  text = `{"default":"direct","rules":[{"prefix":"10.0.0.0/8","action":"include"}],"overrides":[{"application":"zoom","path":"direct"}]}`
+  expect json.encode(json.decode<Policy>(text)) == text
+  expect json.encode(
+    json.decode<Policy>(text.replace("10.0.0.0", "10.9.9.9").replace("zoom", "Zoom"))
+  ) == text
+}
