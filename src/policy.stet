@@ -105,3 +105,63 @@ pub fn Policy.decide(self, address: Address, application: Application) -> Decisi
 }
 
 fn longest(rules: [Rule]) -> Rule? { rules.max_by(rule => rule.prefix.length) }
+
+// Something that a policy sends both ways, with nothing in the spec to choose between them. An
+// exclusion is never part of one, since it beats an include of the same prefix.
+pub type Conflict = prefix(Prefix) | application(Application)
+
+spec fn Policy.is_unambiguous(self) -> Bool {
+  (every a in @rules {
+    every b in @rules {
+      if a.action == :include and b.action == :direct { a.prefix != b.prefix }
+    }
+  })
+    and every a in @overrides {
+      every b in @overrides {
+        if a.application == b.application { a.path == b.path }
+      }
+    }
+}
+
+pub fn Policy.find_conflict(self) -> Conflict? {
+  claim (result is none) == @is_unambiguous()
+
+  included = Set.of(@rules.filter(rule => rule.action == :include).map(rule => rule.prefix))
+  for rule in @rules {
+    if rule.action == :direct and included.has(rule.prefix) { return :prefix(rule.prefix) }
+  }
+
+  tunneled = Set.of(
+    @overrides
+      .filter(override => override.path == :tunnel)
+      .map(override => copy override.application)
+  )
+  for override in @overrides {
+    if override.path == :direct and tunneled.has(override.application) {
+      return :application(override.application)
+    }
+  }
+
+  none
+}
+
+// The harm: an editor who only sorts a policy's lines must not move anyone's traffic.
+pub proof fn order_never_changes_a_path(
+  a: Policy,
+  b: Policy,
+  address: Address,
+  application: Application,
+) {
+  require a.is_unambiguous(), a.default == b.default
+  require every rule in a.rules { b.rules.has(rule) }, every rule in b.rules { a.rules.has(rule) }
+  require every override in a.overrides { b.overrides.has(override) },
+    every override in b.overrides { a.overrides.has(override) }
+  claim a.decide(address, application).path == b.decide(address, application).path
+
+  if a.decide(address, application).matched is :rule(first)
+      and b.decide(address, application).matched is :rule(second) {
+    ip.alike_and_zero_are_equal(
+      first.prefix.first.bits, second.prefix.first.bits, first.prefix.length,
+    )
+  }
+}

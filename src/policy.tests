@@ -81,3 +81,27 @@ test "a policy reads back from its JSON" {
     json.decode<Policy>(text.replace("10.0.0.0", "10.9.9.9").replace("zoom", "Zoom"))
   ) == text
 }
+
+test "one prefix can't be both included and direct, however it's spelled" {
+  rules = [rule(:direct, "10.9.9.9/8"), rule(:include, "10.0.0.0/8")]
+  expect Policy { default: :direct, rules }.find_conflict() == :prefix(rules[1].prefix)
+}
+
+test "one application can't have both paths" {
+  overrides = [
+    Override { application: application("Zoom"), path: :direct },
+    Override { application: application("zoom"), path: :tunnel },
+  ]
+  expect Policy { default: :direct, overrides }.find_conflict() == :application(application("zoom"))
+}
+
+test "a repeat, an exclusion, another length and another family are no conflict" {
+  other = each(
+    rule(:include, "0.0.0.0/0"),
+    rule(:exclude, "0.0.0.0/0"),
+    rule(:direct, "0.0.0.0/1"),
+    rule(:direct, "::/0"),
+  )
+  expect Policy { default: :direct, rules: [rule(:include, "0.0.0.0/0"), other] }.find_conflict()
+    is none
+}
