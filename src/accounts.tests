@@ -1,5 +1,8 @@
-import server/scenarios
-import ./scenes { password_of, try_sign_in, with_server }
+import tasks
+import server/scenarios { checkpoint, consistently, kill, move_clock, start }
+import ./scenes {
+  use_code, code_mailed_to, password_of, ask_for_link, signed_in, try_sign_in, with_server,
+}
 
 with scenarios
 
@@ -8,5 +11,69 @@ test "the first admin signs in with the password from the settings, and no other
     expect try_sign_in("admin", password_of("admin")).text_at("role") == "admin"
     expect try_sign_in("admin", "some other password").status() == 401
     expect try_sign_in("stranger", password_of("admin")).status() == 401
+  })
+}
+
+test "signing out ends the session" {
+  with_server(() => {
+    admin = signed_in("admin")
+    expect admin.delete("/api/session").status() == 204
+    expect admin.delete("/api/session").status() == 401
+  })
+}
+
+fn forgot_password() -> Text {
+  code_mailed_to("admin", () => { expect ask_for_link("admin").status() == 202 })
+}
+
+test "a mailed link replaces a forgotten password, once, and ends the old sessions" {
+  with_server(() => {
+    (old_session, code) = (signed_in("admin"), forgot_password())
+    expect use_code(code, "short").text_at("code") == "bad_password"
+    expect use_code(code, "my new password").status() == 204
+    expect old_session.delete("/api/session").status() == 401
+
+    kill()
+    start([])
+    expect use_code(code, "a thief's password").text_at("code") == "bad_code"
+    expect try_sign_in("admin", "a thief's password").status() == 401
+    expect try_sign_in("admin", password_of("admin")).status() == 401
+    expect try_sign_in("admin", "my new password").status() == 200
+  })
+}
+
+test "when three people use one link at once, only one sets the password" {
+  with_server(() => {
+    code = forgot_password()
+    statuses = simulate(only: [], () => {
+      tasks.map_index(3, i => use_code(code, "the password of racer {i}").status())
+    })
+
+    expect statuses.sorted() == [204, 403, 403]
+    for i, status in statuses {
+      expect (try_sign_in("admin", "the password of racer {i}").status() == 200) == (status == 204)
+    }
+  })
+}
+
+test "a link ends after an hour, or when a newer one is sent" {
+  with_server(() => {
+    first = forgot_password()
+    move_clock(11m)
+    second = forgot_password()
+    expect use_code(first, "my new password").status() == 403
+    move_clock(61m)
+    expect use_code(second, "my new password").status() == 403
+  })
+}
+
+test "a link goes only to its member, and a stranger's request gets the same reply" {
+  with_server(() => {
+    since = checkpoint()
+    expect ask_for_link("stranger").status() == 202
+    code = forgot_password()
+    expect use_code(code, "my new password").status() == 204
+    expect consistently(20s, () => since.outgoing_calls("MAIL").size == 1)
+    expect since.places_reached(code) == [:mail("admin@example.com")]
   })
 }

@@ -12,9 +12,13 @@ import server/session_sql
 import ./access { Role }
 import ./accounts
 import ./database
+import ./password_mail { Mailer }
 
-fn add_routes(edit router: http.Router<Text>) {
+fn add_routes(edit router: http.Router<Text>, mailer: Mailer) {
+  from mailer
+
   accounts.add_routes(edit router)
+  router.background(() => mailer.send_links())
   router.health("/healthz", () => true)
 }
 
@@ -26,6 +30,7 @@ fn main() {
 
   // Check the settings first, since a migration can't be undone.
   http_config.validate(host)
+  mailer = Mailer.from_settings()
 
   // Transactions behave as if they ran one at a time, across all copies of the server. So what a
   // handler has checked is still true when it commits.
@@ -42,7 +47,14 @@ fn main() {
 
   cores.each(config.core_count(port), _ => {
     with Db = opened, session.Sessions = session_sql.in_db() {
-      http.serve(host, port, http_config, access.identify, http.json_errors, add_routes)
+      http.serve(
+        host,
+        port,
+        http_config,
+        access.identify,
+        http.json_errors,
+        router => add_routes(edit router, mailer),
+      )
     }
   })
 }

@@ -2,13 +2,21 @@
 // and clock.
 import json
 import server/db { Schema }
-import server/scenarios { Reply, TestClient, anonymous, as_user }
+import server/scenarios {
+  Reply, TestClient, anonymous, as_user, becomes_true, checkpoint, last_as_reply,
+}
 import server/test_db
 import ./database
 import ./main
 
 pub fn with_server(scene: fn()) {
-  settings = ["ADMIN_EMAIL={email_of("admin")}", "ADMIN_PASSWORD={password_of("admin")}"]
+  settings = [
+    "ADMIN_EMAIL={email_of("admin")}",
+    "ADMIN_PASSWORD={password_of("admin")}",
+    "SMTP={scenarios.mail_relay_address("smtp")}",
+    "MAIL_FROM=portal@example.com",
+    "SITE_URL=https://portal.example",
+  ]
   test_db.run(main.main, database.Migrations.steps, settings: settings, scene)
 }
 
@@ -22,4 +30,24 @@ pub fn try_sign_in(name: Str, password: Str) -> Reply {
 
 pub fn signed_in(name: Str) -> TestClient {
   as_user(name).with_login(try_sign_in(name, password_of(name)))
+}
+
+// Takes the step, and returns the code in the link that it causes to be mailed.
+pub fn code_mailed_to(name: Str, step: fn()) -> Text {
+  since = checkpoint()
+  step()
+  mail_to = "MAIL {email_of(name)}"
+  expect becomes_true(20s, () => not since.outgoing_calls(mail_to).is_empty())
+  body = last_as_reply(since.outgoing_calls(mail_to)).body
+  (_, rest) = body.cut_text("https://portal.example/choose-password#")
+  (rest else panic("the mail has no link")).words().first() else panic("the link has no code")
+}
+
+pub fn ask_for_link(name: Str) -> Reply {
+  anonymous().post("/api/password-links", json.object().put("email", email_of(name)).finish())
+}
+
+pub fn use_code(code: Str, password: Str) -> Reply {
+  anonymous()
+    .post("/api/password", json.object().put("code", code).put("password", password).finish())
 }
