@@ -27,6 +27,10 @@ pub fn Role.of_rank(rank: Int) -> Role {
   }
 }
 
+// A handler's first parameter is one of these, and says who may call it.
+pub type Member = http.SignedIn<Text>
+pub type Admin = http.Staff<Text>
+
 pub fn identify(request: http.SignInRequest) -> auth.SignIn<Text> {
   members_sql.identify_caller(request, accounts)
 }

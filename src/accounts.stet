@@ -1,11 +1,11 @@
 // What people do with their own accounts.
 import json { Json }
 import server/account { Password }
-import server/http { Anyone, NoLimit, Request, Response, SignedIn }
+import server/http { Anyone, NoLimit, Request, Response }
 import server/members
 import server/password_reset
 import server/verbs { Verbs }
-import ./access { Role }
+import ./access { Member, Role }
 import ./database { accounts }
 
 // The library limits attempts at a password itself, so these routes need no limit of their own.
@@ -28,7 +28,7 @@ fn sign_in(_: Anyone<NoLimit>, request: Request, given: Credentials) -> Response
   })
 }
 
-fn sign_out(member: SignedIn<Text>, request: Request) -> Response {
+fn sign_out(member: Member, request: Request) -> Response {
   members.log_out(request, member, accounts)
 }
 

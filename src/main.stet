@@ -11,6 +11,7 @@ import server/session
 import server/session_sql
 import ./access { Role }
 import ./accounts
+import ./colleagues
 import ./database
 import ./password_mail { Mailer }
 
@@ -18,6 +19,7 @@ fn add_routes(edit router: http.Router<Text>, mailer: Mailer) {
   from mailer
 
   accounts.add_routes(edit router)
+  colleagues.add_routes(edit router)
   router.background(() => mailer.send_links())
   router.health("/healthz", () => true)
 }

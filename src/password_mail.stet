@@ -29,18 +29,35 @@ pub fn Mailer.send_links(self) {
     password_reset.mail_codes(
       @sender.as_str(),
       database.accounts,
-      code => """
-        To choose a new password for the split-tunnel policy portal, open this link:
-
-        {link(@site, code)}
-
-        It works once, within an hour. If you didn't ask for it, you can ignore it.
-        """,
+      code => reminder(link(@site, code)),
       subject: "Choose a new password",
       lifetime: 1h,
+      invitation_lifetime: 24h * 7,
+      invitation_text: code => invitation(link(@site, code)),
+      invitation_subject: "You're invited to the split-tunnel policy portal",
     )
   }
 }
 
 // The code follows a #, so that it never reaches a proxy's log.
 fn link(site: Url, code: Str) -> Href { "{site}/choose-password#{code}" }
+
+fn reminder(address: Href) -> Text {
+  """
+    To choose a new password for the split-tunnel policy portal, open this link:
+
+    {address}
+
+    It works once, within an hour. If you didn't ask for it, you can ignore it.
+    """
+}
+
+fn invitation(address: Href) -> Text {
+  """
+    An admin has added you to the split-tunnel policy portal. To choose a password, open this link:
+
+    {address}
+
+    It works once, within a week.
+    """
+}

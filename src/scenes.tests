@@ -51,3 +51,14 @@ pub fn use_code(code: Str, password: Str) -> Reply {
   anonymous()
     .post("/api/password", json.object().put("code", code).put("password", password).finish())
 }
+
+pub fn send_invitation(admin: TestClient, name: Str, role: Str) -> Reply {
+  admin.post("/api/members", json.object().put("email", email_of(name)).put("role", role).finish())
+}
+
+// Returns a new colleague, who has been invited, has chosen a password and has signed in.
+pub fn joined(name: Str, role: Str) -> TestClient {
+  code = code_mailed_to(name, () => { _ = send_invitation(signed_in("admin"), name, role) })
+  expect use_code(code, password_of(name)).status() == 204
+  signed_in(name)
+}

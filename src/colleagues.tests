@@ -1,0 +1,68 @@
+import server/scenarios { move_clock }
+import ./scenes {
+  code_mailed_to, joined, password_of, send_invitation, signed_in, try_sign_in, use_code,
+  with_server,
+}
+
+with scenarios
+
+fn invitation_code(name: Str) -> Text {
+  code_mailed_to(name, () => {
+    expect send_invitation(signed_in("admin"), name, "editor").status() == 201
+  })
+}
+
+fn path_of(name: Str) -> Text {
+  "/api/members/{try_sign_in(name, password_of(name)).text_at("id")}"
+}
+
+test "a colleague chooses a password from their invitation, which works once" {
+  with_server(() => {
+    (admin, code) = (signed_in("admin"), invitation_code("ed"))
+    expect admin.get("/api/members").text_at("items.1.status") == "invited"
+    expect use_code(code, password_of("ed")).status() == 204
+    expect use_code(code, "a thief's password").status() == 403
+    expect try_sign_in("ed", password_of("ed")).text_at("role") == "editor"
+    expect admin.get("/api/members").text_at("items.1.status") == "active"
+    expect send_invitation(admin, "ED", "admin").text_at("code") == "taken"
+    expect admin.post("/api/members", `{"email":"nobody","role":"editor"}`).status() == 400
+  })
+}
+
+test "an invitation lasts a week, or until the next one" {
+  with_server(() => {
+    (replaced, newest, late) =
+      (invitation_code("ed"), invitation_code("ed"), invitation_code("lee"))
+    expect use_code(replaced, password_of("ed")).status() == 403
+    move_clock(24h * 6)
+    expect use_code(newest, password_of("ed")).status() == 204
+    move_clock(24h * 2)
+    expect use_code(late, password_of("lee")).status() == 403
+  })
+}
+
+test "only an admin adds colleagues, and a new role applies at once" {
+  with_server(() => {
+    ed = joined("ed", "editor")
+    expect send_invitation(ed, "friend", "help_desk").status() == 403
+    expect ed.put("{path_of("ed")}/role", `{"role":"admin"}`).status() == 403
+    expect signed_in("admin").put("{path_of("ed")}/role", `{"role":"admin"}`).status() == 204
+    expect send_invitation(ed, "friend", "help_desk").status() == 201
+  })
+}
+
+test "a disabled colleague is shut out, and only the first admin can disable an admin" {
+  with_server(() => {
+    (admin, ada, abe) = (signed_in("admin"), joined("ada", "admin"), joined("abe", "admin"))
+    (admin_path, ada_path) = (path_of("admin"), path_of("ada"))
+    expect ada.post("{admin_path}/disable", "").status() == 403
+    expect admin.post("{admin_path}/disable", "").status() == 403
+    expect abe.post("{ada_path}/disable", "").status() == 403
+
+    expect admin.post("{ada_path}/disable", "").status() == 204
+    expect ada.get("/api/members").status() == 401
+    expect try_sign_in("ada", password_of("ada")).status() == 403
+    expect admin.post("{ada_path}/enable", "").status() == 204
+    expect signed_in("ada").get("/api/members").status() == 200
+  })
+}
