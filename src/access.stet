@@ -1,14 +1,19 @@
 // Who is calling, and which rows they may reach.
 import json { Json }
+import sql
 import server/auth
 import server/http
 import server/members_sql
+import server/tables
+import server/verbs
 import ./database { accounts }
+
+const editor_rank = 10
 
 // Each role may do all that those before it may. Accounts store the rank, so never renumber one.
 pub table Role | rank: Int {
   help_desk    | 0
-  editor       | 10
+  editor       | editor_rank
   admin        | 20
 }
 
@@ -29,8 +34,19 @@ pub fn Role.of_rank(rank: Int) -> Role {
 
 // A handler's first parameter is one of these, and says who may call it.
 pub type Member = http.SignedIn<Text>
+pub type Editor = verbs.HasRole<Text, editor_rank>
 pub type Admin = http.Staff<Text>
 
 pub fn identify(request: http.SignInRequest) -> auth.SignIn<Text> {
   members_sql.identify_caller(request, accounts)
 }
+
+// ## Tables
+// The whole team shares every row. A statement can only get a table from one of these functions,
+// and each takes the kind of caller that it's for.
+
+pub type Policies {}
+Policies is tables.Shared { name = "policy" }
+
+pub fn policies(_: Member) -> sql.Rows<Policies> { Policies.rows().read_only() }
+pub fn policies_to_edit(_: Editor) -> sql.Writable<Policies, sql.Everyone> { Policies.rows() }

@@ -23,5 +23,16 @@ pub Migrations is db.Schema {
     idempotency_sql.create_table,
     jobs_sql.create_calls_table,
     members_sql.create_reset_table,
+    db.step(
+      "create_policy",
+      """
+        create table policy (
+          id bigserial primary key,
+          name text not null,
+          draft jsonb not null,
+          revision bigint not null default 1);
+        create unique index policy_by_name on policy (lower(name))
+        """,
+    ),
   ]
 }

@@ -14,12 +14,14 @@ import ./accounts
 import ./colleagues
 import ./database
 import ./password_mail { Mailer }
+import ./policies
 
 fn add_routes(edit router: http.Router<Text>, mailer: Mailer) {
   from mailer
 
   accounts.add_routes(edit router)
   colleagues.add_routes(edit router)
+  policies.add_routes(edit router)
   router.background(() => mailer.send_links())
   router.health("/healthz", () => true)
 }

@@ -35,7 +35,7 @@ pub data Rule { prefix: Prefix, action: Action }
 pub data Override { application: Application, path: TrafficPath }
 
 pub data Policy { default: TrafficPath, rules: List<Rule> = [], overrides: List<Override> = [] }
-pub Policy is Json
+pub Policy is Json { is_saved = true }
 
 pub type Matched = override(Override) | rule(Rule) | default
 pub Matched is Json { tag = :member("kind") }
@@ -106,9 +106,9 @@ pub fn Policy.decide(self, address: Address, application: Application) -> Decisi
 
 fn longest(rules: [Rule]) -> Rule? { rules.max_by(rule => rule.prefix.length) }
 
-// Something that a policy sends both ways, with nothing in the spec to choose between them. An
-// exclusion is never part of one, since it beats an include of the same prefix.
-pub type Conflict = prefix(Prefix) | application(Application)
+// The position of a line that sends straight out just what another sends through the tunnel. An
+// exclusion is never in conflict, since it beats an include of the same prefix.
+pub type Conflict = rule(Int) | override(Int)
 
 spec fn Policy.is_unambiguous(self) -> Bool {
   (every a in @rules {
@@ -127,8 +127,8 @@ pub fn Policy.find_conflict(self) -> Conflict? {
   claim (result is none) == @is_unambiguous()
 
   included = Set.of(@rules.filter(rule => rule.action == :include).map(rule => rule.prefix))
-  for rule in @rules {
-    if rule.action == :direct and included.has(rule.prefix) { return :prefix(rule.prefix) }
+  for at, rule in @rules {
+    if rule.action == :direct and included.has(rule.prefix) { return :rule(at) }
   }
 
   tunneled = Set.of(
@@ -136,10 +136,8 @@ pub fn Policy.find_conflict(self) -> Conflict? {
       .filter(override => override.path == :tunnel)
       .map(override => copy override.application)
   )
-  for override in @overrides {
-    if override.path == :direct and tunneled.has(override.application) {
-      return :application(override.application)
-    }
+  for at, override in @overrides {
+    if override.path == :direct and tunneled.has(override.application) { return :override(at) }
   }
 
   none

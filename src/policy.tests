@@ -84,7 +84,7 @@ test "a policy reads back from its JSON" {
 
 test "one prefix can't be both included and direct, however it's spelled" {
   rules = [rule(:direct, "10.9.9.9/8"), rule(:include, "10.0.0.0/8")]
-  expect Policy { default: :direct, rules }.find_conflict() == :prefix(rules[1].prefix)
+  expect Policy { default: :direct, rules }.find_conflict() == :rule(0)
 }
 
 test "one application can't have both paths" {
@@ -92,7 +92,7 @@ test "one application can't have both paths" {
     Override { application: application("Zoom"), path: :direct },
     Override { application: application("zoom"), path: :tunnel },
   ]
-  expect Policy { default: :direct, overrides }.find_conflict() == :application(application("zoom"))
+  expect Policy { default: :direct, overrides }.find_conflict() == :override(0)
 }
 
 test "a repeat, an exclusion, another length and another family are no conflict" {

@@ -62,3 +62,14 @@ pub fn joined(name: Str, role: Str) -> TestClient {
   expect use_code(code, password_of(name)).status() == 204
   signed_in(name)
 }
+
+pub const office_policy: Str = `{"default":"direct","rules":[{"prefix":"10.0.0.0/8","action":"include"},{"prefix":"10.9.0.0/16","action":"exclude"},{"prefix":"10.9.9.0/24","action":"include"},{"prefix":"2001:db8::/32","action":"include"},{"prefix":"2001:db8:1::/48","action":"direct"}],"overrides":[{"application":"bank","path":"tunnel"}]}`
+pub const all_tunneled: Str = `{"default":"tunnel","rules":[],"overrides":[]}`
+
+pub fn add_policy(editor: TestClient, name: Str, policy: Str) -> Reply {
+  editor.post("/api/policies", `{"name":` + json.quote(name) + `,"policy":` + policy + "}")
+}
+
+pub fn save_draft(editor: TestClient, id: Int, revision: Int, policy: Str) -> Reply {
+  editor.put("/api/policies/{id}/draft", "\{\"revision\":{revision},\"policy\":{policy}}")
+}

@@ -1,0 +1,84 @@
+import tasks
+import server/scenarios
+import server/test_db
+import ./scenes {
+  add_policy, all_tunneled, joined, office_policy, save_draft, signed_in, with_server,
+}
+
+with scenarios
+
+test "an editor writes a draft, which the help desk can read and can't change" {
+  with_server(() => {
+    (ed, hal) = (joined("ed", "editor"), joined("hal", "help_desk"))
+    id = add_policy(ed, "Office", all_tunneled).int_at("id")
+    expect save_draft(ed, id, 1, office_policy).int_at("revision") == 2
+    expect save_draft(hal, id, 2, all_tunneled).status() == 403
+    expect add_policy(hal, "Mine", all_tunneled).status() == 403
+    expect hal.get("/api/policies/{id}/draft").json_at("policy") == office_policy
+    expect hal.get("/api/policies").text_at("items.0.name") == "Office"
+
+    expect add_policy(ed, "OFFICE", all_tunneled).text_at("code") == "name_taken"
+    expect save_draft(ed, id + 99, 1, all_tunneled).status() == 404
+  })
+}
+
+test "a prefix is stored with the bits past its length cleared" {
+  with_server(() => {
+    policy = `{"default":"direct","rules":[{"prefix":"10.1.2.3/8","action":"include"},{"prefix":"2001:db8::1/31","action":"direct"}]}`
+    expect add_policy(signed_in("admin"), "Office", policy).status() == 201
+    expect test_db.rows("select jsonb_array_elements(draft->'rules')->>'prefix' from policy")
+      == [["10.0.0.0/8"], ["2001:db8::/31"]]
+  })
+}
+
+test "a policy that's malformed or ambiguous is refused, with the place of the fault" {
+  with_server(() => {
+    admin = signed_in("admin")
+    id = add_policy(admin, "Office", office_policy).int_at("id")
+    faults: List<(Str, Str)> = [
+      ("policy.default", `{"rules":[]}`),
+      ("policy.rule", `{"default":"direct","rule":[]}`),
+      (
+        "policy.rules[0].prefix",
+        `{"default":"direct","rules":[{"prefix":"10.0.0.0/33","action":"include"}]}`,
+      ),
+      (
+        "policy.rules[0].action",
+        `{"default":"direct","rules":[{"prefix":"10.0.0.0/8","action":"block"}]}`,
+      ),
+      (
+        "policy.overrides[0].application",
+        `{"default":"direct","overrides":[{"application":"","path":"direct"}]}`,
+      ),
+      (
+        "policy.rules[1]",
+        `{"default":"direct","rules":[{"prefix":"10.0.0.0/8","action":"include"},{"prefix":"10.0.0.1/8","action":"direct"}]}`,
+      ),
+      (
+        "policy.overrides[0]",
+        `{"default":"direct","overrides":[{"application":"a","path":"direct"},{"application":"A","path":"tunnel"}]}`,
+      ),
+    ]
+    for (field, policy) in faults {
+      for reply in [add_policy(admin, "Other", policy), save_draft(admin, id, 1, policy)] {
+        expect reply.status() == 400 and reply.text_at("field") == field
+      }
+    }
+
+    expect admin.get("/api/policies/{id}/draft").json_at("policy") == office_policy
+  })
+}
+
+test "when two editors save over one revision, one is saved and the other is told" {
+  with_server(() => {
+    (admin, policies) = (signed_in("admin"), [office_policy, all_tunneled])
+    id = add_policy(admin, "Office", `{"default":"direct"}`).int_at("id")
+    statuses = simulate(
+      only: [],
+      () => tasks.map_index(2, i => save_draft(admin, id, 1, policies[i]).status()),
+    )
+    expect statuses.sorted() == [200, 409]
+    winner = statuses.find(200) else panic("one was saved")
+    expect admin.get("/api/policies/{id}/draft").json_at("policy") == policies[winner]
+  })
+}
