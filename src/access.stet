@@ -50,3 +50,9 @@ Policies is tables.Shared { name = "policy" }
 
 pub fn policies(_: Member) -> sql.Rows<Policies> { Policies.rows().read_only() }
 pub fn policies_to_edit(_: Editor) -> sql.Writable<Policies, sql.Everyone> { Policies.rows() }
+
+pub type Versions {}
+Versions is tables.Shared { name = "policy_version" }
+
+pub fn versions(_: Member) -> sql.Rows<Versions> { Versions.rows().read_only() }
+pub fn versions_to_publish(_: Editor) -> sql.Writable<Versions, sql.Everyone> { Versions.rows() }

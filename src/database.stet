@@ -1,5 +1,6 @@
 // The tables, and how accounts are kept in them.
 import server/db
+import server/db_rules
 import server/idempotency_sql
 import server/jobs_sql
 import server/members
@@ -34,5 +35,22 @@ pub Migrations is db.Schema {
         create unique index policy_by_name on policy (lower(name))
         """,
     ),
+    // A version is one row, so that nothing can be added to it afterward.
+    db.step(
+      "create_policy_version",
+      """
+        create table policy_version (
+          policy_id bigint not null references policy,
+          number bigint not null check (number >= 1),
+          revision bigint not null,
+          content jsonb not null,
+          published_by text not null references st_member,
+          published_at timestamptz not null default now(),
+          primary key (policy_id, number),
+          unique (policy_id, revision))
+        """,
+    ),
+    db_rules.on_update("version_never_changes", "policy_version", "false"),
+    db_rules.on_delete("version_is_never_deleted", "policy_version", "false"),
   ]
 }

@@ -15,6 +15,7 @@ import ./colleagues
 import ./database
 import ./password_mail { Mailer }
 import ./policies
+import ./versions
 
 fn add_routes(edit router: http.Router<Text>, mailer: Mailer) {
   from mailer
@@ -22,6 +23,7 @@ fn add_routes(edit router: http.Router<Text>, mailer: Mailer) {
   accounts.add_routes(edit router)
   colleagues.add_routes(edit router)
   policies.add_routes(edit router)
+  versions.add_routes(edit router)
   router.background(() => mailer.send_links())
   router.health("/healthz", () => true)
 }

@@ -60,10 +60,14 @@ fn replace_draft(editor: Editor, edit tx: Tx, id: Int, draft: Draft) -> Saved {
     """))
 }
 
+pub fn check_exists(member: Member, edit tx: Tx, id: Int) {
+  _ = error.found(tx.find<Summary>(access.policies(member), id))
+}
+
 data Revision is Row { id: Int, revision: Int }
 
 // Locks the draft, and fails unless it's still the one that the editor saw.
-fn check_revision(editor: Editor, edit tx: Tx, id: Int, seen: Int) {
+pub fn check_revision(editor: Editor, edit tx: Tx, id: Int, seen: Int) {
   stored = error.found(tx.find_for_update<Revision>(access.policies_to_edit(editor), id))
   if stored.revision != seen {
     fail error.conflict("the draft is now at revision {stored.revision}", code: "stale_revision")

@@ -73,3 +73,7 @@ pub fn add_policy(editor: TestClient, name: Str, policy: Str) -> Reply {
 pub fn save_draft(editor: TestClient, id: Int, revision: Int, policy: Str) -> Reply {
   editor.put("/api/policies/{id}/draft", "\{\"revision\":{revision},\"policy\":{policy}}")
 }
+
+pub fn publish_draft(editor: TestClient, id: Int, revision: Int) -> Reply {
+  editor.post("/api/policies/{id}/versions", json.object().put("revision", revision).finish())
+}
