@@ -5,6 +5,6 @@ limits src/main.stet
   may listen on ($HOST or 127.0.0.1):($PORT or 8080)
   may connect to $DATABASE_URL, $SMTP
 
-  // One file says which rows a statement can reach. Plain SQL could reach any.
-  only src/access may use server/tables
+  // One file says which rows and keys a caller can reach. Plain SQL could reach any.
+  only src/access may use server/tables, server/api_keys_sql
   nobody may use db.unchecked

@@ -1,7 +1,10 @@
 // Who is calling, and which rows they may reach.
 import json { Json }
 import sql
+import client/new_token { NewToken }
+import server/api_keys_sql
 import server/auth
+import server/db { Tx }
 import server/http
 import server/members_sql
 import server/tables
@@ -56,3 +59,23 @@ Versions is tables.Shared { name = "policy_version" }
 
 pub fn versions(_: Member) -> sql.Rows<Versions> { Versions.rows().read_only() }
 pub fn versions_to_publish(_: Editor) -> sql.Writable<Versions, sql.Everyone> { Versions.rows() }
+
+pub type Devices {}
+Devices is tables.Shared { name = "device" }
+
+pub fn devices(_: Member) -> sql.Rows<Devices> { Devices.rows().read_only() }
+pub fn devices_to_manage(_: Editor) -> sql.Writable<Devices, sql.Everyone> { Devices.rows() }
+
+// ## Laptops' keys
+// A key belongs to its device's row, and not to the editor who made it, so it works after they
+// leave.
+
+pub fn add_device_key(editor: Editor, edit tx: Tx, device_id: Int, key: NewToken) {
+  options = api_keys_sql.Options { sessions: accounts.sessions() }
+  rights = api_keys_sql.device_key_rights("{device_id}")
+  _ = api_keys_sql.add(edit tx, editor.caller, "agent", key, options, rights)
+}
+
+pub fn revoke_device_key(_: Editor, edit tx: Tx, device_id: Int) {
+  api_keys_sql.revoke_device_keys(edit tx, "{device_id}")
+}

@@ -1,4 +1,5 @@
 // The tables, and how accounts are kept in them.
+import server/api_keys_sql
 import server/db
 import server/db_rules
 import server/idempotency_sql
@@ -52,5 +53,20 @@ pub Migrations is db.Schema {
     ),
     db_rules.on_update("version_never_changes", "policy_version", "false"),
     db_rules.on_delete("version_is_never_deleted", "policy_version", "false"),
+    api_keys_sql.create_table,
+    db.step(
+      "create_device",
+      """
+        create table device (
+          id bigserial primary key,
+          name text not null,
+          policy_id bigint not null references policy,
+          enrolled_by text not null references st_member,
+          enrolled_at timestamptz not null default now(),
+          revoked_at timestamptz);
+        create index device_by_name on device (lower(name));
+        create unique index live_device_by_name on device (lower(name)) where revoked_at is null
+        """,
+    ),
   ]
 }

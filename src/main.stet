@@ -13,6 +13,7 @@ import ./access { Role }
 import ./accounts
 import ./colleagues
 import ./database
+import ./devices
 import ./password_mail { Mailer }
 import ./policies
 import ./versions
@@ -24,6 +25,7 @@ fn add_routes(edit router: http.Router<Text>, mailer: Mailer) {
   colleagues.add_routes(edit router)
   policies.add_routes(edit router)
   versions.add_routes(edit router)
+  devices.add_routes(edit router)
   router.background(() => mailer.send_links())
   router.health("/healthz", () => true)
 }

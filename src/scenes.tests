@@ -77,3 +77,11 @@ pub fn save_draft(editor: TestClient, id: Int, revision: Int, policy: Str) -> Re
 pub fn publish_draft(editor: TestClient, id: Int, revision: Int) -> Reply {
   editor.post("/api/policies/{id}/versions", json.object().put("revision", revision).finish())
 }
+
+pub fn enroll_laptop(editor: TestClient, name: Str, policy_id: Int) -> Reply {
+  body = json.object()
+    .put("name", name)
+    .put("policy_id", policy_id)
+    .put("password", password_of(editor.name))
+  editor.post("/api/devices", body.finish())
+}

@@ -1,0 +1,95 @@
+// Editors enroll laptops, assign each a policy, and revoke those that are lost.
+import error
+import json { Json }
+import sql { Row }
+import server/account { Password }
+import server/auth
+import server/db { Page, Tx }
+import server/http { Request, Response }
+import server/members
+import server/owned
+import server/verbs { Verbs }
+import ./access { Editor, Member }
+import ./database { accounts }
+import ./names { Name }
+import ./policies
+
+pub fn add_routes(edit router: http.Router<Text>) {
+  router.read("GET /api/devices", list)
+  router.change("PUT /api/devices/:id/policy", assign)
+  router.change("POST /api/devices/:id/revoke", revoke)
+  router.with(
+    members.slow,
+    group => group.change_after("POST /api/devices", confirm_password, enroll),
+  )
+}
+
+data Device is Row {
+  id: Int,
+  name: Text,
+  policy_id: Int,
+  enrolled_by: Text,
+  enrolled_at: Moment,
+  revoked_at: Moment?,
+}
+
+Device is Json { writes_null = true }
+
+data Filter is http.Query { name: Name? = none }
+
+fn list(member: Member, filter: Filter, paging: owned.Wanted<100>) -> Page<Device> {
+  var rows = access.devices(member)
+  if filter.name is some(name) { rows = rows.where("lower(name) = lower({name})") }
+  db.page<Device>(rows, "id", paging.page())
+}
+
+data Enrollment is Json { name: Name, policy_id: Int, password: Password }
+data NewDevice { name: Name, policy_id: Int }
+data Enrolled is Json, Row { id: Int }
+
+// A key outlasts the session that creates it, so a stolen session mustn't be enough.
+fn confirm_password(
+  editor: Editor,
+  take _key: http.CallKey,
+  request: Request,
+  given: Enrollment,
+) -> NewDevice {
+  members.confirm_password(request, editor.caller, given.password, accounts)
+  NewDevice { name: given.name, policy_id: given.policy_id }
+}
+
+// Only the key's hash is stored, so this reply is the one place where it's shown.
+fn enroll(editor: Editor, edit tx: Tx, new: NewDevice) -> Response {
+  policies.check_exists(editor.caller, edit tx, new.policy_id)
+  device = tx.execute_one<Enrolled>("""
+    insert into {access.devices_to_manage(editor)} (name, policy_id, enrolled_by)
+    values ({new.name}, {new.policy_id}, {editor.caller.id})
+    on conflict do nothing returning id
+    """)
+    else fail error.conflict("another laptop has that name", code: "name_taken")
+
+  key = auth.new_prefixed_token("device_")
+  access.add_device_key(editor, edit tx, device.id, key)
+  http.json(201, json.encode(device)).with_token("key", key)
+}
+
+data Assignment is Json { policy_id: Int }
+
+fn assign(editor: Editor, edit tx: Tx, id: Int, to: Assignment) {
+  devices = access.devices_to_manage(editor)
+  device = error.found(tx.find_for_update<Device>(devices, id))
+  if device.revoked_at is not none {
+    fail error.conflict("that laptop was revoked", code: "revoked")
+  }
+
+  policies.check_exists(editor.caller, edit tx, to.policy_id)
+  tx.must_change("update {devices} set policy_id = {to.policy_id} where id = {id}")
+}
+
+// The row stays, as a record. A laptop that turns up again is enrolled again, with a new key.
+fn revoke(editor: Editor, edit tx: Tx, id: Int) {
+  tx.must_change(
+    "update {access.devices_to_manage(editor)} set revoked_at = coalesce(revoked_at, now()) where id = {id}"
+  )
+  access.revoke_device_key(editor, edit tx, id)
+}
