@@ -40,7 +40,15 @@ pub type Member = http.SignedIn<Text>
 pub type Editor = verbs.HasRole<Text, editor_rank>
 pub type Admin = http.Staff<Text>
 
+// A laptop's agent. Its key is refused on every route that isn't under `agents_only`.
+pub type Agent = http.SignedIn<Text>
+pub const agents_only = http.Options { caller_kinds: ["device"] }
+
 pub fn identify(request: http.SignInRequest) -> auth.SignIn<Text> {
+  if request.bearer() is not none {
+    return api_keys_sql.by_api_key(request.bearer(), members_sql.account_of)
+  }
+
   members_sql.identify_caller(request, accounts)
 }
 
@@ -65,6 +73,16 @@ Devices is tables.Shared { name = "device" }
 
 pub fn devices(_: Member) -> sql.Rows<Devices> { Devices.rows().read_only() }
 pub fn devices_to_manage(_: Editor) -> sql.Writable<Devices, sql.Everyone> { Devices.rows() }
+
+// An agent reaches only the versions of its own laptop's policy.
+pub fn own_versions(agent: Agent) -> sql.Rows<Versions> {
+  device_id = api_keys_sql.device_of(agent).to_int() else panic("a key is made for a row's id")
+  Versions.rows()
+    .read_only()
+    .where(
+      "policy_id = (select device.policy_id from {Devices.rows()} where device.id = {device_id})"
+    )
+}
 
 // ## Laptops' keys
 // A key belongs to its device's row, and not to the editor who made it, so it works after they

@@ -14,6 +14,7 @@ import ./accounts
 import ./colleagues
 import ./database
 import ./devices
+import ./lookups
 import ./password_mail { Mailer }
 import ./policies
 import ./versions
@@ -26,6 +27,7 @@ fn add_routes(edit router: http.Router<Text>, mailer: Mailer) {
   policies.add_routes(edit router)
   versions.add_routes(edit router)
   devices.add_routes(edit router)
+  lookups.add_routes(edit router)
   router.background(() => mailer.send_links())
   router.health("/healthz", () => true)
 }

@@ -85,3 +85,15 @@ pub fn enroll_laptop(editor: TestClient, name: Str, policy_id: Int) -> Reply {
     .put("password", password_of(editor.name))
   editor.post("/api/devices", body.finish())
 }
+
+// Adds a policy and publishes it as version 1, and returns its id.
+pub fn published(editor: TestClient, name: Str, policy: Str) -> Int {
+  id = add_policy(editor, name, policy).int_at("id")
+  expect publish_draft(editor, id, 1).status() == 201
+  id
+}
+
+pub fn agent_of(enrollment: Reply) -> TestClient {
+  as_user("agent {enrollment.int_at("id")}")
+    .with_header("authorization", "Bearer {enrollment.text_at("key")}")
+}

@@ -1,0 +1,132 @@
+import tasks
+import server/scenarios { Reply, TestClient, anonymous, kill, set_peer, start }
+import ./scenes {
+  add_policy, agent_of, all_tunneled, enroll_laptop, joined, office_policy, password_of,
+  publish_draft, published, save_draft, signed_in, try_sign_in, with_server,
+}
+
+with scenarios
+
+fn ask(agent: TestClient, address: Str = "10.0.0.1", application: Str = "curl") -> Reply {
+  agent.get("/api/lookup?address={address}&application={application}")
+}
+
+test "an agent is told the path and what decided it, and a member is told the same" {
+  with_server(() => {
+    admin = signed_in("admin")
+    agent = agent_of(enroll_laptop(admin, "ann", published(admin, "Office", office_policy)))
+    cases: List<(Str, Str, Str, Str)> = [
+      ("10.0.0.1", "curl", "tunnel", `{"kind":"rule","prefix":"10.0.0.0/8","action":"include"}`),
+      ("10.9.9.9", "curl", "direct", `{"kind":"rule","prefix":"10.9.0.0/16","action":"exclude"}`),
+      ("10.9.9.9", "Bank", "tunnel", `{"kind":"override","application":"bank","path":"tunnel"}`),
+      (
+        "2001:db8:2::1",
+        "curl",
+        "tunnel",
+        `{"kind":"rule","prefix":"2001:db8::/32","action":"include"}`,
+      ),
+      (
+        "2001:db8:1::1",
+        "curl",
+        "direct",
+        `{"kind":"rule","prefix":"2001:db8:1::/48","action":"direct"}`,
+      ),
+      ("::ffff:10.0.0.1", "curl", "direct", `{"kind":"default"}`),
+    ]
+    for (address, application, path, matched) in cases {
+      reply = ask(agent, address, application)
+      expect reply.text_at("path") == path and reply.json_at("matched") == matched
+      for owner in ["devices/1", "policies/1/versions/1"] {
+        expect admin.get("/api/{owner}/lookup?address={address}&application={application}").body
+          == reply.body
+      }
+    }
+
+    expect ask(agent, "10.0.0.0/8").status() == 400 and ask(agent, application: "").status() == 400
+    expect agent.get("/api/lookup?address=10.0.0.1").status() == 400
+  })
+}
+
+test "an agent follows the newest version of its policy, and old versions answer as they did" {
+  with_server(() => {
+    admin = signed_in("admin")
+    id = add_policy(admin, "Office", office_policy).int_at("id")
+    agent = agent_of(enroll_laptop(admin, "ann", id))
+    travel = published(admin, "Travel", `{"default":"direct"}`)
+    expect ask(agent).text_at("code") == "not_published"
+
+    _ = publish_draft(admin, id, 1)
+    first = ask(agent, "10.9.9.9").body
+    _ = save_draft(admin, id, 1, all_tunneled)
+    expect ask(agent, "10.9.9.9").body == first
+    _ = publish_draft(admin, id, 2)
+    expect ask(agent, "10.9.9.9").body
+      == `{"policy_id":1,"version":2,"path":"tunnel","matched":{"kind":"default"}}`
+
+    old_question = "/api/policies/{id}/versions/1/lookup?address=10.9.9.9&application=curl"
+    expect admin.get(old_question).body == first
+    kill()
+    start([])
+    expect admin.get(old_question).body == first and ask(agent).int_at("version") == 2
+    expect admin.get(old_question.replace("versions/1", "versions/3")).status() == 404
+
+    _ = admin.put("/api/devices/1/policy", json.object().put("policy_id", travel).finish())
+    expect ask(agent).body
+      == `{"policy_id":2,"version":1,"path":"direct","matched":{"kind":"default"}}`
+  })
+}
+
+test "revoking a laptop cuts off that one alone, while all of them keep asking" {
+  with_server(() => {
+    admin = signed_in("admin")
+    id = published(admin, "Office", office_policy)
+    agents = ["ann", "bo", "cy"].map(name => agent_of(enroll_laptop(admin, name, id)))
+    statuses = simulate(only: [], () => tasks.map_index(3, i => {
+      if i == 1 {
+        expect admin.post("/api/devices/2/revoke", "").status() == 204
+      }
+
+      ask(agents[i]).status()
+    }))
+
+    expect statuses == [200, 401, 200]
+    expect admin.get("/api/devices/2/lookup?address=::1&application=curl").text_at("code")
+      == "revoked"
+    replacement = agent_of(enroll_laptop(admin, "bo", id))
+    expect ask(replacement).status() == 200
+    expect agents.map(agent => ask(agent).status()) == [200, 401, 200]
+  })
+}
+
+test "a laptop keeps working after the editor who enrolled it has left" {
+  with_server(() => {
+    ed = joined("ed", "editor")
+    agent = agent_of(enroll_laptop(ed, "ann", published(ed, "Office", office_policy)))
+    ed_id = try_sign_in("ed", password_of("ed")).text_at("id")
+    expect signed_in("admin").post("/api/members/{ed_id}/disable", "").status() == 204
+    expect ask(agent).status() == 200
+  })
+}
+
+test "only a laptop's key gets an agent's answer, and it gets nothing else" {
+  with_server(() => {
+    admin = signed_in("admin")
+    agent = agent_of(enroll_laptop(admin, "ann", published(admin, "Office", office_policy)))
+    forged = anonymous().with_header("authorization", "Bearer device_{"a".repeat(32)}")
+    for client in [admin, forged, anonymous()] { expect ask(client).status() == 401 }
+    expect agent.get("/api/policies/1/versions/1").status() == 401
+    expect agent.post("/api/devices/1/revoke", "").status() == 401
+  })
+}
+
+test "while the database is down, an agent is told to try later, and not that it's revoked" {
+  with_server(() => {
+    admin = signed_in("admin")
+    agent = agent_of(enroll_laptop(admin, "ann", published(admin, "Office", office_policy)))
+    expect ask(agent).status() == 200
+    set_peer("sql", :down)
+    expect ask(agent).status() == 503
+    set_peer("sql", :ok)
+    expect scenarios.becomes_true(30s, () => ask(agent).status() == 200)
+  })
+}
