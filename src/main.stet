@@ -15,6 +15,8 @@ import ./colleagues
 import ./database
 import ./devices
 import ./lookups
+import ./pages/account_forms
+import ./pages/layout
 import ./password_mail { Mailer }
 import ./policies
 import ./versions
@@ -28,6 +30,7 @@ fn add_routes(edit router: http.Router<Text>, mailer: Mailer) {
   versions.add_routes(edit router)
   devices.add_routes(edit router)
   lookups.add_routes(edit router)
+  account_forms.add_routes(edit router)
   router.background(() => mailer.send_links())
   router.health("/healthz", () => true)
 }
@@ -62,7 +65,7 @@ fn main() {
         port,
         http_config,
         access.identify,
-        http.json_errors,
+        layout.respond_to_error,
         router => add_routes(edit router, mailer),
       )
     }

@@ -1,0 +1,52 @@
+import server/scenarios { anonymous }
+import ../scenes { code_mailed_to, send_invitation, signed_in, try_sign_in, with_server }
+
+with scenarios
+
+test "an invited colleague opens their link, chooses a password, and can't do so twice" {
+  with_server(() => {
+    code =
+      code_mailed_to("hal", () => { _ = send_invitation(signed_in("admin"), "hal", "help_desk") })
+    var browser = anonymous().with_cookies()
+    expect browser.get("/choose-password").body.contains(`id="code"`)
+    expect browser.get("/choose-password.js").body.contains("location.hash")
+
+    weak = browser.post("/choose-password", "code={code}&password=password")
+    expect weak.status() == 400 and weak.body.contains("value=\"{code}\"")
+    _ = browser.post("/choose-password", "code={code}&password=a+better+password")
+    expect browser.path == "/sign-in"
+
+    again = browser.post("/choose-password", "code={code}&password=a+thief+password")
+    expect again.status() == 403 and again.body.contains("has been used")
+    expect try_sign_in("hal", "a better password").status() == 200
+  })
+}
+
+test "the page for a forgotten password says the same to a member and a stranger" {
+  with_server(() => {
+    expect anonymous().get("/forgot-password").status() == 200
+    to_stranger = anonymous().post("/forgot-password", "email=stranger@example.com", :form)
+    _ = code_mailed_to("admin", () => {
+      to_member = anonymous().post("/forgot-password", "email=admin@example.com", :form)
+      expect to_member.status() == 200 and to_member.body == to_stranger.body
+    })
+  })
+}
+
+test "the form signs a browser in and out, and another site's form can't" {
+  with_server(() => {
+    var browser = anonymous().with_cookies()
+    wrong = browser.post("/sign-in", "email=%22%3E%3Cb%3E&password=a+guess")
+    expect wrong.status() == 401
+      and wrong.body.contains("is wrong")
+      and not wrong.body.contains("<b>")
+
+    credentials = "email=admin@example.com&password=the+password+of+admin"
+    expect browser.post_cross_site("/sign-in", credentials).status() == 403
+    _ = browser.post("/sign-in", credentials)
+    expect browser.post_cross_site("/sign-out", "").status() == 403
+    expect browser.get("/api/members").status() == 200
+    _ = browser.post("/sign-out", "")
+    expect browser.path == "/sign-in" and browser.get("/api/members").status() == 401
+  })
+}
