@@ -25,7 +25,7 @@ fn for_agent(agent: Agent, question: Question) -> Answer {
 
 data Assignment is Row { id: Int, policy_id: Int, revoked_at: Moment? }
 
-fn for_device(member: Member, id: Int, question: Question) -> Answer {
+pub fn for_device(member: Member, id: Int, question: Question) -> Answer {
   device = error.found(db.find<Assignment>(access.devices(member), id))
   if device.revoked_at is not none {
     fail error.conflict("that laptop was revoked, so it gets no answers", code: "revoked")

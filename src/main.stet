@@ -16,6 +16,7 @@ import ./database
 import ./devices
 import ./lookups
 import ./pages/account_forms
+import ./pages/help_desk
 import ./pages/layout
 import ./password_mail { Mailer }
 import ./policies
@@ -31,6 +32,7 @@ fn add_routes(edit router: http.Router<Text>, mailer: Mailer) {
   devices.add_routes(edit router)
   lookups.add_routes(edit router)
   account_forms.add_routes(edit router)
+  help_desk.add_routes(edit router)
   router.background(() => mailer.send_links())
   router.health("/healthz", () => true)
 }

@@ -1,0 +1,74 @@
+import server/scenarios { Reply, TestClient, anonymous }
+import ../scenes {
+  add_policy, enroll_laptop, joined, office_policy, published, signed_in, with_server,
+}
+
+with scenarios
+
+fn ask(
+  member: TestClient,
+  laptop: Str,
+  address: Str = "10.0.0.1",
+  application: Str = "curl",
+) -> Reply {
+  member.get("/help-desk?laptop={laptop}&address={address}&application={application}")
+}
+
+test "the help desk is shown the path, the rule that matched and the version" {
+  with_server(() => {
+    (admin, hal) = (signed_in("admin"), joined("hal", "help_desk"))
+    _ = enroll_laptop(admin, "ann", published(admin, "Office", office_policy))
+    cases: List<(Str, Str, Str, Str)> = [
+      ("+10.0.0.1+", "curl", "Through the tunnel", "<code>include 10.0.0.0/8</code>"),
+      ("10.9.9.9", "curl", "Straight out", "<code>exclude 10.9.0.0/16</code>"),
+      ("2001:db8:1::1", "curl", "Straight out", "<code>direct 2001:db8:1::/48</code>"),
+      ("10.9.9.9", "BANK", "Through the tunnel", "override for <code>bank</code>"),
+      ("8.8.8.8", "curl", "Straight out", "No rule matched"),
+    ]
+    for (address, application, verdict, reason) in cases {
+      page = ask(hal, "Ann", address, application).body
+      expect page.contains(verdict) and page.contains(reason) and page.contains("Office, version 1")
+    }
+  })
+}
+
+test "a stranger is sent to sign in, and then reaches the form" {
+  with_server(() => {
+    var browser = anonymous().with_cookies()
+    _ = browser.get("/help-desk?laptop=ann&address=10.0.0.1&application=curl")
+    expect browser.path == "/sign-in"
+    page = browser.post("/sign-in", "email=admin@example.com&password=the+password+of+admin")
+    expect browser.path == "/help-desk"
+      and page.status() == 200
+      and not page.body.contains("role='alert'")
+  })
+}
+
+test "the page says why there's no answer, and keeps what was typed" {
+  with_server(() => {
+    admin = signed_in("admin")
+    office = published(admin, "Office", office_policy)
+    _ = enroll_laptop(admin, "lost", office)
+    _ = enroll_laptop(admin, "new", add_policy(admin, "Draft", office_policy).int_at("id"))
+    _ = admin.post("/api/devices/1/revoke", "")
+
+    mistyped = ask(admin, "lost", "10.0.0")
+    expect mistyped.status() == 400 and mistyped.body.contains(`value="10.0.0"`)
+    expect ask(admin, "lost", application: "").status() == 400
+    expect ask(admin, "nobody").status() == 404 and ask(admin, "%00").status() == 404
+    expect ask(admin, "new").contains("no published version")
+    expect ask(admin, "lost").contains("was revoked")
+    _ = enroll_laptop(admin, "lost", office)
+    expect ask(admin, "lost").contains("Through the tunnel")
+  })
+}
+
+test "names are shown as text, and never as markup" {
+  with_server(() => {
+    admin = signed_in("admin")
+    policy = `{"default":"direct","overrides":[{"application":"<i>","path":"tunnel"}]}`
+    _ = enroll_laptop(admin, "<i>", published(admin, "<i>", policy))
+    page = ask(admin, "%3Ci%3E", application: "%3Ci%3E").body
+    expect page.contains("<code>&lt;i&gt;</code>") and not page.contains("<i>")
+  })
+}
