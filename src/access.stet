@@ -7,6 +7,7 @@ import server/auth
 import server/db { Tx }
 import server/http
 import server/members_sql
+import server/row
 import server/tables
 import server/verbs
 import ./database { accounts }
@@ -74,14 +75,13 @@ Devices is tables.Shared { name = "device" }
 pub fn devices(_: Member) -> sql.Rows<Devices> { Devices.rows().read_only() }
 pub fn devices_to_manage(_: Editor) -> sql.Writable<Devices, sql.Everyone> { Devices.rows() }
 
-// An agent reaches only the versions of its own laptop's policy.
+// An agent reaches only the versions of its own laptop's policy. That's read once, so that a
+// lookup stays in one policy even if the laptop is reassigned meanwhile.
 pub fn own_versions(agent: Agent) -> sql.Rows<Versions> {
   device_id = api_keys_sql.device_of(agent).to_int() else panic("a key is made for a row's id")
-  Versions.rows()
-    .read_only()
-    .where(
-      "policy_id = (select device.policy_id from {Devices.rows()} where device.id = {device_id})"
-    )
+  policy_id =
+    row.required(db.one<Int>("select policy_id from {Devices.rows()} where id = {device_id}"))
+  Versions.rows().read_only().where("policy_id = {policy_id}")
 }
 
 // ## Laptops' keys

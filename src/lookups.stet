@@ -5,10 +5,12 @@ import json { Json }
 import sql { Row }
 import server/db
 import server/http
+import server/row
 import server/verbs { Verbs }
 import ./access { Agent, Member, Versions }
 import ./ip { Address }
 import ./policy { Application, Matched, Policy, TrafficPath }
+import ./version_cache { VersionCache, VersionKey }
 
 pub fn add_routes(edit router: http.Router<Text>) {
   router.with(access.agents_only, group => group.read("GET /api/lookup", for_agent))
@@ -45,15 +47,29 @@ fn by_current_version(versions: sql.Rows<Versions>, question: Question) -> Answe
     else fail error.conflict("the policy has no published version", code: "not_published")
 }
 
-data Version is Row { policy_id: Int, number: Int, content: json.AsText<Policy> }
-
 fn by_newest(versions: sql.Rows<Versions>, question: Question) -> Answer? {
-  version = try db.one<Version>("select * from {versions} order by number desc limit 1")
-  decision = version.content.value.decide(question.address, question.application)
+  key = try db.one<VersionKey>(
+    "select policy_id, number, published_at from {versions} order by number desc limit 1"
+  )
+  decision = content_of(versions, key).decide(question.address, question.application)
   Answer {
-    policy_id: version.policy_id,
-    version: version.number,
+    policy_id: key.policy_id,
+    version: key.number,
     path: decision.path,
     matched: decision.matched,
   }
+}
+
+data Version is Row { policy_id: Int, number: Int, content: json.AsText<Policy> }
+
+fn content_of(versions: sql.Rows<Versions>, key: VersionKey) -> Frozen<Policy> {
+  if VersionCache.get(key) is some(cached) { return cached }
+  stored = row.required(
+    db.one<Version>(
+      "select * from {versions} where policy_id = {key.policy_id} and number = {key.number}"
+    )
+  )
+  content = Frozen.of(stored.content.value)
+  VersionCache.put(key, content)
+  content
 }

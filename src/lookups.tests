@@ -76,6 +76,27 @@ test "an agent follows the newest version of its policy, and old versions answer
   })
 }
 
+test "a laptop that's reassigned while it asks gets one policy's answer or the other's" {
+  with_server(() => {
+    admin = signed_in("admin")
+    agent = agent_of(enroll_laptop(admin, "ann", published(admin, "Home", `{"default":"direct"}`)))
+    _ = published(admin, "Travel", all_tunneled)
+    replies = simulate(only: [], () => tasks.map_index(4, i => {
+      if i == 0 {
+        expect admin.put("/api/devices/1/policy", `{"policy_id":2}`).status() == 204
+      }
+
+      ask(agent)
+    }))
+
+    expect replies[0].int_at("policy_id") == 2
+    for reply in replies {
+      expect reply.text_at("path")
+        == if reply.int_at("policy_id") == 1 { "direct" } else { "tunnel" }
+    }
+  })
+}
+
 test "revoking a laptop cuts off that one alone, while all of them keep asking" {
   with_server(() => {
     admin = signed_in("admin")

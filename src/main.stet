@@ -20,6 +20,7 @@ import ./pages/help_desk
 import ./pages/layout
 import ./password_mail { Mailer }
 import ./policies
+import ./version_cache { VersionCache }
 import ./versions
 
 fn add_routes(edit router: http.Router<Text>, mailer: Mailer) {
@@ -60,16 +61,18 @@ fn main() {
     )
   }
 
-  cores.each(config.core_count(port), _ => {
-    with Db = opened, session.Sessions = session_sql.in_db() {
-      http.serve(
-        host,
-        port,
-        http_config,
-        access.identify,
-        layout.respond_to_error,
-        router => add_routes(edit router, mailer),
-      )
-    }
-  })
+  with VersionCache = version_cache.Recent() {
+    cores.each(config.core_count(port), _ => {
+      with Db = opened, session.Sessions = session_sql.in_db() {
+        http.serve(
+          host,
+          port,
+          http_config,
+          access.identify,
+          layout.respond_to_error,
+          router => add_routes(edit router, mailer),
+        )
+      }
+    })
+  }
 }
