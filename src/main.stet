@@ -28,12 +28,17 @@ fn add_routes(edit router: http.Router<Text>, mailer: Mailer) {
 
   accounts.add_routes(edit router)
   colleagues.add_routes(edit router)
-  policies.add_routes(edit router)
-  versions.add_routes(edit router)
   devices.add_routes(edit router)
-  lookups.add_routes(edit router)
   account_forms.add_routes(edit router)
-  help_desk.add_routes(edit router)
+
+  // These may parse the largest policy, which on a slow machine would pass the usual 250 ms.
+  router.with(http.Options { cpu: 2s }, group => {
+    policies.add_routes(edit group)
+    versions.add_routes(edit group)
+    lookups.add_routes(edit group)
+    help_desk.add_routes(edit group)
+  })
+
   router.background(() => mailer.send_links())
   router.health("/healthz", () => true)
 }
