@@ -37,7 +37,7 @@ pub spec fn start_alike(a: U128, b: U128, length: Int) -> Bool {
   }
 }
 
-pub proof fn alike_and_zero_are_equal(a: U128, b: U128, length: Length) {
+proof fn alike_and_zero_are_equal(a: U128, b: U128, length: Length) {
   claim if start_alike(a, b, length) and is_zero_from(a, length) and is_zero_from(b, length) {
     a == b
   } by bits

@@ -155,11 +155,4 @@ pub proof fn order_never_changes_a_path(
   require every override in a.overrides { b.overrides.has(override) },
     every override in b.overrides { a.overrides.has(override) }
   claim a.decide(address, application).path == b.decide(address, application).path
-
-  if a.decide(address, application).matched is :rule(first)
-      and b.decide(address, application).matched is :rule(second) {
-    ip.alike_and_zero_are_equal(
-      first.prefix.first.bits, second.prefix.first.bits, first.prefix.length,
-    )
-  }
 }
