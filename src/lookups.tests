@@ -119,11 +119,13 @@ test "revoking a laptop cuts off that one alone, while all of them keep asking" 
   })
 }
 
-test "a laptop keeps working after the editor who enrolled it has left" {
+test "a laptop keeps working after the editor who enrolled it resets their password, or leaves" {
   with_server(() => {
     ed = joined("ed", "editor")
     agent = agent_of(enroll_laptop(ed, "ann", published(ed, "Office", office_policy)))
     ed_id = try_sign_in("ed", password_of("ed")).text_at("id")
+    code = scenes.code_mailed_to("ed", () => { _ = scenes.ask_for_link("ed") })
+    expect scenes.use_code(code, "a new password").status() == 204 and ask(agent).status() == 200
     expect signed_in("admin").post("/api/members/{ed_id}/disable", "").status() == 204
     expect ask(agent).status() == 200
   })

@@ -9,6 +9,7 @@ import ./policy { Policy }
 pub data VersionKey { policy_id: Int, number: Int, published_at: Moment }
 pub VersionKey is Row
 
+// Every caller shares this, so take each key from a row that the caller may read.
 pub locked port VersionCache = Recent { get, put }
 
 const max_versions = 1_000
