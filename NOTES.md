@@ -22,3 +22,21 @@
 6. Only editors and admins change policies or laptops, only admins add colleagues, and a laptop's key
    can do nothing but ask about that laptop.
 7. I never overwrite or publish a colleague's edit that I haven't seen.
+
+## Other rules
+- A prefix needs its length. One written with bits past that is accepted and cleared, so `10.1.2.3/8` is
+  stored as `10.0.0.0/8`.
+- A policy has to state its default. It's sent whole, in up to 2 MB, which is about 40,000 rules.
+- If several exclusions cover an address, the longest is the one that's shown.
+- An application is matched by its whole name, ignoring ASCII case and spaces at either end. A name has 1
+  to 255 bytes, and every lookup has to give one.
+- A policy's or a laptop's name has 1 to 100 characters, and is unique whatever its case.
+- Policies and versions are never deleted. To go back, save an old version's policy as the draft, and
+  publish that. Each revision of a draft can be published once.
+- A laptop whose policy has no published version gets 409 `not_published`, and never a guessed path.
+- Revoking is final, and frees the laptop's name. To replace a key, revoke the laptop and enroll it again.
+- A laptop's key works until it's revoked, whatever happens to the editor who enrolled it.
+- A password link lasts an hour, and an invitation a week. A newer link ends the last, and using one signs
+  the member out everywhere. Asking again within ten minutes of an unused link sends nothing.
+- An invitation outlasts the admin who sent it. To withdraw one, disable the invited member.
+- Only the first admin can change or disable other admins, and no admin can do that to the first.

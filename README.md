@@ -1,4 +1,99 @@
 # Split-tunnel policy portal
 
-An HTTP service on Postgres that says which traffic from staff laptops goes through the office tunnel.
-SPEC.md describes it, and NOTES.md has its rules.
+An HTTP service on Postgres that says whether a laptop's traffic goes through the office tunnel or
+straight out. Editors write policies and publish them as numbered versions, each laptop's agent asks
+with its own key, and a help-desk page shows the rule that matched.
+
+An override for the application decides first. Otherwise any `exclude` prefix that covers the address
+sends it straight out. Otherwise the longest `include` (tunnel) or `direct` prefix decides, and then the
+policy's default. NOTES.md has the open questions and the finer rules.
+
+## Running it
+`stet release` builds out/main. It needs Postgres 14 or later, and any number of copies can share one
+database.
+
+| Setting | Meaning |
+|-|-|
+| `DATABASE_URL` | The Postgres database. The server creates its tables. |
+| `ADMIN_EMAIL`, `ADMIN_PASSWORD` | The first admin, who is added once. |
+| `SMTP`, `SMTP_LOGIN` | The mail relay's `HOST:PORT`, and `user:password@HOST` if it needs a login. `SMTP=log` prints mail instead. |
+| `MAIL_FROM`, `SITE_URL` | Who password links come from, and the address that they lead to. |
+| `HOST`, `PORT` | Where it listens, which is 127.0.0.1:8080 by default. |
+| `HOSTS`, `STET_BEHIND_PROXY=https` | When it's deployed: its host names, and that a proxy in front provides TLS. |
+
+To try it on a development database:
+
+    export ADMIN_EMAIL=admin@example.com ADMIN_PASSWORD='a long first password'
+    export SMTP=log MAIL_FROM=portal@example.com SITE_URL=http://127.0.0.1:8080
+    kit/bin/with-database out/main
+
+In another shell, sign in, publish a policy, enroll a laptop and ask as its agent:
+
+    api=http://127.0.0.1:8080/api cookies=$(mktemp)
+    curl -c $cookies $api/session --json '{"email": "admin@example.com", "password": "a long first password"}'
+    curl -b $cookies $api/policies --json '{"name": "Office", "policy": {
+      "default": "direct",
+      "rules": [{"prefix": "10.0.0.0/8", "action": "include"}, {"prefix": "10.9.0.0/16", "action": "exclude"}],
+      "overrides": [{"application": "zoom.exe", "path": "direct"}]}}'
+    curl -b $cookies $api/policies/1/versions --json '{"revision": 1}'
+    key=$(curl -b $cookies $api/devices --json '{"name": "ann-laptop", "policy_id": 1, "password": "a long first password"}' | grep -o 'device_[^"]*')
+    curl -H "Authorization: Bearer $key" "$api/lookup?address=10.1.2.3&application=ssh"
+
+The last prints:
+
+    {"policy_id":1,"version":1,"path":"tunnel","matched":{"kind":"rule","prefix":"10.0.0.0/8","action":"include"}}
+
+The help-desk page is at http://127.0.0.1:8080/help-desk. The only other pages are for signing in and
+choosing a password, so editors and admins work through the API.
+
+## The API
+Paths are under /api, and bodies are JSON. The roles are `help_desk`, `editor` and `admin`, and each may
+do all that those before it may. Each lookup takes `?address=…&application=…`. The lists of policies,
+versions and laptops come 100 at a time, so pass a reply's `next` as `?after=`.
+
+| Who | Route | Body | What it does |
+|-|-|-|-|
+| Anyone | `POST /session` | `email`, `password` | Signs in, with a cookie |
+| | `POST /password-links` | `email` | Mails a link to choose a password |
+| | `POST /password` | `code`, `password` | Uses the code that follows the link's `#` |
+| A laptop | `GET /lookup` | | Answers under the current version of its policy |
+| Help desk | `DELETE /session` | | Signs out |
+| | `GET /policies`, `/policies/:id/draft` | | Lists policies, or shows a draft and its `revision` |
+| | `GET /policies/:id/versions`, `…/versions/:number` | | Lists versions, newest first, or shows one |
+| | `GET /policies/:id/versions/:number/lookup` | | Answers under that version |
+| | `GET /devices`, `/devices?name=…` | | Lists laptops |
+| | `GET /devices/:id/lookup` | | Answers as that laptop would be answered |
+| Editor | `POST /policies` | `name`, `policy` | Adds a policy, as a draft at revision 1 |
+| | `PUT /policies/:id/draft` | `revision`, `policy` | Replaces the draft, if it's still at that revision |
+| | `POST /policies/:id/versions` | `revision` | Publishes the draft, if it's still at that revision |
+| | `POST /devices` | `name`, `policy_id`, your `password` | Enrolls a laptop, and shows its `key` once |
+| | `PUT /devices/:id/policy` | `policy_id` | Gives it another policy |
+| | `POST /devices/:id/revoke` | | Cuts it off |
+| Admin | `GET /members` | | Lists colleagues |
+| | `POST /members` | `email`, `role` | Adds one, and mails them a link |
+| | `PUT /members/:id/role` | `role` | Changes their role |
+| | `POST /members/:id/disable`, `…/enable` | | Shuts them out, or lets them back in |
+
+## What's proved, and what isn't
+**Proved,** for every policy, address and application:
+- Given a policy, the path follows the order above, and the override or rule that's reported is one of
+  that policy's that decides it. An address that only `include` rules cover is tunneled, unless an
+  override says otherwise.
+- Every prefix that the program holds has all the bits past its length at zero. It matches just the
+  addresses of its own family that start with its bits, so an IPv4 prefix never matches an IPv6 address.
+- The check for an ambiguous policy finds a fault just when there is one. In a policy that passes it,
+  the order of the rules and overrides never changes a path.
+
+**Checked by the database, at every write:** a published version can't be updated or deleted.
+
+**Only tested:**
+- Reading and printing addresses, prefixes and application names, and saving policies.
+- Finding and caching the right version for a lookup, and showing the answer in JSON or on the page. A
+  script compares the built server's answers with Python's `ipaddress`, on a policy of about 40,000 rules.
+- That a password link works at most once, even when several people use it at the same moment.
+- That revoking a laptop cuts off that one alone, on every copy of the server.
+- What each role and each laptop's key may do, and that editors can't overwrite or publish an edit that
+  they haven't seen.
+
+**Not tested:** the pages in a real browser, including the one line of script that copies a link's code
+into the form.
