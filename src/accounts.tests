@@ -67,6 +67,14 @@ test "a link ends after an hour, or when a newer one is sent" {
   })
 }
 
+test "a link is right when the site's address ends with a slash" {
+  with_server(() => {
+    kill()
+    start(["SITE_URL=https://portal.example/"])
+    expect use_code(forgot_password(), "my new password").status() == 204
+  })
+}
+
 test "a link goes only to its member, and a stranger's request gets the same reply" {
   with_server(() => {
     since = checkpoint()

@@ -41,6 +41,15 @@ test "an invitation lasts a week, or until the next one" {
   })
 }
 
+test "disabling an invited colleague withdraws their invitation" {
+  with_server(() => {
+    (admin, code) = (signed_in("admin"), invitation_code("ed"))
+    id = admin.get("/api/members").text_at("items.1.id")
+    expect admin.post("/api/members/{id}/disable", "").status() == 204
+    expect use_code(code, password_of("ed")).status() == 403
+  })
+}
+
 test "only an admin adds colleagues, and a new role applies at once" {
   with_server(() => {
     ed = joined("ed", "editor")
