@@ -9,15 +9,18 @@ import server/test_db
 import ./database
 import ./main
 
-pub fn with_server(scene: fn()) {
-  settings = [
+pub fn settings() -> List<Text> {
+  [
     "ADMIN_EMAIL={email_of("admin")}",
     "ADMIN_PASSWORD={password_of("admin")}",
     "SMTP={scenarios.mail_relay_address("smtp")}",
     "MAIL_FROM=portal@example.com",
     "SITE_URL=https://portal.example",
   ]
-  test_db.run(main.main, database.Migrations.steps, settings: settings, scene)
+}
+
+pub fn with_server(scene: fn()) {
+  test_db.run(main.main, database.Migrations.steps, settings: settings(), scene)
 }
 
 pub fn email_of(name: Str) -> Text { "{name}@example.com" }

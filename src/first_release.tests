@@ -1,0 +1,105 @@
+// Starts today's server on a database that the first release left. A version's answers depend on
+// the code that reads it back, so if one of these fails, mend the code and leave the answer alone.
+import json
+import sql
+import server/db { Schema }
+import server/scenarios { Reply, anonymous }
+import server/test_db
+import ./database
+import ./main
+import ./scenes { signed_in }
+
+with scenarios
+
+const stored_rows: Sql = embed "first_release.sql"
+
+// The keys of that database's laptops, which are 1 and 2.
+const ann_key: Str = "device_3715795edd5527ec8977611073e34f3b"
+const bo_key: Str = "device_28743f1d31425f18aab1ec4c95579087"
+
+// The server runs any later migrations itself, as it would in a deploy.
+fn with_old_database(inserts: [Sql], scene: fn()) {
+  migrations = database.Migrations.steps[..12]
+  test_db.run(main.main, migrations, settings: scenes.settings(), inserts: inserts, scene)
+}
+
+fn ask_with(key: Str) -> Reply {
+  anonymous()
+    .with_header("authorization", "Bearer {key}")
+    .get("/api/lookup?address=10.0.0.1&application=curl")
+}
+
+fn by_rule(action: Str, prefix: Str) -> Text {
+  json.object().put("kind", "rule").put("prefix", prefix).put("action", action).finish()
+}
+
+fn by_override(application: Str, path: Str) -> Text {
+  json.object().put("kind", "override").put("application", application).put("path", path).finish()
+}
+
+const by_default: Text = `{"kind":"default"}`
+
+// Each has a version, an address and an application, and then the path and what decides it.
+fn lasting_answers() -> List<(Int, Str, Str, Str, Text)> {
+  [
+    (1, "9.255.255.255", "curl", "direct", by_default),
+    (1, "10.0.0.0", "curl", "tunnel", by_rule("include", "10.0.0.0/8")),
+    (1, "10.255.255.255", "curl", "tunnel", by_rule("include", "10.0.0.0/8")),
+    (1, "10.1.2.2", "curl", "direct", by_rule("direct", "10.1.0.0/16")),
+    (1, "10.1.2.3", "curl", "tunnel", by_rule("include", "10.1.2.3/32")),
+    (1, "10.8.0.0", "curl", "direct", by_rule("exclude", "10.8.0.0/15")),
+    (1, "10.9.9.9", "curl", "direct", by_rule("exclude", "10.9.0.0/16")),
+    (1, "192.168.0.1", "curl", "direct", by_rule("exclude", "192.168.0.0/16")),
+    (1, "2001:DB8:0:1:7fff::", "curl", "tunnel", by_rule("include", "2001:db8::/32")),
+    (1, "2001:db8:0:1:8000::", "curl", "direct", by_rule("direct", "2001:db8:0:1:8000::/65")),
+    (1, "0:0:0:0:0:0:0:1", "curl", "tunnel", by_rule("include", "::1/128")),
+    (1, "::", "curl", "direct", by_default),
+
+    // The families never meet, even where their bits agree or an address is mapped.
+    (1, "a00::", "curl", "direct", by_default),
+    (1, "32.1.13.184", "curl", "direct", by_default),
+    (1, "::ffff:10.0.0.1", "curl", "direct", by_default),
+    (1, "::ffff:ac10:1", "curl", "tunnel", by_rule("include", "::ffff:172.16.0.0/108")),
+    (1, "172.16.0.1", "curl", "direct", by_default),
+
+    // A whole name has to match, and only ASCII's case and spaces are ignored.
+    (1, "10.9.9.9", " BANK.exe ", "tunnel", by_override("bank.exe", "tunnel")),
+    (1, "8.8.8.8", "bank", "direct", by_default),
+    (1, "8.8.8.8", "/opt/bank.exe", "direct", by_default),
+    (1, "8.8.8.8", `ÉCRAN "Pro"`, "tunnel", by_override(`Écran "pro"`, "tunnel")),
+    (1, "8.8.8.8", `écran "pro"`, "direct", by_default),
+    (1, "8.8.8.8", "E\u{301}cran \"pro\"", "direct", by_default),
+    (1, "10.0.0.1", "C:\\Zoom\u{a0}", "direct", by_override("c:\\zoom\u{a0}", "direct")),
+    (1, "10.0.0.1", "C:\\Zoom", "tunnel", by_rule("include", "10.0.0.0/8")),
+
+    (2, "255.255.255.255", "bank.exe", "direct", by_rule("direct", "0.0.0.0/0")),
+    (2, "::", "curl", "tunnel", by_default),
+    (3, "10.9.9.9", "curl", "tunnel", by_default),
+  ]
+}
+
+test "versions that the first release stored give the answers that they gave then" {
+  with_old_database([stored_rows], () => {
+    admin = signed_in("admin")
+
+    // The second time, the versions are in memory and a newer one has been published.
+    for revision in [3, 4] {
+      for (number, address, application, path, matched) in lasting_answers() {
+        question = "address={address}&application={application.percent_encode()}"
+        expect admin.get("/api/policies/1/versions/{number}/lookup?{question}").body
+          == "\{\"policy_id\":1,\"version\":{number},\"path\":\"{path}\",\"matched\":{matched}}"
+      }
+
+      expect scenes.save_draft(admin, 1, revision, scenes.office_policy).status() == 200
+      expect scenes.publish_draft(admin, 1, revision + 1).int_at("number") == revision + 1
+    }
+  })
+}
+
+test "keys that the first release made still work, until they're revoked" {
+  with_old_database([stored_rows], () => {
+    expect ask_with(ann_key).int_at("version") == 3 and ask_with(bo_key).int_at("version") == 3
+    expect signed_in("admin").post("/api/devices/1/revoke", "").status() == 204
+    expect ask_with(ann_key).status() == 401 and ask_with(bo_key).status() == 200
+  })
+}
