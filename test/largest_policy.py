@@ -1,61 +1,17 @@
 #!/usr/bin/env python3
 """Runs two copies of the built server on one database. Publishes the largest policy that fits in a
-request through one, and checks the other's answers against Python's ipaddress module."""
+request through one, and checks the other's answers against Python's ipaddress module. Then restarts
+both, and asks that version again."""
 import concurrent.futures
 import ipaddress
-import json
-import os
 import random
-import subprocess
 import time
-import urllib.error
 import urllib.parse
-import urllib.request
+
+from portal import call, compact, enroll, sign_in, two_servers
 
 MAX_BODY = 2_000_000
-PASSWORD = "the password of admin"
-PORTS = [int(os.environ["PORT"]), int(os.environ["PORT"]) + 1]
 rng = random.Random(1)
-
-
-def start(port):
-    settings = {
-        "PORT": str(port),
-        "ADMIN_EMAIL": "admin@example.com",
-        "ADMIN_PASSWORD": PASSWORD,
-        "SMTP": "log",
-        "MAIL_FROM": "portal@example.com",
-        "SITE_URL": f"http://127.0.0.1:{port}",
-    }
-    return subprocess.Popen([os.environ["PROGRAM"]], env=os.environ | settings)
-
-
-def wait_until_ready(port):
-    for _ in range(600):
-        try:
-            urllib.request.urlopen(f"http://127.0.0.1:{port}/healthz").close()
-            return
-        except OSError:
-            time.sleep(0.1)
-    raise TimeoutError("the server didn't start")
-
-
-def compact(value):
-    return json.dumps(value, separators=(",", ":"))
-
-
-def call(port, method, path, headers, body=None, status=200):
-    data = None if body is None else compact(body).encode()
-    headers = headers | {"content-type": "application/json"}
-    request = urllib.request.Request(f"http://127.0.0.1:{port}{path}", data, headers, method=method)
-    try:
-        reply = urllib.request.urlopen(request, timeout=60)
-    except urllib.error.HTTPError as refusal:
-        reply = refusal
-    with reply:
-        text = reply.read().decode()
-    assert reply.status == status, (method, path, reply.status, text[:300])
-    return reply.headers, json.loads(text) if text.startswith("{") else text
 
 
 def random_address():
@@ -97,10 +53,13 @@ def expected_answer(policy, actions, address, application):
     return policy["default"], {"kind": "default"}
 
 
-def check(writer, reader):
-    credentials = {"email": "admin@example.com", "password": PASSWORD}
-    headers, _ = call(writer, "POST", "/api/session", {}, credentials)
-    admin = {"cookie": headers["set-cookie"].split(";")[0]}
+def ask(port, caller, address="10.0.0.1", application="curl", path="/api/lookup", status=200):
+    query = urllib.parse.urlencode({"address": address, "application": application})
+    return call(port, "GET", f"{path}?{query}", caller, status=status)[1]
+
+
+with two_servers() as (writer, reader):
+    admin = sign_in(writer)
 
     policy, actions = largest_policy()
     call(writer, "POST", "/api/policies", admin, {"name": "Large", "policy": policy}, 201)
@@ -112,19 +71,11 @@ def check(writer, reader):
         stored = call(reader, "GET", path, admin)[1]["policy"]["rules"]
         assert stored == [{"prefix": str(network), "action": action} for network, action in actions.items()]
 
-    def enroll(name):
-        laptop = {"name": name, "policy_id": 1, "password": PASSWORD}
-        return {"authorization": "Bearer " + call(writer, "POST", "/api/devices", admin, laptop, 201)[1]["key"]}
-
-    def ask(agent, address="10.0.0.1", application="curl", status=200):
-        query = urllib.parse.urlencode({"address": address, "application": application})
-        return call(reader, "GET", f"/api/lookup?{query}", agent, status=status)[1]
-
-    kept, lost = enroll("kept"), enroll("lost")
+    kept, lost = enroll(writer, admin, "kept"), enroll(writer, admin, "lost")
     questions = [(random_address(), f"app{rng.randrange(5000)}") for _ in range(400)]
     began = time.monotonic()
     with concurrent.futures.ThreadPoolExecutor(8) as pool:
-        answers = list(pool.map(lambda question: ask(kept, *question), questions))
+        answers = list(pool.map(lambda question: ask(reader, kept, *question), questions))
     print(f"{len(questions)} lookups in {len(actions)} rules took {time.monotonic() - began:.2f} s")
     for question, answer in zip(questions, answers):
         assert (answer["path"], answer["matched"]) == expected_answer(policy, actions, *question), (question, answer)
@@ -133,22 +84,17 @@ def check(writer, reader):
     assert "Large, version 1" in call(reader, "GET", "/help-desk?laptop=kept&address=10.0.0.1&application=curl", admin)[1]
 
     # What's done through one copy holds on the other from the next request.
-    assert ask(lost)["version"] == 1
+    assert ask(reader, lost)["version"] == 1
     call(writer, "POST", "/api/devices/2/revoke", admin, status=204)
-    ask(lost, status=401)
+    ask(reader, lost, status=401)
     call(writer, "PUT", "/api/policies/1/draft", admin, {"revision": 2, "policy": {"default": "direct"}})
     call(writer, "POST", "/api/policies/1/versions", admin, {"revision": 3}, 201)
-    assert ask(kept) == {"policy_id": 1, "version": 2, "path": "direct", "matched": {"kind": "default"}}
+    assert ask(reader, kept) == {"policy_id": 1, "version": 2, "path": "direct", "matched": {"kind": "default"}}
 
-
-servers = []
-try:
-    for port in PORTS:
-        servers.append(start(port))
-        wait_until_ready(port)
-    check(*PORTS)
-finally:
-    for server in servers:
-        server.terminate()
-    for server in servers:
-        server.wait()
+# Nothing is in memory now, so version 1 is read back from the database.
+with two_servers() as ports:
+    for port in ports:
+        assert ask(port, kept)["version"] == 2
+        ask(port, lost, status=401)
+        for question, answer in zip(questions, answers):
+            assert ask(port, admin, *question, path="/api/policies/1/versions/1/lookup") == answer, question

@@ -1,0 +1,77 @@
+"""Helpers for the scripts that run two copies of the built server on one database."""
+import contextlib
+import json
+import os
+import subprocess
+import time
+import urllib.error
+import urllib.request
+
+PASSWORD = "the password of admin"
+PORTS = [int(os.environ["PORT"]), int(os.environ["PORT"]) + 1]
+
+
+def start(port):
+    settings = {
+        "PORT": str(port),
+        "ADMIN_EMAIL": "admin@example.com",
+        "ADMIN_PASSWORD": PASSWORD,
+        "SMTP": "log",
+        "MAIL_FROM": "portal@example.com",
+        "SITE_URL": f"http://127.0.0.1:{port}",
+    }
+    return subprocess.Popen([os.environ["PROGRAM"]], env=os.environ | settings)
+
+
+def wait_until_ready(port):
+    for _ in range(600):
+        try:
+            urllib.request.urlopen(f"http://127.0.0.1:{port}/healthz").close()
+            return
+        except OSError:
+            time.sleep(0.1)
+    raise TimeoutError("the server didn't start")
+
+
+@contextlib.contextmanager
+def two_servers():
+    """They're killed at the end, so they get no chance to save anything."""
+    servers = []
+    try:
+        for port in PORTS:
+            servers.append(start(port))
+            wait_until_ready(port)
+        yield PORTS
+    finally:
+        for server in servers:
+            server.kill()
+            server.wait()
+
+
+def compact(value):
+    return json.dumps(value, separators=(",", ":"))
+
+
+def call(port, method, path, headers, body=None, status=200):
+    data = None if body is None else compact(body).encode()
+    headers = headers | {"content-type": "application/json"}
+    request = urllib.request.Request(f"http://127.0.0.1:{port}{path}", data, headers, method=method)
+    try:
+        reply = urllib.request.urlopen(request, timeout=60)
+    except urllib.error.HTTPError as refusal:
+        reply = refusal
+    with reply:
+        text = reply.read().decode()
+    assert reply.status == status, (method, path, reply.status, text[:300])
+    return reply.headers, json.loads(text) if text.startswith("{") else text
+
+
+def sign_in(port):
+    credentials = {"email": "admin@example.com", "password": PASSWORD}
+    headers, _ = call(port, "POST", "/api/session", {}, credentials)
+    return {"cookie": headers["set-cookie"].split(";")[0]}
+
+
+def enroll(port, editor, name):
+    laptop = {"name": name, "policy_id": 1, "password": PASSWORD}
+    return {"authorization": "Bearer " + call(port, "POST", "/api/devices", editor, laptop, 201)[1]["key"]}
