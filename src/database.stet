@@ -68,5 +68,69 @@ pub Migrations is db.Schema {
         create unique index live_device_by_name on device (lower(name)) where revoked_at is null
         """,
     ),
+    // Together these say that a laptop has one key until it's revoked, and none ever after. A
+    // single `always` rule would read every laptop at each revocation, since no column ties the two
+    // tables. They read the library's st_key, so see `stet doc MIGRATIONS.library` if an upgrade
+    // changes that.
+    db_rules.on_insert(
+      "new_device_has_a_key",
+      "device",
+      """
+        exists (select 1 from st_key where holder = 'tenant:device:' || new.id)
+        """,
+    ).ignorable(),
+    db_rules.on_update(
+      "revoked_device_has_no_key",
+      "device",
+      """
+        new.revoked_at is null
+          or not exists (select 1 from st_key where holder = 'tenant:device:' || new.id)
+        """,
+    ).ignorable(),
+    db_rules.on_update(
+      "revocation_is_final",
+      "device",
+      """
+        new.id = old.id and (old.revoked_at is null or new.revoked_at = old.revoked_at)
+        """,
+    ).ignorable(),
+    db_rules.on_delete("device_is_never_deleted", "device", "false").ignorable(),
+    db_rules.on_insert(
+      "new_key_is_a_live_devices_only_one",
+      "st_key",
+      """
+        new.kind = 'device' and new.until is null
+          and (select count(*) from st_key where holder = new.holder) = 1
+          and exists (
+            select 1 from device where id = split_part(new.holder, ':', 3)::bigint
+              and 'tenant:device:' || id = new.holder and revoked_at is null)
+        """,
+    ).ignorable(),
+    db_rules.on_update(
+      "key_stays_with_its_device",
+      "st_key",
+      """
+        (new.kind, new.holder, new.sum, new.until)
+          is not distinct from (old.kind, old.holder, old.sum, old.until)
+        """,
+    ).ignorable(),
+    db_rules.on_delete(
+      "key_lasts_until_revocation",
+      "st_key",
+      """
+        not exists (
+          select 1 from device where id = split_part(old.holder, ':', 3)::bigint and revoked_at is null)
+        """,
+    ).ignorable(),
+    // Where a row and its key had already come apart, someone meant to revoke that laptop.
+    db.step(
+      "finish_revocations",
+      """
+        delete from st_key where not exists (
+          select 1 from device where 'tenant:device:' || device.id = holder and revoked_at is null);
+        update device set revoked_at = now() where revoked_at is null and not exists (
+          select 1 from st_key where holder = 'tenant:device:' || device.id)
+        """,
+    ).ignorable(),
   ]
 }

@@ -2,7 +2,8 @@ import tasks
 import server/scenarios { checkpoint, count_writes_containing }
 import server/test_db
 import ./scenes {
-  add_policy, all_tunneled, enroll_laptop, joined, office_policy, signed_in, with_server,
+  add_policy, agent_of, all_tunneled, enroll_laptop, expect_refused_by, joined, office_policy,
+  outcome_of, published, signed_in, with_server,
 }
 
 with scenarios
@@ -63,5 +64,58 @@ test "a laptop can be given another policy until it's revoked, which frees its n
     expect admin.put("{path}/policy", `{"policy_id":1}`).text_at("code") == "revoked"
     expect test_db.rows("select id from st_key").is_empty()
     expect enroll_laptop(admin, "ann", 1).status() == 201
+  })
+}
+
+fn key_for(device_id: Int, lasts: Duration? = none) -> sql.Statement {
+  """
+    insert into st_key (id, sum, holder, maker, scopes, name, made, until, kind)
+    select 'new', 'new', 'tenant:device:' || {device_id}, maker, '', name, made, made + {lasts}::interval, kind
+    from st_key limit 1
+    """
+}
+
+test "the database itself keeps a laptop's row and its key together, and a revocation final" {
+  with_server(() => {
+    admin = signed_in("admin")
+    id = published(admin, "Office", office_policy)
+    (kept, lost) =
+      (agent_of(enroll_laptop(admin, "kept", id)), agent_of(enroll_laptop(admin, "lost", id)))
+    expect admin.post("/api/devices/2/revoke", "").status() == 204
+
+    // Half of a revocation, or half of an enrollment.
+    mark_revoked: sql.Statement = "update device set revoked_at = now() where id = 1"
+    delete_key: sql.Statement = "delete from st_key where holder = 'tenant:device:1'"
+    add_row: sql.Statement =
+      "insert into device (id, name, policy_id, enrolled_by) select 3, 'cy', 1, id from st_member"
+    expect_refused_by("revoked_device_has_no_key", [mark_revoked])
+    expect_refused_by("key_lasts_until_revocation", [delete_key])
+    expect_refused_by("new_device_has_a_key", [add_row])
+    expect_refused_by("new_key_is_a_live_devices_only_one", [key_for(3)])
+
+    // Bringing a revoked laptop back, even with a key to match.
+    restore: sql.Statement = "update device set revoked_at = null"
+    expect_refused_by("revocation_is_final", [restore])
+    expect_refused_by("revocation_is_final", [restore, key_for(2)])
+    expect_refused_by("revocation_is_final", ["update device set id = 3 where id = 2"])
+    expect_refused_by("device_is_never_deleted", ["delete from device where id = 2"])
+    expect_refused_by("new_key_is_a_live_devices_only_one", [key_for(2)])
+
+    // A second key, or one that stops working or changes hands with no revocation.
+    expect_refused_by("new_key_is_a_live_devices_only_one", [key_for(1)])
+    expect_refused_by("new_key_is_a_live_devices_only_one", [add_row, key_for(3, lasts: 1h)])
+    expect_refused_by("key_stays_with_its_device", ["update st_key set holder = 'tenant:device:2'"])
+    expect_refused_by("key_stays_with_its_device", ["update st_key set sum = ''"])
+    expect_refused_by("key_stays_with_its_device", ["update st_key set until = now()"])
+
+    question = "lookup?address=10.0.0.1&application=curl"
+    expect kept.get("/api/{question}").status() == 200
+    expect admin.get("/api/devices/1/{question}").status() == 200
+    expect lost.get("/api/{question}").status() == 401
+    expect admin.get("/api/devices/2/{question}").text_at("code") == "revoked"
+
+    // An operator can still revoke a laptop by hand, by doing both halves.
+    expect outcome_of([mark_revoked, delete_key]) == "saved"
+    expect kept.get("/api/{question}").status() == 401
   })
 }

@@ -103,3 +103,17 @@ test "keys that the first release made still work, until they're revoked" {
     expect ask_with(ann_key).status() == 401 and ask_with(bo_key).status() == 200
   })
 }
+
+test "a laptop that was left half revoked is revoked by the upgrade, and no other" {
+  halves: [Sql; 2] = [
+    "update device set revoked_at = now() where id = 1",
+    "delete from st_key where holder = 'tenant:device:1'",
+  ]
+  with_old_database([stored_rows, halves[each(0, 1)]], () => {
+    (admin, question) = (signed_in("admin"), "lookup?address=10.0.0.1&application=curl")
+    expect ask_with(ann_key).status() == 401
+    expect admin.get("/api/devices/1/{question}").text_at("code") == "revoked"
+    expect ask_with(bo_key).status() == 200
+      and admin.get("/api/devices/2/{question}").status() == 200
+  })
+}

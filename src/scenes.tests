@@ -1,6 +1,7 @@
 // Helpers for the tests that run the real server beside an empty database, on a simulated network
 // and clock.
 import json
+import sql
 import server/db { Schema }
 import server/scenarios {
   Reply, TestClient, anonymous, as_user, becomes_true, checkpoint, last_as_reply,
@@ -21,6 +22,24 @@ pub fn settings() -> List<Text> {
 
 pub fn with_server(scene: fn()) {
   test_db.run(main.main, database.Migrations.steps, settings: settings(), scene)
+}
+
+// Sends statements straight to the database in one transaction, as an operator or a careless route
+// might. Returns why they were refused, or "saved".
+pub fn outcome_of(statements: [sql.Statement]) -> Text {
+  with db.Pool = db.new_pool(), db.Db = test_db.of_scene() {
+    db.transaction(tx => {
+      for statement in statements { tx.execute(statement) }
+    }) catch e {
+      return "{e.detail()}"
+    }
+  }
+
+  "saved"
+}
+
+pub fn expect_refused_by(rule: Str, statements: [sql.Statement]) {
+  expect outcome_of(statements).contains("the rule {rule}")
 }
 
 pub fn email_of(name: Str) -> Text { "{name}@example.com" }
