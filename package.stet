@@ -8,3 +8,6 @@ limits src/main.stet
   // One file says which rows and keys a caller can reach. Plain SQL could reach any.
   only src/access may use server/tables, server/api_keys_sql
   nobody may use db.unchecked
+
+  // One file writes drafts and versions, and it only stores a policy that's unambiguous.
+  only src/policy_rows may use src/access.policies_to_edit, src/access.versions_to_publish

@@ -5,11 +5,11 @@ import sql { Row }
 import server/db { Page, Tx }
 import server/http { Created }
 import server/owned
-import server/row
 import server/verbs { Verbs }
 import ./access { Editor, Member }
 import ./names { Name }
 import ./policy { Policy }
+import ./policy_rows { Saved }
 
 pub fn add_routes(edit router: http.Router<Text>) {
   router.read("GET /api/policies", list)
@@ -38,52 +38,15 @@ fn show_draft(member: Member, id: Int) -> Draft {
 }
 
 data NewPolicy is Json { name: Name, policy: Policy }
-data Saved is Json, Row { id: Int, revision: Int }
 
 fn add(editor: Editor, edit tx: Tx, new: NewPolicy) -> Created<Saved> {
-  Created(
-    tx.execute_one<Saved>("""
-      insert into {access.policies_to_edit(editor)} (name, draft)
-      values ({new.name}, {to_store(new.policy)})
-      on conflict do nothing returning id, revision
-      """)
-      else fail error.conflict("another policy has that name", code: "name_taken")
-  )
+  Created(policy_rows.add(editor, edit tx, new.name, policy_rows.check(new.policy)))
 }
 
 fn replace_draft(editor: Editor, edit tx: Tx, id: Int, draft: Draft) -> Saved {
-  check_revision(editor, edit tx, id, draft.revision)
-  row.required(tx.execute_one<Saved>("""
-    update {access.policies_to_edit(editor)}
-    set draft = {to_store(draft.policy)}, revision = revision + 1
-    where id = {id} returning id, revision
-    """))
+  policy_rows.replace_draft(editor, edit tx, id, draft.revision, policy_rows.check(draft.policy))
 }
 
 pub fn check_exists(member: Member, edit tx: Tx, id: Int) {
   _ = error.found(tx.find<Summary>(access.policies(member), id))
-}
-
-data Revision is Row { id: Int, revision: Int }
-
-// Locks the draft, and fails unless it's still the one that the editor saw.
-pub fn check_revision(editor: Editor, edit tx: Tx, id: Int, seen: Int) {
-  stored = error.found(tx.find_for_update<Revision>(access.policies_to_edit(editor), id))
-  if stored.revision != seen {
-    fail error.conflict("the draft is now at revision {stored.revision}", code: "stale_revision")
-  }
-}
-
-fn to_store(policy: Policy) -> json.AsText<Policy> {
-  match policy.find_conflict() {
-    none => json.AsText(policy)
-    some(:rule(at)) => fail error.with_field(
-      error.bad_request("its prefix is also marked include", code: "ambiguous"),
-      "policy.rules[{at}]",
-    )
-    some(:override(at)) => fail error.with_field(
-      error.bad_request("its application is also sent through the tunnel", code: "ambiguous"),
-      "policy.overrides[{at}]",
-    )
-  }
 }

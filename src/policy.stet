@@ -123,7 +123,7 @@ spec fn Policy.is_unambiguous(self) -> Bool {
     }
 }
 
-pub fn Policy.find_conflict(self) -> Conflict? {
+fn Policy.find_conflict(self) -> Conflict? {
   claim (result is none) == @is_unambiguous()
 
   included = Set.of(@rules.filter(rule => rule.action == :include).map(rule => rule.prefix))
@@ -143,16 +143,29 @@ pub fn Policy.find_conflict(self) -> Conflict? {
   none
 }
 
+// Only one of these can be saved or published, so a route can't leave out the check.
+pub type Unambiguous { pub readonly policy: Policy }
+  claim @policy.is_unambiguous()
+
+pub fn Unambiguous.check(take policy: Policy) -> Unambiguous {
+  claim succeeds == (old policy).is_unambiguous()
+  claim if succeeds { result.policy == old policy }
+
+  if policy.find_conflict() is some(conflict) { fail conflict }
+  Unambiguous { policy }
+}
+
 // The harm: an editor who only sorts a policy's lines must not move anyone's traffic.
 pub proof fn order_never_changes_a_path(
-  a: Policy,
-  b: Policy,
+  saved: Unambiguous,
+  sorted: Policy,
   address: Address,
   application: Application,
 ) {
-  require a.is_unambiguous(), a.default == b.default
-  require every rule in a.rules { b.rules.has(rule) }, every rule in b.rules { a.rules.has(rule) }
-  require every override in a.overrides { b.overrides.has(override) },
-    every override in b.overrides { a.overrides.has(override) }
-  claim a.decide(address, application).path == b.decide(address, application).path
+  require saved.policy.default == sorted.default
+  require every rule in saved.policy.rules { sorted.rules.has(rule) },
+    every rule in sorted.rules { saved.policy.rules.has(rule) }
+  require every override in saved.policy.overrides { sorted.overrides.has(override) },
+    every override in sorted.overrides { saved.policy.overrides.has(override) }
+  claim saved.policy.decide(address, application).path == sorted.decide(address, application).path
 }

@@ -9,6 +9,7 @@ import server/verbs { Verbs }
 import ./access { Editor, Member }
 import ./policies
 import ./policy { Policy }
+import ./policy_rows { Published }
 
 pub fn add_routes(edit router: http.Router<Text>) {
   router.change("POST /api/policies/:id/versions", publish)
@@ -17,25 +18,9 @@ pub fn add_routes(edit router: http.Router<Text>) {
 }
 
 data Reviewed is Json { revision: Int }
-data Published is Json, Row { number: Int }
 
-// The draft's lock makes publishers take turns, so the numbers have no gaps.
 fn publish(editor: Editor, edit tx: Tx, id: Int, reviewed: Reviewed) -> Created<Published> {
-  policies.check_revision(editor, edit tx, id, reviewed.revision)
-  versions = access.versions_to_publish(editor)
-  Created(
-    tx.execute_one<Published>("""
-      insert into {versions} (policy_id, number, revision, content, published_by)
-      values (
-        {id},
-        (select coalesce(max(number), 0) + 1 from {versions} earlier where earlier.policy_id = {id}),
-        {reviewed.revision},
-        (select policy.draft from {access.policies(editor.caller)} where policy.id = {id}),
-        {editor.caller.id})
-      on conflict (policy_id, revision) do nothing returning number
-      """)
-      else fail error.conflict("that revision is already published", code: "already_published")
-  )
+  Created(policy_rows.publish(editor, edit tx, id, reviewed.revision))
 }
 
 data Summary is Json, Row { number: Int, revision: Int, published_by: Text, published_at: Moment }

@@ -86,3 +86,27 @@ test "the database itself refuses to change or delete a version" {
     expect admin.get("/api/policies/{id}/versions/1").json_at("policy") == office_policy
   })
 }
+
+test "a draft that another program wrote is checked before it's published for good" {
+  with_server(() => {
+    admin = signed_in("admin")
+    id = add_policy(admin, "Office", office_policy).int_at("id")
+    write_by_hand(
+      `{"default":"direct","rules":[{"prefix":"10.0.0.0/8","action":"include"},{"prefix":"10.0.0.0/8","action":"direct"}]}`
+    )
+    expect publish_draft(admin, id, 2).text_at("code") == "ambiguous"
+    write_by_hand(`{"default":"direct","rules":[{"prefix":"10.0.0.0/33","action":"include"}]}`)
+    expect publish_draft(admin, id, 3).status() == 500
+
+    write_by_hand(`{"default":"direct","rules":[{"prefix":"10.1.2.3/8","action":"include"}]}`)
+    expect publish_draft(admin, id, 4).int_at("number") == 1
+    expect test_db.rows("select content->'rules'->0->>'prefix' from policy_version")
+      == [["10.0.0.0/8"]]
+  })
+}
+
+fn write_by_hand(draft: Str) {
+  outcome =
+    scenes.outcome_of(["update policy set draft = {draft}::text::jsonb, revision = revision + 1"])
+  expect outcome == "saved"
+}

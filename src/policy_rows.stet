@@ -1,0 +1,87 @@
+// Every statement that writes a draft or a version. package.stet keeps other modules from writing
+// those tables, so whatever is stored is unambiguous, and no editor replaces or publishes a draft
+// that they haven't seen.
+import error
+import json { Json }
+import sql { Row }
+import server/db { Tx }
+import server/row
+import ./access { Editor }
+import ./names { Name }
+import ./policy { Conflict, Policy, Unambiguous }
+
+// Fails with the place of the fault, for the editor who sent the policy.
+pub fn check(take policy: Policy) -> Unambiguous {
+  Unambiguous.check(policy) catch conflict {
+    fail match conflict {
+      :rule(at) => error.with_field(
+        error.bad_request("its prefix is also marked include", code: "ambiguous"),
+        "policy.rules[{at}]",
+      )
+      :override(at) => error.with_field(
+        error.bad_request("its application is also sent through the tunnel", code: "ambiguous"),
+        "policy.overrides[{at}]",
+      )
+    }
+  }
+}
+
+fn as_column(checked: Unambiguous) -> json.AsText<Policy> { json.AsText(checked.policy) }
+
+pub data Saved { id: Int, revision: Int }
+pub Saved is Json, Row
+
+pub fn add(editor: Editor, edit tx: Tx, name: Name, draft: Unambiguous) -> Saved {
+  tx.execute_one<Saved>("""
+    insert into {access.policies_to_edit(editor)} (name, draft) values ({name}, {as_column(draft)})
+    on conflict do nothing returning id, revision
+    """)
+    else fail error.conflict("another policy has that name", code: "name_taken")
+}
+
+pub fn replace_draft(editor: Editor, edit tx: Tx, id: Int, seen: Int, draft: Unambiguous) -> Saved {
+  check_revision(editor, edit tx, id, seen)
+  row.required(tx.execute_one<Saved>("""
+    update {access.policies_to_edit(editor)}
+    set draft = {as_column(draft)}, revision = revision + 1
+    where id = {id} returning id, revision
+    """))
+}
+
+pub data Published { number: Int }
+pub Published is Json, Row
+
+// The draft's lock makes publishers take turns, so the numbers have no gaps.
+pub fn publish(editor: Editor, edit tx: Tx, id: Int, seen: Int) -> Published {
+  check_revision(editor, edit tx, id, seen)
+
+  // A version can never be mended, so it isn't taken on trust that this program wrote the draft.
+  draft = row.required(
+    tx.one<json.AsText<Policy>>(
+      "select draft from {access.policies(editor.caller)} where id = {id}"
+    )
+  )
+  content = check(draft.value)
+  versions = access.versions_to_publish(editor)
+  tx.execute_one<Published>("""
+    insert into {versions} (policy_id, number, revision, content, published_by)
+    values (
+      {id},
+      (select coalesce(max(number), 0) + 1 from {versions} earlier where earlier.policy_id = {id}),
+      {seen},
+      {as_column(content)},
+      {editor.caller.id})
+    on conflict (policy_id, revision) do nothing returning number
+    """)
+    else fail error.conflict("that revision is already published", code: "already_published")
+}
+
+data Revision is Row { id: Int, revision: Int }
+
+// Locks the draft, and fails unless it's still the one that the editor saw.
+fn check_revision(editor: Editor, edit tx: Tx, id: Int, seen: Int) {
+  stored = error.found(tx.find_for_update<Revision>(access.policies_to_edit(editor), id))
+  if stored.revision != seen {
+    fail error.conflict("the draft is now at revision {stored.revision}", code: "stale_revision")
+  }
+}
