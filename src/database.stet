@@ -132,5 +132,22 @@ pub Migrations is db.Schema {
           select 1 from st_key where holder = 'tenant:device:' || device.id)
         """,
     ).ignorable(),
+    // An editor knows a draft by its revision, so one revision never stands for two drafts.
+    db_rules.on_update(
+      "each_edit_raises_the_revision",
+      "policy",
+      """
+        new.id = old.id
+          and (new.revision > old.revision or (new.revision, new.draft) = (old.revision, old.draft))
+        """,
+    ).ignorable(),
+    db_rules.on_delete("policy_is_never_deleted", "policy", "false").ignorable(),
+    db_rules.on_insert(
+      "version_is_of_the_latest_draft",
+      "policy_version",
+      """
+        new.revision = (select revision from policy where id = new.policy_id)
+        """,
+    ).ignorable(),
   ]
 }

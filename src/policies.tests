@@ -2,7 +2,8 @@ import tasks
 import server/scenarios
 import server/test_db
 import ./scenes {
-  add_policy, all_tunneled, joined, office_policy, save_draft, signed_in, with_server,
+  add_policy, all_tunneled, expect_refused_by, joined, office_policy, save_draft, signed_in,
+  with_server,
 }
 
 with scenarios
@@ -80,5 +81,26 @@ test "when two editors save over one revision, one is saved and the other is tol
     expect statuses.sorted() == [200, 409]
     winner = statuses.find(200) else panic("one was saved")
     expect admin.get("/api/policies/{id}/draft").json_at("policy") == policies[winner]
+  })
+}
+
+test "the database itself refuses an edit that an editor couldn't notice" {
+  with_server(() => {
+    admin = signed_in("admin")
+    id = add_policy(admin, "Office", all_tunneled).int_at("id")
+    _ = save_draft(admin, id, 1, office_policy)
+    expect_refused_by("each_edit_raises_the_revision", ["update policy set draft = '\{}'"])
+    expect_refused_by("each_edit_raises_the_revision", ["update policy set revision = 1"])
+    expect_refused_by("each_edit_raises_the_revision", ["update policy set id = 2"])
+    expect_refused_by("policy_is_never_deleted", ["delete from policy"])
+    expect_refused_by("version_is_of_the_latest_draft", [
+      """
+        insert into policy_version (policy_id, number, revision, content, published_by)
+        select policy.id, 1, 1, draft, st_member.id from policy, st_member
+        """,
+    ])
+
+    expect scenes.outcome_of(["update policy set name = 'Head office'"]) == "saved"
+    expect scenes.publish_draft(admin, id, 2).status() == 201
   })
 }

@@ -76,11 +76,12 @@ test "the database itself refuses to change or delete a version" {
     id = add_policy(admin, "Office", office_policy).int_at("id")
     _ = publish_draft(admin, id, 1)
     with db.Pool = db.new_pool(), db.Db = test_db.of_scene() {
-      expect db.execute("update policy set draft = '\{}'") == 1
+      expect db.execute("update policy set draft = '\{}', revision = 2") == 1
       expect db.execute("update policy_version set content = '\{}'") fails error.Error { .. }
       expect db.execute("update policy_version set number = 2") fails error.Error { .. }
       expect db.execute("delete from policy_version") fails error.Error { .. }
       expect db.execute("delete from policy") fails error.Error { .. }
+      expect db.execute("truncate policy_version") fails error.Error { .. }
     }
 
     expect admin.get("/api/policies/{id}/versions/1").json_at("policy") == office_policy
