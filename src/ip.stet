@@ -53,9 +53,11 @@ fn leading_bits(bits: U128, length: Length) -> U128 {
 pub fn Prefix.of_address(address: Address, length: Length) -> Prefix? {
   claim (result is none) == (length > address.family.width)
   claim if result is some(prefix) { prefix.length == length and prefix.covers(address) }
+  claim if result is some(prefix) and is_zero_from(address.bits, length) { prefix.first == address }
 
   if length > address.family.width { return none }
   first = Address { family: address.family, bits: leading_bits(address.bits, length) }
+  proof alike_and_zero_are_equal(first.bits, address.bits, length)
   Prefix { first, length }
 }
 
@@ -71,8 +73,34 @@ pub fn Prefix.covers(self, address: Address) -> Bool {
 pub Address is Equal
 pub Prefix is Equal
 
+// ## Text
+// A policy is stored with its prefixes as text, so each has to read back as what was printed.
+
+// Whether this is the address that std holds as `written`.
+spec fn Address.is_same_as(self, written: addr.Addr) -> Bool {
+  match written {
+    :v4(number) => @family == :ipv4 and @bits.high == Int(number) * 0x1_0000_0000 and @bits.low == 0
+    :v6(high, low) => @family == :ipv6 and @bits.high == high and @bits.low == low
+  }
+}
+
+spec fn Address.as_std(self) -> addr.Addr {
+  claim @is_same_as(result) by { zero_past_ipv4(@bits) }
+
+  match @family {
+    :ipv4 => :v4(u32(@bits.high >> 32))
+    :ipv6 => :v6(@bits.high, @bits.low)
+  }
+}
+
+proof fn zero_past_ipv4(bits: U128) {
+  claim if is_zero_from(bits, 32) { bits.low == 0 and (bits.high & 0xffff_ffff) == 0 } by bits
+}
+
 pub Address is Shown {
   fn text(self) -> Text {
+    claim result == addr.text_of(@as_std())
+
     written: addr.Addr = match @family {
       :ipv4 => :v4(u32(@bits.high >> 32))
       :ipv6 => :v6(@bits.high, @bits.low)
@@ -86,6 +114,11 @@ pub Address is FromText {
   misfit = "must be an IPv4 or IPv6 address"
 
   fn read(text: Str) -> Address? {
+    claim match addr.parse_spec(text) {
+      some(written) => result is some(address) and address.is_same_as(written)
+      none => result is none
+    }
+
     match try addr.parse(text) {
       :v4(number) => Address { family: :ipv4, bits: U128 { high: u64(number) << 32 } }
       :v6(high, low) => Address { family: :ipv6, bits: U128 { high, low } }
@@ -94,16 +127,58 @@ pub Address is FromText {
 }
 
 pub Prefix is Shown {
-  fn text(self) -> Text { "{@first}/{@length}" }
+  fn text(self) -> Text {
+    claim result == @printed()
+
+    "{@first}/{@length}"
+  }
 }
 
 pub Prefix is FromText {
   misfit = "must be a prefix, such as 10.0.0.0/8 or 2001:db8::/32"
 
+  spec fn printed(self) -> List<u8> {
+    claim is_utf8(result) by {
+      addr.text_round_trip(@first.as_std())
+      addr.address_characters(addr.text_of(@first.as_std()), @first.as_std())
+      number_reads_back(@length, 0)
+      utf8_ascii(result)
+    }
+
+    addr.text_of(@first.as_std()) + "/" + decimal(@length)
+  }
+
   // Bits past the length are cleared, so 10.1.2.3/8 is read as 10.0.0.0/8.
   fn read(text: Str) -> Prefix? {
+    claim every prefix: Prefix {
+      if text == prefix.printed() { result == prefix }
+    } by {
+      printed_parts(prefix)
+    }
+
+    // The harm: a prefix is never read as one of another length, or as one that misses its address.
+    claim if result is some(prefix) {
+      text.cut('/').1 is some(digits)
+        and prefix.length == value_of_digits(digits, 10)
+        and Address.read(text.cut('/').0) is some(written)
+        and prefix.covers(written)
+    }
+
     (address, digits) = text.cut('/')
     length = try Length.of(try (try digits).to_u64())
     Prefix.of_address(try Address.read(address), length)
   }
+}
+
+proof fn printed_parts(prefix: Prefix) {
+  claim addr.parse_spec(prefix.printed().cut('/').0) == some(prefix.first.as_std())
+  claim prefix.printed().cut('/').1 is some(digits)
+    and digits.size > 0
+    and (every c in digits { digit_of(c) < 10 })
+    and value_of_digits(digits, 10) == prefix.length
+
+  addr.text_round_trip(prefix.first.as_std())
+  cut_join(addr.text_of(prefix.first.as_std()), '/', decimal(prefix.length))
+  decimal_back(prefix.length)
+  number_reads_back(prefix.length, 0)
 }

@@ -60,12 +60,18 @@ pub fn Policy.decide(self, address: Address, application: Application) -> Decisi
   }
 
   // Otherwise an exclusion that covers the address sends it straight out, however short it is.
+  // The longest of them is the one that's shown.
   claim if not @has_override(application) and @excludes(address) {
     result.matched is :rule(found)
       and @rules.has(found)
       and found.action == :exclude
       and found.prefix.covers(address)
       and result.path == :direct
+      and every rule in @rules {
+        if rule.action == :exclude and rule.prefix.covers(address) {
+          rule.prefix.length <= found.prefix.length
+        }
+      }
   }
 
   // Otherwise the longest prefix that covers it decides, or the default if there's none.
@@ -168,4 +174,9 @@ pub proof fn order_never_changes_a_path(
   require every override in saved.policy.overrides { sorted.overrides.has(override) },
     every override in sorted.overrides { saved.policy.overrides.has(override) }
   claim saved.policy.decide(address, application).path == sorted.decide(address, application).path
+}
+
+// The database holds a policy as this JSON, so a version answers as the policy that was published.
+pub proof fn a_policy_reads_back(policy: Policy) {
+  claim json.decode_saved<Policy>(json.encode(policy)) == policy
 }

@@ -1,6 +1,7 @@
 import tasks
 import server/scenarios
 import server/test_db
+import ./policy { Unambiguous }
 import ./scenes {
   add_policy, all_tunneled, joined, office_policy, publish_draft, save_draft, signed_in,
   with_server,
@@ -110,4 +111,21 @@ fn write_by_hand(draft: Str) {
   outcome =
     scenes.outcome_of(["update policy set draft = {draft}::text::jsonb, revision = revision + 1"])
   expect outcome == "saved"
+}
+
+// The proof that a policy reads back stops at its JSON, which Postgres then rewrites as jsonb.
+test "any policy comes back from the database as it was sent" (policy: Policy) {
+  with_server(() => {
+    (admin, sent) = (signed_in("admin"), json.encode(policy))
+    added = add_policy(admin, "Any", sent)
+    _ = Unambiguous.check(policy) catch _ {
+      expect added.text_at("code") == "ambiguous"
+      return
+    }
+
+    expect publish_draft(admin, added.int_at("id"), 1).status() == 201
+    for path in ["draft", "versions/1"] {
+      expect json.decode<Policy>(admin.get("/api/policies/1/{path}").json_at("policy")) == policy
+    }
+  })
 }
