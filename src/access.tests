@@ -12,7 +12,8 @@ fn set_up_team(name: Str) -> Customer {
   admin = signed_in("admin")
   (editor, help_desk) = (joined("{name}.editor", "editor"), joined("{name}.help", "help_desk"))
 
-  policy_id = published(editor, "{name}'s policy", office_policy)
+  // A page would escape an apostrophe, and a leak of this name there wouldn't be recognized.
+  policy_id = published(editor, "{name} policy", office_policy)
   _ = save_draft(editor, policy_id, 1, all_tunneled)
   enrollment = enroll_laptop(editor, name, policy_id)
   agent = agent_of(enrollment)
@@ -20,7 +21,7 @@ fn set_up_team(name: Str) -> Customer {
   _ = agent.get("/api/lookup?{question}")
   _ = editor.get("/api/devices/{enrollment.int_at("id")}/lookup?{question}")
   _ = editor.get("/api/policies/{policy_id}/versions/1/lookup?{question}")
-  expect admin.get("/help-desk?laptop={name}&{question}").status() == 200
+  expect help_desk.get("/help-desk?laptop={name}&{question}").status() == 200
 
   code = scenes.code_mailed_to(name, () => { _ = scenes.send_invitation(admin, name, "help_desk") })
   _ = scenarios.anonymous().post("/choose-password", "code={code}&password=a+new+password", :form)
@@ -38,6 +39,7 @@ fn set_up_team(name: Str) -> Customer {
       ([help_desk, agent], "select * from policy"),
       ([help_desk, agent], "select * from policy_version"),
       ([help_desk, agent], "select * from device"),
+      ([help_desk, agent], "select id, sum::text, holder from st_key"),
     ],
     never_sees: [([agent], "select name from policy"), ([agent], "select name from st_member")],
   }

@@ -3,7 +3,7 @@ import error
 import markup
 import sql { Row }
 import server/db
-import server/http { Response }
+import server/http { Request, Response }
 import server/row
 import server/verbs { Verbs }
 import ../access { Member }
@@ -18,11 +18,18 @@ pub fn add_routes(edit router: http.Router<Text>) {
   router.read("GET /help-desk", show)
 }
 
-// These are plain text, so that a mistake can be shown beside what was typed.
-data Typed is http.Query { laptop: Text = "", address: Text = "", application: Text = "" }
+// A question needs all three. They're plain text, so that a mistake can be shown beside what was
+// typed.
+data Typed is http.Query { laptop: Text, address: Text, application: Text }
 
-fn show(member: Member, typed: Typed) -> Response {
-  if typed == Typed {} { return respond(200, typed, "") }
+const blank = Typed { laptop: "", address: "", application: "" }
+
+fn show(member: Member, request: Request, query: http.Later<Typed>) -> Response {
+  if request.target() == request.path { return respond(200, blank, "") }
+  typed = query.read() catch e {
+    return respond(e.status, blank, layout.alert(e.public_message()))
+  }
+
   outcome = look_up(member, typed) catch e {
     if e.status >= 500 { fail e }
     return respond(e.status, typed, layout.alert(e.public_message()))

@@ -44,6 +44,24 @@ test "a stranger is sent to sign in, and then reaches the form" {
   })
 }
 
+test "a laptop's key and a colleague who has left get no answer from the page" {
+  with_server(() => {
+    (admin, hal) = (signed_in("admin"), joined("hal", "help_desk"))
+    agent = scenes.agent_of(enroll_laptop(admin, "ann", published(admin, "Office", office_policy)))
+    expect ask(hal, "ann").status() == 200
+    hal_id = admin.get("/api/members").text_at("items.1.id")
+    expect admin.post("/api/members/{hal_id}/disable", "").status() == 204
+
+    for outsider in [agent, hal, anonymous()] {
+      for laptop in ["ann", "nobody"] {
+        reply = ask(outsider, laptop)
+        expect reply.status() == 303 and reply.header("location") == "/sign-in"
+        expect not reply.contains("Office")
+      }
+    }
+  })
+}
+
 test "the page says why there's no answer, and keeps what was typed" {
   with_server(() => {
     admin = signed_in("admin")
@@ -55,6 +73,8 @@ test "the page says why there's no answer, and keeps what was typed" {
     mistyped = ask(admin, "lost", "10.0.0")
     expect mistyped.status() == 400 and mistyped.body.contains(`value="10.0.0"`)
     expect ask(admin, "lost", application: "").status() == 400
+    incomplete = admin.get("/help-desk?laptop=lost&application=curl")
+    expect incomplete.status() == 400 and incomplete.body.contains("role='alert'")
     expect ask(admin, "nobody").status() == 404 and ask(admin, "%00").status() == 404
     expect ask(admin, "new").contains("no published version")
     expect ask(admin, "lost").contains("was revoked")
