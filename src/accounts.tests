@@ -1,7 +1,6 @@
-import tasks
 import server/scenarios { checkpoint, consistently, kill, move_clock, start }
 import ./scenes {
-  use_code, code_mailed_to, password_of, ask_for_link, signed_in, try_sign_in, with_server,
+  use_code, code_mailed_to, password_of, ask_for_link, race, signed_in, try_sign_in, with_server,
 }
 
 with scenarios
@@ -45,10 +44,7 @@ test "a mailed link replaces a forgotten password, once, and ends the old sessio
 test "when three people use one link at once, only one sets the password" {
   with_server(() => {
     code = forgot_password()
-    statuses = simulate(only: [], () => {
-      tasks.map_index(3, i => use_code(code, "the password of racer {i}").status())
-    })
-
+    statuses = race(3, i => use_code(code, "the password of racer {i}").status())
     expect statuses.sorted() == [204, 403, 403]
     for i, status in statuses {
       expect (try_sign_in("admin", "the password of racer {i}").status() == 200) == (status == 204)

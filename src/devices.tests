@@ -1,9 +1,8 @@
-import tasks
 import server/scenarios { checkpoint, count_writes_containing }
 import server/test_db
 import ./scenes {
   add_policy, agent_of, all_tunneled, enroll_laptop, expect_refused_by, joined, office_policy,
-  outcome_of, published, signed_in, with_server,
+  outcome_of, published, race, signed_in, with_server,
 }
 
 with scenarios
@@ -40,10 +39,7 @@ test "of two laptops enrolled under one name at once, only one gets a key" {
   with_server(() => {
     (admin, spellings) = (signed_in("admin"), ["ann", "ANN"])
     policy_id = add_policy(admin, "Office", office_policy).int_at("id")
-    statuses = simulate(
-      only: [],
-      () => tasks.map_index(2, i => enroll_laptop(admin, spellings[i], policy_id).status()),
-    )
+    statuses = race(2, i => enroll_laptop(admin, spellings[i], policy_id).status())
     expect statuses.sorted() == [201, 409]
     expect test_db.rows("select id from st_key").size == 1
   })

@@ -1,8 +1,7 @@
-import tasks
 import server/scenarios { Reply, TestClient, anonymous, kill, set_peer, start }
 import ./scenes {
   add_policy, agent_of, all_tunneled, enroll_laptop, joined, office_policy, password_of,
-  publish_draft, published, save_draft, signed_in, try_sign_in, with_server,
+  publish_draft, published, race, save_draft, signed_in, try_sign_in, with_server,
 }
 
 with scenarios
@@ -81,13 +80,13 @@ test "a laptop that's reassigned while it asks gets one policy's answer or the o
     admin = signed_in("admin")
     agent = agent_of(enroll_laptop(admin, "ann", published(admin, "Home", `{"default":"direct"}`)))
     _ = published(admin, "Travel", all_tunneled)
-    replies = simulate(only: [], () => tasks.map_index(4, i => {
+    replies = race(4, i => {
       if i == 0 {
         expect admin.put("/api/devices/1/policy", `{"policy_id":2}`).status() == 204
       }
 
       ask(agent)
-    }))
+    })
 
     expect replies[0].int_at("policy_id") == 2
     for reply in replies {
@@ -102,13 +101,13 @@ test "revoking a laptop cuts off that one alone, while all of them keep asking" 
     admin = signed_in("admin")
     id = published(admin, "Office", office_policy)
     agents = ["ann", "bo", "cy"].map(name => agent_of(enroll_laptop(admin, name, id)))
-    statuses = simulate(only: [], () => tasks.map_index(3, i => {
+    statuses = race(3, i => {
       if i == 1 {
         expect admin.post("/api/devices/2/revoke", "").status() == 204
       }
 
       ask(agents[i]).status()
-    }))
+    })
 
     expect statuses == [200, 401, 200]
     expect admin.get("/api/devices/2/lookup?address=::1&application=curl").text_at("code")
@@ -116,6 +115,28 @@ test "revoking a laptop cuts off that one alone, while all of them keep asking" 
     replacement = agent_of(enroll_laptop(admin, "bo", id))
     expect ask(replacement).status() == 200
     expect agents.map(agent => ask(agent).status()) == [200, 401, 200]
+  })
+}
+
+test "a laptop that's revoked twice while it's reassigned and asks for the first time stays cut off" {
+  with_server(() => {
+    admin = signed_in("admin")
+    agent = agent_of(enroll_laptop(admin, "ann", published(admin, "Office", office_policy)))
+    _ = published(admin, "Travel", all_tunneled)
+
+    // A key's first use writes to its row, which the revocations delete.
+    statuses = race(4, i => match i {
+      0 => ask(agent).status()
+      1 => admin.put("/api/devices/1/policy", `{"policy_id":2}`).status()
+      else => admin.post("/api/devices/1/revoke", "").status()
+    })
+
+    expect statuses[0] is 200 | 401 and statuses[2] == 204 and statuses[3] == 204
+    policy_id = admin.get("/api/devices").int_at("items.0.policy_id")
+    expect statuses[1] == if policy_id == 2 { 204 } else { 409 }
+    expect ask(agent).status() == 401
+    expect admin.get("/api/devices/1/lookup?address=::1&application=curl").text_at("code")
+      == "revoked"
   })
 }
 

@@ -1,8 +1,7 @@
-import tasks
 import server/scenarios
 import server/test_db
 import ./scenes {
-  add_policy, all_tunneled, expect_refused_by, joined, office_policy, save_draft, signed_in,
+  add_policy, all_tunneled, expect_refused_by, joined, office_policy, race, save_draft, signed_in,
   with_server,
 }
 
@@ -74,10 +73,7 @@ test "when two editors save over one revision, one is saved and the other is tol
   with_server(() => {
     (admin, policies) = (signed_in("admin"), [office_policy, all_tunneled])
     id = add_policy(admin, "Office", `{"default":"direct"}`).int_at("id")
-    statuses = simulate(
-      only: [],
-      () => tasks.map_index(2, i => save_draft(admin, id, 1, policies[i]).status()),
-    )
+    statuses = race(2, i => save_draft(admin, id, 1, policies[i]).status())
     expect statuses.sorted() == [200, 409]
     winner = statuses.find(200) else panic("one was saved")
     expect admin.get("/api/policies/{id}/draft").json_at("policy") == policies[winner]

@@ -2,6 +2,7 @@
 // and clock.
 import json
 import sql
+import tasks
 import server/db { Schema }
 import server/scenarios {
   Reply, TestClient, anonymous, as_user, becomes_true, checkpoint, last_as_reply,
@@ -40,6 +41,21 @@ pub fn outcome_of(statements: [sql.Statement]) -> Text {
 
 pub fn expect_refused_by(rule: Str, statements: [sql.Statement]) {
   expect outcome_of(statements).contains("the rule {rule}")
+}
+
+// Makes the calls at once, and returns their results. A scene is too long for `simulate` to try
+// more than about 15 orders, so it does that for each of several head starts, in both directions.
+// The database is slowed so that these land between one request's statements.
+pub fn race<T: Copy + Owned>(callers: Int, call: concurrent fn(Int) -> T) -> List<T> {
+  (head_start, is_reversed) = (each(0ms, 5ms, 15ms, 30ms, 60ms), each(false, true))
+  scenarios.set_peer("sql", :slow(10ms))
+  results = simulate(only: [], () => tasks.map_index(callers, i => {
+    scenarios.wait(head_start * if is_reversed { callers - 1 - i } else { i })
+    call(i)
+  }))
+
+  scenarios.set_peer("sql", :ok)
+  results
 }
 
 pub fn email_of(name: Str) -> Text { "{name}@example.com" }

@@ -1,9 +1,8 @@
-import tasks
 import server/scenarios
 import server/test_db
 import ./policy { Unambiguous }
 import ./scenes {
-  add_policy, all_tunneled, joined, office_policy, publish_draft, save_draft, signed_in,
+  add_policy, all_tunneled, joined, office_policy, publish_draft, race, save_draft, signed_in,
   with_server,
 }
 
@@ -44,13 +43,13 @@ test "when two editors publish while a third saves, at most the draft that they 
   with_server(() => {
     admin = signed_in("admin")
     id = add_policy(admin, "Office", office_policy).int_at("id")
-    statuses = simulate(only: [], () => tasks.map_index(3, i => {
+    statuses = race(3, i => {
       if i < 2 {
         publish_draft(admin, id, 1).status()
       } else {
         save_draft(admin, id, 1, all_tunneled).status()
       }
-    }))
+    })
 
     published = admin.get("/api/policies/{id}/versions").int_at("items.size")
     expect statuses.sorted() == if published == 1 { [200, 201, 409] } else { [200, 409, 409] }
