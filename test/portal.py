@@ -2,6 +2,7 @@
 import contextlib
 import json
 import os
+import pathlib
 import subprocess
 import time
 import urllib.error
@@ -20,7 +21,8 @@ def start(port):
         "MAIL_FROM": "portal@example.com",
         "SITE_URL": f"http://127.0.0.1:{port}",
     }
-    return subprocess.Popen([os.environ["PROGRAM"]], env=os.environ | settings)
+    with open(f"{port}.log", "w") as log:  # Mail is printed here too.
+        return subprocess.Popen([os.environ["PROGRAM"]], env=os.environ | settings, stdout=log, stderr=log)
 
 
 def wait_until_ready(port):
@@ -42,6 +44,10 @@ def two_servers():
             servers.append(start(port))
             wait_until_ready(port)
         yield PORTS
+    except Exception:
+        for port in PORTS[: len(servers)]:
+            print(pathlib.Path(f"{port}.log").read_text()[-2000:])
+        raise
     finally:
         for server in servers:
             server.kill()
@@ -52,7 +58,7 @@ def compact(value):
     return json.dumps(value, separators=(",", ":"))
 
 
-def call(port, method, path, headers, body=None, status=200):
+def send(port, method, path, headers, body=None):
     data = None if body is None else compact(body).encode()
     headers = headers | {"content-type": "application/json"}
     request = urllib.request.Request(f"http://127.0.0.1:{port}{path}", data, headers, method=method)
@@ -61,7 +67,11 @@ def call(port, method, path, headers, body=None, status=200):
     except urllib.error.HTTPError as refusal:
         reply = refusal
     with reply:
-        text = reply.read().decode()
+        return reply, reply.read().decode()
+
+
+def call(port, method, path, headers, body=None, status=200):
+    reply, text = send(port, method, path, headers, body)
     assert reply.status == status, (method, path, reply.status, text[:300])
     return reply.headers, json.loads(text) if text.startswith("{") else text
 

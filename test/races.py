@@ -1,0 +1,93 @@
+#!/usr/bin/env python3
+"""Races requests through two copies of the built server, on real threads and one real database."""
+import concurrent.futures
+import pathlib
+import re
+import threading
+import time
+
+from portal import PORTS, call, enroll, send, sign_in, two_servers
+
+RACERS = 4
+QUESTION = "lookup?address=10.0.0.1&application=curl"
+
+
+def race(request):
+    """Sends request(i) for each racer at the same moment, half to each server. Returns the statuses."""
+    barrier = threading.Barrier(RACERS)
+
+    def run(i):
+        barrier.wait()
+        return send(PORTS[i % 2], *request(i))[0].status
+
+    with concurrent.futures.ThreadPoolExecutor(RACERS) as pool:
+        return list(pool.map(run, range(RACERS)))
+
+
+def policy_by(racer, revision):
+    return {"default": "direct", "rules": [], "overrides": [{"application": f"{racer}-{revision}", "path": "tunnel"}]}
+
+
+def race_on_a_draft(admin):
+    """Two editors save over each revision, while two publish it."""
+    draft, versions = policy_by(0, 0), 0
+    call(PORTS[0], "POST", "/api/policies", admin, {"name": "Office", "policy": draft}, 201)
+    for revision in range(1, 201):
+        statuses = race(
+            lambda i: ("PUT", "/api/policies/1/draft", admin, {"revision": revision, "policy": policy_by(i, revision)})
+            if i < 2
+            else ("POST", "/api/policies/1/versions", admin, {"revision": revision})
+        )
+        assert sorted(statuses[:2]) == [200, 409] and sorted(statuses[2:]) in ([201, 409], [409, 409]), statuses
+        if 201 in statuses:
+            versions += 1
+            assert call(PORTS[1], "GET", f"/api/policies/1/versions/{versions}", admin)[1]["policy"] == draft
+        call(PORTS[1], "GET", f"/api/policies/1/versions/{versions + 1}", admin, status=404)
+        draft = policy_by(statuses.index(200), revision)
+        assert call(PORTS[1], "GET", "/api/policies/1/draft", admin)[1] == {"revision": revision + 1, "policy": draft}
+    call(PORTS[0], "POST", "/api/policies/1/versions", admin, {"revision": 201}, 201)
+
+
+def race_on_a_revocation(admin):
+    """Two editors revoke each laptop, while it and another ask."""
+    kept = enroll(PORTS[0], admin, "kept")
+    for device_id in range(2, 32):
+        lost = enroll(PORTS[0], admin, "lost")
+        revoke = ("POST", f"/api/devices/{device_id}/revoke", admin)
+        requests = [revoke, revoke, ("GET", f"/api/{QUESTION}", kept), ("GET", f"/api/{QUESTION}", lost)]
+        statuses = race(lambda i: requests[i])
+        assert statuses in ([204, 204, 200, 200], [204, 204, 200, 401]), statuses
+        for port in PORTS:
+            call(port, "GET", f"/api/{QUESTION}", lost, status=401)
+            call(port, "GET", f"/api/devices/{device_id}/{QUESTION}", admin, status=409)
+
+
+def mailed_codes(count):
+    for _ in range(600):
+        logs = "".join(pathlib.Path(f"{port}.log").read_text() for port in PORTS)
+        codes = set(re.findall(r'/choose-password#(\w+)"', logs))
+        if len(codes) == count:
+            return codes
+        time.sleep(0.1)
+    raise TimeoutError("the invitation wasn't mailed")
+
+
+def race_on_a_link(admin):
+    """Four people use each invitation."""
+    used = set()
+    for n in range(20):
+        email = f"colleague{n}@example.com"
+        call(PORTS[0], "POST", "/api/members", admin, {"email": email, "role": "help_desk"}, 201)
+        [code] = mailed_codes(n + 1) - used
+        used.add(code)
+        statuses = race(lambda i: ("POST", "/api/password", {}, {"code": code, "password": f"password of racer {i}"}))
+        assert sorted(statuses) == [204, 403, 403, 403], statuses
+        winner = {"email": email, "password": f"password of racer {statuses.index(204)}"}
+        call(PORTS[1], "POST", "/api/session", {}, winner)
+
+
+with two_servers():
+    admin = sign_in(PORTS[0])
+    race_on_a_draft(admin)
+    race_on_a_revocation(admin)
+    race_on_a_link(admin)
