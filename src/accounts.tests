@@ -1,4 +1,4 @@
-import server/scenarios { checkpoint, consistently, kill, move_clock, start }
+import server/scenarios { checkpoint, consistently, kill, move_clock, start, wait_for }
 import ./scenes {
   use_code, code_mailed_to, password_of, ask_for_link, race, signed_in, try_sign_in, with_server,
 }
@@ -49,6 +49,18 @@ test "when three people use one link at once, only one sets the password" {
     for i, status in statuses {
       expect (try_sign_in("admin", "the password of racer {i}").status() == 200) == (status == 204)
     }
+  })
+}
+
+test "whatever fails while a link is used, it's spent just when it has set a password" {
+  with_server(() => {
+    code = forgot_password()
+    reply = simulate(() => use_code(code, "my new password"))
+
+    wait_for(1m, () => try_sign_in("stranger", "any password").end is :status(401))
+    has_worked = try_sign_in("admin", "my new password").status() == 200
+    if reply.end is :status(204) { expect has_worked }
+    expect use_code(code, "another password").status() == if has_worked { 403 } else { 204 }
   })
 }
 

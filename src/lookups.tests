@@ -1,4 +1,4 @@
-import server/scenarios { Reply, TestClient, anonymous, kill, set_peer, start }
+import server/scenarios { Reply, TestClient, anonymous, kill, set_peer, start, wait_for }
 import ./scenes {
   add_policy, agent_of, all_tunneled, enroll_laptop, joined, office_policy, password_of,
   publish_draft, published, race, save_draft, signed_in, try_sign_in, with_server,
@@ -137,6 +137,22 @@ test "a laptop that's revoked twice while it's reassigned and asks for the first
     expect ask(agent).status() == 401
     expect admin.get("/api/devices/1/lookup?address=::1&application=curl").text_at("code")
       == "revoked"
+  })
+}
+
+test "whatever fails during a revocation, the laptop and the help desk are told the same" {
+  with_server(() => {
+    admin = signed_in("admin")
+    id = published(admin, "Office", office_policy)
+    (lost, kept) =
+      (agent_of(enroll_laptop(admin, "lost", id)), agent_of(enroll_laptop(admin, "kept", id)))
+    reply = simulate(() => admin.post("/api/devices/1/revoke", ""))
+
+    wait_for(1m, () => ask(kept).end is :status(200))
+    told = admin.get("/api/devices/1/lookup?address=::1&application=curl").status()
+    expect (told, ask(lost).status()) is (200, 200) | (409, 401)
+    if reply.end is :status(204) { expect told == 409 }
+    expect admin.post("/api/devices/1/revoke", "").status() == 204 and ask(lost).status() == 401
   })
 }
 
