@@ -1,0 +1,111 @@
+// Compares the server with a plain model, after each of a generated list of changes and restarts.
+import server/scenarios { TestClient, kill, start }
+import ./scenes {
+  agent_of, enroll_laptop, publish_draft, published, save_draft, signed_in, with_server,
+}
+
+with scenarios
+
+type PolicyId = Int where 1 <= it <= 2
+type Slot = Int where 0 <= it <= 2
+
+type Step =
+  | save(PolicyId)
+  | publish(PolicyId)
+  | enroll(PolicyId)
+  | assign(Slot, PolicyId)
+  | revoke(Slot)
+  | restart
+
+type Steps = List<Step> where it.size <= 12
+
+// Each draft has one rule, with a prefix that no other has. So an answer shows where it came from.
+data ModelPolicy { draft: Text, revision: Int = 1, versions: List<Text> }
+data Laptop { id: Int, agent: TestClient, policy_id: Int, is_revoked: Bool = false }
+data Model { policies: List<ModelPolicy> = [], laptops: List<Laptop> = [], drafts: Int = 0 }
+
+fn Model.new_prefix(edit self) -> Text {
+  @drafts += 1
+  "0.0.0.0/{@drafts}"
+}
+
+fn including(prefix: Str) -> Text {
+  `{"default":"direct","rules":[{"action":"include","prefix":"` + prefix + `"}]}`
+}
+
+fn Model.take_step(edit self, admin: TestClient, step: Step) {
+  match step {
+    :save(id) => {
+      prefix = @new_prefix()
+      edit policy = @policies[id - 1]
+      expect save_draft(admin, id, policy.revision, including(prefix)).status() == 200
+      policy.draft = prefix
+      policy.revision += 1
+    }
+    :publish(id) => {
+      edit policy = @policies[id - 1]
+      is_new = not policy.versions.has(policy.draft)
+      expect publish_draft(admin, id, policy.revision).status() == if is_new { 201 } else { 409 }
+      if is_new { policy.versions.push(policy.draft) }
+    }
+    :enroll(policy_id) => {
+      reply = enroll_laptop(admin, "laptop {@laptops.size}", policy_id)
+      @laptops.push(Laptop { id: reply.int_at("id"), agent: agent_of(reply), policy_id })
+    }
+    :assign(slot, policy_id) => {
+      edit laptop = @laptops[slot % @laptops.size]
+      reply = admin.put("/api/devices/{laptop.id}/policy", "\{\"policy_id\":{policy_id}}")
+      expect reply.status() == if laptop.is_revoked { 409 } else { 204 }
+      if not laptop.is_revoked { laptop.policy_id = policy_id }
+    }
+    :revoke(slot) => {
+      edit laptop = @laptops[slot % @laptops.size]
+      expect admin.post("/api/devices/{laptop.id}/revoke", "").status() == 204
+      laptop.is_revoked = true
+    }
+    :restart => {
+      kill()
+      start([])
+    }
+  }
+}
+
+fn Model.expect_same_answers(self, admin: TestClient) {
+  question = "lookup?address=0.0.0.0&application=curl"
+  for at, policy in @policies {
+    for earlier, prefix in policy.versions {
+      reply = admin.get("/api/policies/{at + 1}/versions/{earlier + 1}/{question}")
+      expect reply.text_at("matched.prefix") == prefix
+    }
+  }
+
+  for laptop in @laptops {
+    to_agent = laptop.agent.get("/api/{question}")
+    to_help_desk = admin.get("/api/devices/{laptop.id}/{question}")
+    if laptop.is_revoked {
+      expect to_agent.status() == 401 and to_help_desk.text_at("code") == "revoked"
+    } else {
+      expect @policies[laptop.policy_id - 1].versions.last() == to_agent.text_at("matched.prefix")
+      expect to_help_desk.body == to_agent.body
+    }
+  }
+}
+
+test "every version and every laptop answers as a plain model does" (steps: Steps) {
+  with_server(() => {
+    admin = signed_in("admin")
+    var model = Model {}
+    for name in ["Office", "Travel"] {
+      prefix = model.new_prefix()
+      id = published(admin, name, including(prefix))
+      model.policies.push(ModelPolicy { draft: prefix, versions: [prefix] })
+      model.take_step(admin, :enroll(PolicyId(id)))
+    }
+
+    model.expect_same_answers(admin)
+    for step in steps {
+      model.take_step(admin, step)
+      model.expect_same_answers(admin)
+    }
+  })
+}
