@@ -1,5 +1,5 @@
 import server/access_test { Customer }
-import server/scenarios
+import server/scenarios { TestClient }
 import server/test_db
 import ./scenes {
   agent_of, all_tunneled, enroll_laptop, joined, office_policy, published, save_draft, signed_in,
@@ -50,4 +50,61 @@ fn set_up_team(name: Str) -> Customer {
 test "each route keeps to the roles that may use it" {
   set_time_limit(5m)
   access_test.run(with_server, set_up_team, [:shared("/*")], read_rows: test_db.rows)
+}
+
+// The status and body of every GET route, including any that's added later.
+fn all_that_is_shown(client: TestClient) -> List<(Text, Int, Text)> {
+  var shown = List<(Text, Int, Text)>()
+  for (method, pattern) in scenarios.served_routes() {
+    if method != "GET" { continue }
+    for path in scenarios.fill_in_path(pattern, ["1", "2"]) {
+      for query in ["", "?name=bo", "?laptop=bo&address=10.9.9.9&application=curl"] {
+        reply = client.get(path + query)
+        shown.push((path + query, reply.status(), reply.body))
+      }
+    }
+  }
+
+  shown
+}
+
+test "a laptop's key and a stranger learn nothing of drafts, other policies or other laptops" {
+  with_server(() => {
+    admin = signed_in("admin")
+    agent = agent_of(enroll_laptop(admin, "ann", published(admin, "Office", office_policy)))
+    clients = [agent, scenarios.anonymous(), admin]
+    before = clients.map(client => all_that_is_shown(client))
+    expect before[0].any(((path, status, _)) => path.starts_with("/api/lookup") and status == 200)
+
+    _ = save_draft(admin, 1, 1, all_tunneled)
+    _ = enroll_laptop(admin, "bo", published(admin, "Lab", all_tunneled))
+    after = clients.map(client => all_that_is_shown(client))
+    expect after[0] == before[0] and after[1] == before[1] and after[2] != before[2]
+  })
+}
+
+// The pages repeat the address, so that's taken out.
+fn replies_about(name: Str) -> List<(Int, Text)> {
+  (stranger, email) = (scenarios.anonymous(), scenes.email_of(name))
+  replies = [
+    scenes.ask_for_link(name),
+    scenes.try_sign_in(name, "a wrong guess"),
+    stranger.post("/forgot-password", "email={email}", :form),
+    stranger.post("/sign-in", "email={email}&password=a+wrong+guess", :form),
+  ]
+  replies.map(reply => (reply.status(), reply.body.replace(email, "")))
+}
+
+test "a stranger can't tell a member, an invited colleague or a disabled one from anyone else" {
+  with_server(() => {
+    admin = signed_in("admin")
+    _ = joined("left", "editor")
+    left_id = admin.get("/api/members").text_at("items.1.id")
+    expect admin.post("/api/members/{left_id}/disable", "").status() == 204
+    expect scenes.send_invitation(admin, "invited", "editor").status() == 201
+
+    unknown = replies_about("nobody")
+    expect unknown.map(reply => reply.0) == [202, 401, 200, 401]
+    for name in ["admin", "invited", "left"] { expect replies_about(name) == unknown }
+  })
 }
