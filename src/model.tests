@@ -91,7 +91,7 @@ fn Model.expect_same_answers(self, admin: TestClient) {
   }
 }
 
-test "every version and every laptop answers as a plain model does" (steps: Steps) {
+fn compare_after(steps: [Step]) {
   with_server(() => {
     admin = signed_in("admin")
     var model = Model {}
@@ -108,4 +108,27 @@ test "every version and every laptop answers as a plain model does" (steps: Step
       model.expect_same_answers(admin)
     }
   })
+}
+
+test "every version and every laptop answers as a plain model does" (steps: Steps) {
+  compare_after(steps)
+}
+
+// A quick run's few generated lists may never publish a second version.
+test "the plain model agrees after each kind of step" {
+  compare_after([
+    :save(1),
+    :publish(1),
+    :publish(1),
+    :enroll(1),
+    :save(1),
+    :revoke(0),
+    :restart,
+    :assign(0, 2),
+    :assign(2, 2),
+    :save(2),
+    :publish(2),
+    :publish(1),
+    :restart,
+  ])
 }
