@@ -179,6 +179,4 @@ proof fn printed_parts(prefix: Prefix) {
 
   addr.text_round_trip(prefix.first.as_std())
   cut_join(addr.text_of(prefix.first.as_std()), '/', decimal(prefix.length))
-  decimal_back(prefix.length)
-  number_reads_back(prefix.length, 0)
 }
