@@ -18,7 +18,8 @@
 2. A stored prefix has no bit set past its length, and an IPv4 prefix never matches an IPv6 address.
 3. Once a version is published, its answers never change.
 4. A mailed password link works at most once.
-5. Revoking a lost laptop cuts off that laptop, and no other.
+5. Revoking a lost laptop cuts off that laptop for good, and no other. The help desk is told that a
+   laptop is revoked just when its key is refused.
 6. Only editors and admins change policies or laptops, only admins add colleagues, and a laptop's key
    can do nothing but ask about that laptop.
 7. I never overwrite or publish a colleague's edit that I haven't seen.
@@ -34,7 +35,10 @@
 - Policies and versions are never deleted. To go back, save an old version's policy as the draft, and
   publish that. Each revision of a draft can be published once.
 - A laptop whose policy has no published version gets 409 `not_published`, and never a guessed path.
-- Revoking is final, and frees the laptop's name. To replace a key, revoke the laptop and enroll it again.
+- Revoking frees the laptop's name. To replace a key, revoke the laptop and enroll it again.
+- To revoke a laptop in the database, set its `revoked_at` and delete its row of `st_key` in one
+  transaction. An upgrade revokes any laptop for which only one of those had been done.
+- A draft that's edited in the database needs a higher `revision`, and is checked when it's published.
 - A laptop's key works until it's revoked, whatever happens to the editor who enrolled it.
 - A password link lasts an hour, and an invitation a week. A newer link ends the last, and using one signs
   the member out everywhere. Asking again within ten minutes of an unused link sends nothing.

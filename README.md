@@ -77,23 +77,43 @@ versions and laptops come 100 at a time, so pass a reply's `next` as `?after=`.
 ## What's proved, and what isn't
 **Proved,** for every policy, address and application:
 - Given a policy, the path follows the order above, and the override or rule that's reported is one of
-  that policy's that decides it. An address that only `include` rules cover is tunneled, unless an
-  override says otherwise.
+  that policy's that decides it. Of several exclusions, that's the longest. An address that only
+  `include` rules cover is tunneled, unless an override says otherwise. Finding the right version to
+  ask, and showing its answer, are only tested.
 - Every prefix that the program holds has all the bits past its length at zero. It matches just the
   addresses of its own family that start with its bits, so an IPv4 prefix never matches an IPv6 address.
-- The check for an ambiguous policy finds a fault just when there is one. In a policy that passes it,
-  the order of the rules and overrides never changes a path.
+- A prefix that's read from text has the length that was written, and covers the address that was written.
+- A policy that's written as JSON reads back as the same policy, with every prefix and name. That's
+  about one build's own JSON. The trip through Postgres, and what earlier builds stored, are only tested.
+- The check for an ambiguous policy refuses just those that are. In a policy that passes it, the order
+  of the rules and overrides never changes a path.
 
-**Checked by the database, at every write:** a published version can't be updated or deleted.
+**Checked by the compiler:** only src/policy_rows.stet can write a draft or a version, and a route can
+only hand it a policy that has passed that check. Its own three writes are only tested.
+
+**Checked by the database, at every commit,** whichever program sends it:
+- A published version can't be updated or deleted, and a new one has to name its draft's latest revision.
+- A draft can't change unless its revision rises, and a policy can't be deleted.
+- A laptop has one key until it's revoked, and none after. That key can't be swapped, moved to another
+  laptop or given an expiry. A revocation can't be undone, and a laptop's row can't be deleted.
+
+These are triggers, so they don't bind someone who turns triggers off or restores an older backup.
 
 **Only tested:**
-- Reading and printing addresses, prefixes and application names, and saving policies.
-- Finding and caching the right version for a lookup, and showing the answer in JSON or on the page. A
-  script compares the built server's answers with Python's `ipaddress`, on a policy of about 40,000 rules.
-- That a password link works at most once, even when several people use it at the same moment.
-- That revoking a laptop cuts off that one alone, on every copy of the server.
+- That a version's answers never change. One test holds versions as the first release stored them, with
+  the answers that they must always give. A script compares the built server's answers with Python's
+  `ipaddress` on a policy of about 40,000 rules, and asks again after a restart.
+- Finding and caching the right version for a lookup, which is compared with a plain model, and showing
+  the answer in JSON or on the page.
+- How application names are matched, and which spellings of a prefix are accepted.
+- That a password link works at most once, and that revoking a laptop cuts off that one alone. Both are
+  tried with crashes and lost replies.
 - What each role and each laptop's key may do, and that editors can't overwrite or publish an edit that
   they haven't seen.
+- Races on one link, one revocation and one draft. Each runs in a sample of orders from ten starting
+  positions, and a script repeats them on two real servers.
+- That a key or a stranger learns nothing of drafts or of other policies and laptops, and that the
+  replies to a sign-in or a request for a link don't show who has an account. Timing isn't compared.
 
 **Not tested:** the pages in a real browser, including the one line of script that copies a link's code
 into the form.
