@@ -115,3 +115,25 @@ test "the database itself keeps a laptop's row and its key together, and a revoc
     expect kept.get("/api/{question}").status() == 401
   })
 }
+
+test "a name that's pasted with a hidden character can't pass for another laptop's" {
+  with_server(() => {
+    admin = signed_in("admin")
+    id = add_policy(admin, "Office", office_policy).int_at("id")
+    expect enroll_laptop(admin, "ann", id).status() == 201
+    expect enroll_laptop(admin, "ann\u{a0}", id).status() == 400
+    expect enroll_laptop(admin, "ann\u{200b}", id).status() == 400
+  })
+}
+
+test "an accent is the same whether it's sent as one character or two" {
+  with_server(() => {
+    admin = signed_in("admin")
+    id = add_policy(admin, "Office", office_policy).int_at("id")
+    expect enroll_laptop(admin, "Jose\u{301}", id).status() == 201
+    for typed in ["Jos\u{e9}", "Jose\u{301}"] {
+      expect admin.get("/api/devices?name={typed.percent_encode()}").int_at("items.size") == 1
+      expect enroll_laptop(admin, typed, id).text_at("code") == "name_taken"
+    }
+  })
+}
