@@ -31,7 +31,9 @@
 - If several exclusions cover an address, the longest is the one that's shown.
 - An application is matched by its whole name, ignoring ASCII case and spaces at either end. A name has 1
   to 255 bytes, and every lookup has to give one.
-- A policy's or a laptop's name has 1 to 100 characters, and is unique whatever its case.
+- A policy's or a laptop's name has 1 to 100 visible characters. It's unique whatever its case, as the
+  database's locale has that, and however its accents were sent. Letters that only look alike, such as a
+  Latin and a Cyrillic a, make different names. An older name with an unseen character is kept.
 - Policies and versions are never deleted. To go back, save an old version's policy as the draft, and
   publish that. Each revision of a draft can be published once.
 - A laptop whose policy has no published version gets 409 `not_published`, and never a guessed path.

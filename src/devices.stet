@@ -2,6 +2,7 @@
 import error
 import json { Json }
 import sql { Row }
+import unicode
 import server/account { Password }
 import server/auth
 import server/db { Page, Tx }
@@ -9,9 +10,9 @@ import server/http { Request, Response }
 import server/members
 import server/owned
 import server/verbs { Verbs }
-import ./access { Editor, Member }
+import ./access { Devices, Editor, Member }
 import ./database { accounts }
-import ./names { Name }
+import ./names { Name, Sought }
 import ./policies
 
 pub fn add_routes(edit router: http.Router<Text>) {
@@ -35,12 +36,18 @@ data Device is Row {
 
 Device is Json { writes_null = true }
 
-data Filter is http.Query { name: Name? = none }
+data Filter is http.Query { name: Sought? = none }
 
 fn list(member: Member, filter: Filter, paging: owned.Wanted<100>) -> Page<Device> {
-  var rows = access.devices(member)
-  if filter.name is some(name) { rows = rows.where("lower(name) = lower({name})") }
+  rows = if filter.name is some(name) { named(member, name) } else { access.devices(member) }
   db.page<Device>(rows, "id", paging.page())
+}
+
+// New names are stored in NFC, and an earlier release stored them as they came.
+pub fn named(member: Member, name: Sought) -> sql.Rows<Devices> {
+  (composed, decomposed) = (unicode.nfc(name), unicode.nfd(name))
+  access.devices(member)
+    .where("lower(name) in (lower({name}), lower({composed}), lower({decomposed}))")
 }
 
 data Enrollment is Json { name: Name, policy_id: Int, password: Password }

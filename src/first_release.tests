@@ -117,3 +117,14 @@ test "a laptop that was left half revoked is revoked by the upgrade, and no othe
       and admin.get("/api/devices/2/{question}").status() == 200
   })
 }
+
+test "laptops are still found under the names that the first release allowed" {
+  renames: Sql = `update device set name = (array[U&'Jose\0301', U&'bo\00A0'])[id]`
+  with_old_database([stored_rows, renames], () => {
+    admin = signed_in("admin")
+    for (typed, id) in [("jos%C3%A9", 1), ("Jose%CC%81", 1), ("bo%C2%A0", 2)] {
+      expect admin.get("/api/devices?name={typed}").int_at("items.0.id") == id
+      expect admin.get("/help-desk?laptop={typed}&address=::1&application=curl").status() == 200
+    }
+  })
+}

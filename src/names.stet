@@ -1,12 +1,31 @@
 // The name of a policy or a laptop. People type these to find one, so a name can't have anything
-// that they wouldn't see.
-pub type Name = Text
-  where is_name(it), "must have 1 to 100 characters, with no spaces at either end"
+// that they wouldn't see, and its accents are stored one way.
+import unicode
+import server/account
+
+pub type Name = distinct Text where is_name(it)
 
 fn is_name(text: Str) -> Bool {
-  1 <= text.char_count() <= 100
-    and text == text.trim()
-    and not text.char_list().any(char => char.is_unsafe_to_print())
+  1 <= text.char_count() <= 100 and account.is_visible_name(text) and text == unicode.nfc(text)
+}
+
+pub Name is Shown {
+  fn text(self) -> Text { Text(self) }
+}
+
+pub Name is FromText {
+  misfit = "must have 1 to 100 visible characters, with no spaces at either end"
+
+  fn read(text: Str) -> Name? { Name.of(unicode.nfc(text)) }
+}
+
+// What someone searches for. It needn't be a Name, since an earlier release stored some that
+// aren't.
+pub type Sought = Text
+  where is_sought(it), "must have no control characters, and no spaces at either end"
+
+fn is_sought(text: Str) -> Bool {
+  text == text.trim() and not text.char_list().any(char => char.is_unsafe_to_print())
 }
 
 expect Name.of("Ann's laptop") is not none

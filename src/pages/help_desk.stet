@@ -7,9 +7,10 @@ import server/http { Request, Response }
 import server/row
 import server/verbs { Verbs }
 import ../access { Member }
+import ../devices
 import ../ip { Address }
 import ../lookups { Answer, Question }
-import ../names { Name }
+import ../names { Sought }
 import ../policy { Application }
 import ./layout
 
@@ -56,12 +57,13 @@ fn look_up(member: Member, typed: Typed) -> Html {
   explain(answer, followed.name)
 }
 
-// Revoked laptops may share a name with one that's in use, which comes first.
+// Revoked laptops may share a name with one that's in use, which comes first. Of older laptops
+// whose names differ only in how an accent was sent, it's the one that's spelled as it was typed.
 fn find_laptop(member: Member, typed: Str) -> Laptop? {
-  name = try Name.of(typed)
+  name = try Sought.of(typed)
   db.one<Laptop>("""
-    select id from {access.devices(member)} where lower(name) = lower({name})
-    order by revoked_at desc nulls first limit 1
+    select id from {devices.named(member, name)}
+    order by revoked_at desc nulls first, lower(name) <> lower({name}) limit 1
     """)
 }
 
