@@ -15,8 +15,7 @@ pub fn add_routes(edit router: http.Router<Text>) {
   router.read("GET /api/policies", list)
   router.read("GET /api/policies/:id/draft", show_draft)
 
-  // This has room for about 40,000 rules.
-  router.with(http.Options { max_body: 2_000_000 }, group => {
+  router.with(http.Options { max_body: policy_rows.max_request_bytes }, group => {
     group.change("POST /api/policies", add)
     group.change("PUT /api/policies/:id/draft", replace_draft)
   })

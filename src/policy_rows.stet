@@ -10,9 +10,19 @@ import ./access { Editor }
 import ./names { Name }
 import ./policy { Conflict, Policy, Unambiguous }
 
+// This has room for about 40,000 rules.
+pub const max_request_bytes = 2_000_000
+
+// What a request has beside its policy.
+const envelope_bytes = `{"revision":9223372036854775807,"policy":}`.size
+
+pub type Storable { checked: Unambiguous }
+  // The harm: an editor can always send back a draft or a version as they were shown it.
+  claim json.encode(@checked.policy).size <= max_request_bytes - envelope_bytes
+
 // Fails with the place of the fault, for the editor who sent the policy.
-pub fn check(take policy: Policy) -> Unambiguous {
-  Unambiguous.check(policy) catch conflict {
+pub fn check(take policy: Policy) -> Storable {
+  checked = Unambiguous.check(policy) catch conflict {
     fail match conflict {
       :rule(at) => error.with_field(
         error.bad_request("its prefix is also marked include", code: "ambiguous"),
@@ -24,14 +34,16 @@ pub fn check(take policy: Policy) -> Unambiguous {
       )
     }
   }
+
+  Storable { checked }
 }
 
-fn as_column(checked: Unambiguous) -> json.AsText<Policy> { json.AsText(checked.policy) }
+fn as_column(storable: Storable) -> json.AsText<Policy> { json.AsText(storable.checked.policy) }
 
 pub data Saved { id: Int, revision: Int }
 pub Saved is Json, Row
 
-pub fn add(editor: Editor, edit tx: Tx, name: Name, draft: Unambiguous) -> Saved {
+pub fn add(editor: Editor, edit tx: Tx, name: Name, draft: Storable) -> Saved {
   tx.execute_one<Saved>("""
     insert into {access.policies_to_edit(editor)} (name, draft) values ({name}, {as_column(draft)})
     on conflict do nothing returning id, revision
@@ -39,7 +51,7 @@ pub fn add(editor: Editor, edit tx: Tx, name: Name, draft: Unambiguous) -> Saved
     else fail error.conflict("another policy has that name", code: "name_taken")
 }
 
-pub fn replace_draft(editor: Editor, edit tx: Tx, id: Int, seen: Int, draft: Unambiguous) -> Saved {
+pub fn replace_draft(editor: Editor, edit tx: Tx, id: Int, seen: Int, draft: Storable) -> Saved {
   check_revision(editor, edit tx, id, seen)
   row.required(tx.execute_one<Saved>("""
     update {access.policies_to_edit(editor)}
