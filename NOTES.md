@@ -27,7 +27,8 @@
 ## Other rules
 - A prefix needs its length. One written with bits past that is accepted and cleared, so `10.1.2.3/8` is
   stored as `10.0.0.0/8`.
-- A policy has to state its default. It's sent whole, in up to 2 MB, which is about 40,000 rules.
+- A policy has to state its default. It's sent whole, in up to 2 MB, which is about 40,000 rules. It has
+  to fit in that as the server writes it back too, so that it can always be sent again.
 - If several exclusions cover an address, the longest is the one that's shown.
 - An application is matched by its whole name, ignoring ASCII case and spaces at either end. A name has 1
   to 255 bytes, and every lookup has to give one.

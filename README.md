@@ -87,9 +87,11 @@ versions and laptops come 100 at a time, so pass a reply's `next` as `?after=`.
   about one build's own JSON. The trip through Postgres, and what earlier builds stored, are only tested.
 - The check for an ambiguous policy refuses just those that are. In a policy that passes it, the order
   of the rules and overrides never changes a path.
+- A policy that passes the check for size is written as JSON that leaves room for its revision in a
+  2 MB request. That rule is checked on every save and publication. Sending it back is only tested.
 
 **Checked by the compiler:** only src/policy_rows.stet can write a draft or a version, and a route can
-only hand it a policy that has passed that check. Its own three writes are only tested.
+only hand it a policy that has passed those two checks. Its own three writes are only tested.
 
 **Checked by the database, at every commit,** whichever program sends it:
 - A published version can't be updated or deleted, and a new one has to name its draft's latest revision.

@@ -1,6 +1,6 @@
 // Every statement that writes a draft or a version. package.stet keeps other modules from writing
-// those tables, so whatever is stored is unambiguous, and no editor replaces or publishes a draft
-// that they haven't seen.
+// those tables, so whatever is stored is unambiguous and can be sent again, and no editor replaces
+// or publishes a draft that they haven't seen.
 import error
 import json { Json }
 import sql { Row }
@@ -33,6 +33,11 @@ pub fn check(take policy: Policy) -> Storable {
         "policy.overrides[{at}]",
       )
     }
+  }
+
+  // The request's own size doesn't settle this, since a policy may be written back longer.
+  if json.encode(checked.policy).size > max_request_bytes - envelope_bytes {
+    fail error.new(413, "the policy is too large once it's written out in full", code: "too_large")
   }
 
   Storable { checked }
