@@ -75,3 +75,13 @@ test "a disabled colleague is shut out, and only the first admin can disable an 
     expect signed_in("ada").get("/api/members").status() == 200
   })
 }
+
+test "an admin who's shut out can't come back by an invitation that they sent themselves" {
+  with_server(() => {
+    (admin, ada) = (signed_in("admin"), joined("ada", "admin"))
+    code = code_mailed_to("ada.home", () => { _ = send_invitation(ada, "ada.home", "admin") })
+    expect admin.post("{path_of("ada")}/disable", "").status() == 204
+    expect use_code(code, password_of("ada.home")).status() == 409
+    expect try_sign_in("ada.home", password_of("ada.home")).status() == 401
+  })
+}
