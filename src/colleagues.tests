@@ -1,7 +1,7 @@
-import server/scenarios { move_clock }
+import server/scenarios { anonymous, move_clock }
 import ./scenes {
-  code_mailed_to, joined, password_of, send_invitation, signed_in, try_sign_in, use_code,
-  with_server,
+  ask_for_link, code_mailed_to, joined, password_of, send_invitation, signed_in, try_sign_in,
+  use_code, with_server,
 }
 
 with scenarios
@@ -83,5 +83,47 @@ test "an admin who's shut out can't come back by an invitation that they sent th
     expect admin.post("{path_of("ada")}/disable", "").status() == 204
     expect use_code(code, password_of("ada.home")).status() == 409
     expect try_sign_in("ada.home", password_of("ada.home")).status() == 401
+  })
+}
+
+type Fate = stays | made_editor | made_help_desk | disabled
+
+test "an invitation lets someone in just while whoever last sent it is an admin" {
+  (fate, is_renewed, is_by_page) = (each(Fate.all), each(false, true), each(false, true))
+  with_server(() => {
+    (admin, ada) = (signed_in("admin"), joined("ada", "admin"))
+    ada_path = path_of("ada")
+    earlier = code_mailed_to("hal", () => { _ = send_invitation(ada, "hal", "help_desk") })
+    expect use_code(earlier, password_of("hal")).status() == 204
+    _ = invitation_code("ed")
+    var code = code_mailed_to("ed", () => { _ = send_invitation(ada, "ed", "editor") })
+
+    match fate {
+      :stays => {}
+      :made_editor => _ = admin.put("{ada_path}/role", `{"role":"editor"}`)
+      :made_help_desk => _ = admin.put("{ada_path}/role", `{"role":"help_desk"}`)
+      :disabled => _ = admin.post("{ada_path}/disable", "")
+    }
+
+    if is_renewed {
+      move_clock(11m)
+      code = code_mailed_to("ed", () => { _ = ask_for_link("ed") })
+    }
+
+    reply = if is_by_page {
+      anonymous().post("/choose-password", "code={code}&password=the+password+of+ed", :form)
+    } else {
+      use_code(code, password_of("ed"))
+    }
+
+    expect try_sign_in("ed", password_of("ed")).status() == if fate == :stays { 200 } else { 401 }
+    if fate != :stays {
+      expect reply.status() == 409 and reply.contains("invite you again")
+      expect use_code(invitation_code("ed"), password_of("ed")).status() == 204
+    }
+
+    // Someone who has already joined doesn't depend on who invited them.
+    reminder = code_mailed_to("hal", () => { _ = ask_for_link("hal") })
+    expect use_code(reminder, "a new password").status() == 204
   })
 }
