@@ -45,5 +45,8 @@
 - A laptop's key works until it's revoked, whatever happens to the editor who enrolled it.
 - A password link lasts an hour, and an invitation a week. A newer link ends the last, and using one signs
   the member out everywhere. Asking again within ten minutes of an unused link sends nothing.
-- An invitation outlasts the admin who sent it. To withdraw one, disable the invited member.
+- Asking for a link in an invited colleague's name renews their invitation for a week, unless it has expired.
+- An invitation only works while whoever last sent it is an admin who isn't disabled. Otherwise its link
+  gets 409, until an admin sends another. Those sent before senders were recorded aren't checked.
+- To withdraw an invitation, disable the invited member. If it's for an admin, that takes the first admin.
 - Only the first admin can change or disable other admins, and no admin can do that to the first.

@@ -98,6 +98,8 @@ only hand it a policy that has passed those two checks. Its own three writes are
 - A draft can't change unless its revision rises, and a policy can't be deleted.
 - A laptop has one key until it's revoked, and none after. That key can't be swapped, moved to another
   laptop or given an expiry. A revocation can't be undone, and a laptop's row can't be deleted.
+- An invited colleague can't set a first password while their invitation's recorded sender is disabled or
+  isn't an admin. Recording the sender is only tested.
 
 These are triggers, so they don't bind someone who turns triggers off or restores an older backup.
 

@@ -75,6 +75,11 @@ Devices is tables.Shared { name = "device" }
 pub fn devices(_: Member) -> sql.Rows<Devices> { Devices.rows().read_only() }
 pub fn devices_to_manage(_: Editor) -> sql.Writable<Devices, sql.Everyone> { Devices.rows() }
 
+pub type Invitations {}
+Invitations is tables.Shared { name = "invitation" }
+
+pub fn invitations(_: Admin) -> sql.Writable<Invitations, sql.Everyone> { Invitations.rows() }
+
 // An agent reaches only the versions of its own laptop's policy. That's read once, so that a
 // lookup stays in one policy even if the laptop is reassigned meanwhile.
 pub fn own_versions(agent: Agent) -> sql.Rows<Versions> {

@@ -38,10 +38,15 @@ data Invitation is Json { email: Text, role: Role }
 data Invited is Json { id: Text }
 Invited is row_ids.Searchable { skip id }  // Members are never deleted, so a repeat may show it.
 
-// Inviting someone who hasn't chosen a password yet ends their old link, and mails a new one.
+// Inviting someone who hasn't chosen a password yet ends their old link, and mails a new one. The
+// database refuses the link once whoever sent it has stopped being an admin.
 fn invite(admin: Admin, edit tx: Tx, invitation: Invitation) -> Created<Invited> {
   member = password_reset.invite(edit tx, invitation.email, members.as_staff(admin), accounts)
   members.set_role(edit tx, member.id, invitation.role.rank, members.as_staff(admin), accounts)
+  tx.execute("""
+    insert into {access.invitations(admin)} (member_id, sent_by) values ({member.id}, {admin.id})
+    on conflict (member_id) do update set sent_by = excluded.sent_by
+    """)
   Created(Invited { id: member.id })
 }
 

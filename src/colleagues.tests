@@ -127,3 +127,35 @@ test "an invitation lets someone in just while whoever last sent it is an admin"
     expect use_code(reminder, "a new password").status() == 204
   })
 }
+
+test "a link that's used while its sender is shut out sets a password just when it says so" {
+  with_server(() => {
+    (admin, ada) = (signed_in("admin"), joined("ada", "admin"))
+    ada_path = path_of("ada")
+    code = code_mailed_to("ed", () => { _ = send_invitation(ada, "ed", "editor") })
+    statuses = scenes.race(2, i => match i {
+      0 => admin.post("{ada_path}/disable", "").status()
+      else => use_code(code, password_of("ed")).status()
+    })
+
+    expect (statuses[0], statuses[1], try_sign_in("ed", password_of("ed")).status()) is (
+      204,
+      204,
+      200,
+    ) | (204, 409, 401)
+  })
+}
+
+test "asking for a link renews an invitation for a week, unless it has expired" {
+  with_server(() => {
+    (_, _) = (invitation_code("ed"), invitation_code("lee"))
+    move_clock(24h * 6)
+    renewed = code_mailed_to("ed", () => { _ = ask_for_link("ed") })
+    move_clock(24h * 6)
+    expect use_code(renewed, password_of("ed")).status() == 204
+
+    since = scenarios.checkpoint()
+    expect ask_for_link("lee").status() == 202
+    expect scenarios.consistently(20s, () => since.outgoing_calls("MAIL").is_empty())
+  })
+}

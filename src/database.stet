@@ -149,5 +149,25 @@ pub Migrations is db.Schema {
         new.revision = (select revision from policy where id = new.policy_id)
         """,
     ).ignorable(),
+    db.step(
+      "create_invitation",
+      """
+        create table invitation (
+          member_id text primary key references st_member,
+          sent_by text not null references st_member)
+        """,
+    ).ignorable(),
+    // This is checked as the first password is set, whichever route does that. It reads the
+    // library's st_member, and 20 is an admin's rank.
+    db_rules.on_update(
+      "invitation_needs_its_admin",
+      "st_member",
+      """
+        old.login <> 'invited' or new.login = 'invited' or not exists (
+          select 1 from invitation join st_member sender on sender.id = invitation.sent_by
+          where invitation.member_id = new.id and (sender.disabled or sender.role < 20))
+        """,
+      message: "Whoever invited you is no longer an admin. Ask an admin to invite you again.",
+    ).ignorable(),
   ]
 }
