@@ -50,3 +50,14 @@ test "the form signs a browser in and out, and another site's form can't" {
     expect browser.path == "/sign-in" and browser.get("/api/members").status() == 401
   })
 }
+
+// HTML has a browser refuse to send a field of type email that isn't ASCII before its @.
+test "a colleague whose address has an accent can use the form to sign in" {
+  with_server(() => {
+    _ = scenes.joined("zoë", "help_desk")
+    var browser = anonymous().with_cookies()
+    expect not browser.get("/sign-in").body.contains(`type="email"`)
+    _ = browser.post("/sign-in", "email=zo%C3%AB@example.com&password=the+password+of+zo%C3%AB")
+    expect browser.path == "/help-desk"
+  })
+}
