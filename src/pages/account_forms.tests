@@ -61,3 +61,30 @@ test "a colleague whose address has an accent can use the form to sign in" {
     expect browser.path == "/help-desk"
   })
 }
+
+// The paths of the pages or their forms, including any that are added later.
+fn page_routes(wanted: Str) -> List<Text> {
+  scenarios.served_routes()
+    .filter(((method, path)) => method == wanted and not path.starts_with("/api/"))
+    .map(((_, path)) => copy path)
+}
+
+test "every page leaves it to the server to say what's an address" {
+  with_server(() => {
+    (admin, paths) = (signed_in("admin"), page_routes("GET"))
+    expect paths.has("/forgot-password")
+    for path in paths {
+      page = admin.get(path).body.replace("'", `"`)
+      expect not page.contains(`type="email"`) and not page.contains("pattern=")
+    }
+  })
+}
+
+test "the forms ignore spaces around an address" {
+  with_server(() => {
+    email = "email=+admin@example.com+"
+    expect anonymous().post("/sign-in", "{email}&password=the+password+of+admin", :form).status()
+      == 303
+    _ = code_mailed_to("admin", () => { _ = anonymous().post("/forgot-password", email, :form) })
+  })
+}
