@@ -25,6 +25,7 @@ pub fn add_routes(edit router: http.Router<Text>) {
   })
 }
 
+// A field of type email would refuse addresses that members may have, such as zoë@example.com.
 fn sign_in_form(status: u16, email: Str = "", problem: Str? = none) -> Response {
   layout.respond(
     status,
@@ -32,7 +33,7 @@ fn sign_in_form(status: u16, email: Str = "", problem: Str? = none) -> Response 
     """
       {layout.alert(problem)}
       <form method="post" action="/sign-in">
-        <label>Email <input name="email" type="email" value="{email}" autocomplete="username" required></label>
+        <label>Email <input name="email" inputmode="email" autocapitalize="none" value="{email}" autocomplete="username" required></label>
         <label>Password <input name="password" type="password" autocomplete="current-password" required></label>
         <button>Sign in</button>
       </form>
@@ -65,7 +66,7 @@ fn link_form() -> Response {
     "Forgotten password",
     """
       <form method="post" action="/forgot-password">
-        <label>Email <input name="email" type="email" autocomplete="username" required></label>
+        <label>Email <input name="email" inputmode="email" autocapitalize="none" autocomplete="username" required></label>
         <button>Mail me a link</button>
       </form>
       """,
