@@ -88,3 +88,13 @@ test "the forms ignore spaces around an address" {
     _ = code_mailed_to("admin", () => { _ = anonymous().post("/forgot-password", email, :form) })
   })
 }
+
+test "a colleague who has been shut out is told so in words" {
+  with_server(() => {
+    (admin, _) = (signed_in("admin"), scenes.joined("hal", "help_desk"))
+    hal_id = admin.get("/api/members").text_at("items.1.id")
+    expect admin.post("/api/members/{hal_id}/disable", "").status() == 204
+    page = anonymous().post("/sign-in", "email=hal@example.com&password=the+password+of+hal", :form)
+    expect page.status() == 403 and page.contains("has been disabled")
+  })
+}
