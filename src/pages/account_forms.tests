@@ -98,3 +98,28 @@ test "a colleague who has been shut out is told so in words" {
     expect page.status() == 403 and page.contains("has been disabled")
   })
 }
+
+test "every form explains its refusals in words, even past its limit or with the database down" {
+  with_server(() => {
+    (admin, _) = (signed_in("admin"), scenes.joined("hal", "help_desk"))
+    _ = admin.post("/api/members/{admin.get("/api/members").text_at("items.1.id")}/disable", "")
+    fields = "email=hal@example.com&password=the+password+of+hal&code=unknown"
+
+    browser = anonymous()
+      .with_header("sec-fetch-mode", "navigate")
+      .with_header("sec-fetch-site", "same-origin")
+    var statuses = Set<Int>()
+    for round in 0..=62 {
+      if round == 62 { scenarios.set_peer("sql", :down) }
+      for path in page_routes("POST") {
+        reply = browser.post(path, if round == 0 { "" } else { fields }, :form)
+        if reply.status() < 400 { continue }
+        statuses.add(reply.status())
+        alert = reply.body.cut_text("role='alert'>").1 else panic("the page doesn't say why")
+        expect alert.cut('<').0.words().count() > 1
+      }
+    }
+
+    expect statuses.has_all(Set.of([400, 403, 429, 503]))
+  })
+}
