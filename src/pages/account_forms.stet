@@ -117,7 +117,7 @@ fn choose_password(_: Anyone<NoLimit>, request: Request, given: NewPassword) -> 
     (_, _) => http.redirect("/sign-in"),
   ) catch e {
     match e.status {
-      400 => password_form(400, given.code, e.public_message())
+      400 => password_form(400, given.code, layout.in_words(e))
       403 => password_form(403, problem: "That link has been used, or has expired.")
       else => fail e
     }

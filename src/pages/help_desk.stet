@@ -28,12 +28,12 @@ const blank = Typed { laptop: "", address: "", application: "" }
 fn show(member: Member, request: Request, query: http.Later<Typed>) -> Response {
   if request.target() == request.path { return respond(200, blank, "") }
   typed = query.read() catch e {
-    return respond(e.status, blank, layout.alert(e.public_message()))
+    return respond(e.status, blank, layout.alert(layout.in_words(e)))
   }
 
   outcome = look_up(member, typed) catch e {
     if e.status >= 500 { fail e }
-    return respond(e.status, typed, layout.alert(e.public_message()))
+    return respond(e.status, typed, layout.alert(layout.in_words(e)))
   }
 
   respond(200, typed, outcome)

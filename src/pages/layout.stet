@@ -26,9 +26,20 @@ pub fn alert(message: Str?) -> Html {
   "<p role='alert'>{text}</p>"
 }
 
+// Some of the library's failures have only a code for their message.
+pub fn in_words(failure: error.Error) -> Text {
+  message = failure.public_message()
+  if message != failure.client_code() { return message }
+  match failure.client_code() {
+    "shut_out" => "Your account has been disabled. An admin can let you back in."
+    "too_many" => "There have been too many tries. Wait a while, and try again."
+    else => "That was refused, with the code {message}."
+  }
+}
+
 // The API's failures are JSON. A page's are pages, and a stranger is sent to sign in.
 pub fn respond_to_error(request: Request, failure: error.Error) -> Response {
   if request.path.starts_with("/api/") { return http.json_errors(request, failure) }
   if failure.status == 401 { return http.redirect("/sign-in") }
-  respond(failure.status, "That didn't work", alert(failure.public_message()))
+  respond(failure.status, "That didn't work", alert(in_words(failure)))
 }
