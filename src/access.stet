@@ -41,9 +41,18 @@ pub type Member = http.SignedIn<Text>
 pub type Editor = verbs.HasRole<Text, editor_rank>
 pub type Admin = http.Staff<Text>
 
-// A laptop's agent. Its key is refused on every route that isn't under `agents_only`.
-pub type Agent = http.SignedIn<Text>
+// A laptop's agent. Its key is refused on every route that isn't under `agents_only`. The field is
+// private, so a handler can't pass an agent off as a Member.
+pub check Agent { caller: http.SignedIn<Text> }
 pub const agents_only = http.Options { caller_kinds: ["device"] }
+
+pub Agent is verbs.Caller<Text> {
+  checks = []
+
+  fn admit(take by: http.SignedIn<Text>, _given: (), edit _tx: verbs.NoDatabase) -> Agent {
+    Agent { caller: by }
+  }
+}
 
 pub fn identify(request: http.SignInRequest) -> auth.SignIn<Text> {
   if request.bearer() is not none {
@@ -83,7 +92,8 @@ pub fn invitations(_: Admin) -> sql.Writable<Invitations, sql.Everyone> { Invita
 // An agent reaches only the versions of its own laptop's policy. That's read once, so that a
 // lookup stays in one policy even if the laptop is reassigned meanwhile.
 pub fn own_versions(agent: Agent) -> sql.Rows<Versions> {
-  device_id = api_keys_sql.device_of(agent).to_int() else panic("a key is made for a row's id")
+  device_id =
+    api_keys_sql.device_of(agent.caller).to_int() else panic("a key is made for a row's id")
   policy_id =
     row.required(db.one<Int>("select policy_id from {Devices.rows()} where id = {device_id}"))
   Versions.rows().read_only().where("policy_id = {policy_id}")
