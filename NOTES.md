@@ -11,6 +11,21 @@
   an exclusion. An agent on a dual-stack socket should ask about `10.0.0.1`.
 - **Who manages laptops, and who may use the help-desk page?** Editors and admins manage laptops. Any
   member may use the page, and there's a `help_desk` role that can look and change nothing.
+- **What happens when the first admin leaves?** No admin can disable them, not even one who's added by a
+  new `ADMIN_EMAIL`. It takes setting `disabled` in their row of `st_member`. The alternative is to let
+  admins disable each other, and then one stolen session could shut out all the rest.
+- **May an admin withdraw their own invitation to another admin?** Only the first admin can, so a link to
+  a mistyped address works until they do. The alternative is to let its sender withdraw it too.
+- **Should an invitation have a last day?** Anyone who knows the address can renew one by asking for a
+  link, though the link only goes to that address. The alternative is to have an admin send it again.
+- **Should an override's application be refused if it has an unseen character?** It's accepted, so one
+  that's pasted with a no-break space never matches. Refusing those would also stop an editor from going
+  back to a version that has one.
+- **How many large policies are in use at once?** A server keeps 500,000 lines in memory, which is about
+  twelve of the largest. With more, a lookup can take about 35 ms in place of 2. The limit is in
+  src/version_cache.stet.
+- **What should restoring a backup do?** It brings back laptops that were revoked and links that were used
+  since then, and hands out version numbers again. Preventing that needs a record outside the database.
 
 ## Rules that must always hold
 1. My traffic takes the path that the policy says: my application's override first, then any exclusion
@@ -23,6 +38,7 @@
 6. Only editors and admins change policies or laptops, only admins add colleagues, and a laptop's key
    can do nothing but ask about that laptop.
 7. I never overwrite or publish a colleague's edit that I haven't seen.
+8. An admin who's been disabled or demoted lets nobody else in, even by an invitation that they'd sent.
 
 ## Other rules
 - A prefix needs its length. One written with bits past that is accepted and cleared, so `10.1.2.3/8` is
@@ -46,7 +62,7 @@
 - A password link lasts an hour, and an invitation a week. A newer link ends the last, and using one signs
   the member out everywhere. Asking again within ten minutes of an unused link sends nothing.
 - Asking for a link in an invited colleague's name renews their invitation for a week, unless it has expired.
-- An invitation only works while whoever last sent it is an admin who isn't disabled. Otherwise its link
-  gets 409, until an admin sends another. Those sent before senders were recorded aren't checked.
+- While whoever last sent an invitation is disabled or isn't an admin, its link gets 409, and another admin
+  can send it again. Those sent before senders were recorded aren't checked, so review them by hand.
 - To withdraw an invitation, disable the invited member. If it's for an admin, that takes the first admin.
 - Only the first admin can change or disable other admins, and no admin can do that to the first.

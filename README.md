@@ -15,7 +15,7 @@ database.
 | Setting | Meaning |
 |-|-|
 | `DATABASE_URL` | The Postgres database. The server creates its tables. |
-| `ADMIN_EMAIL`, `ADMIN_PASSWORD` | The first admin, who is added once. |
+| `ADMIN_EMAIL`, `ADMIN_PASSWORD` | The first admin, who is added once. A new address adds another with the same rights. |
 | `SMTP`, `SMTP_LOGIN` | The mail relay's `HOST:PORT`, and `user:password@HOST` if it needs a login. `SMTP=log` prints mail instead. |
 | `MAIL_FROM`, `SITE_URL` | Who password links come from, and the address that they lead to. |
 | `HOST`, `PORT` | Where it listens, which is 127.0.0.1:8080 by default. |
@@ -48,8 +48,9 @@ choosing a password, so editors and admins work through the API.
 
 ## The API
 Paths are under /api, and bodies are JSON. The roles are `help_desk`, `editor` and `admin`, and each may
-do all that those before it may. Each lookup takes `?address=…&application=…`. The lists of policies,
-versions and laptops come 100 at a time, so pass a reply's `next` as `?after=`.
+do all that those before it may. Each lookup takes `?address=…&application=…`. Percent-encode the name,
+since a plain `+`, as in `notepad++.exe`, is read as a space. The lists of policies, versions and laptops
+come 100 at a time, so pass a reply's `next` as `?after=`.
 
 | Who | Route | Body | What it does |
 |-|-|-|-|
@@ -90,11 +91,14 @@ versions and laptops come 100 at a time, so pass a reply's `next` as `?after=`.
 - A policy that passes the check for size is written as JSON that leaves room for its revision in a
   2 MB request. That rule is checked on every save and publication. Sending it back is only tested.
 
-**Checked by the compiler:** only src/policy_rows.stet can write a draft or a version, and a route can
-only hand it a policy that has passed those two checks. Its own three writes are only tested.
+**Checked by the compiler:** a route can only write a draft or a version through src/policy_rows.stet, and
+can only hand it a policy that has passed those two checks. Its own three writes are only tested. A handler
+that takes an agent is only given its own policy's versions. Neither binds src/access.stet, which hands out
+the tables, or a migration.
 
 **Checked by the database, at every commit,** whichever program sends it:
 - A published version can't be updated or deleted, and a new one has to name its draft's latest revision.
+  That it holds that draft's policy is only tested.
 - A draft can't change unless its revision rises, and a policy can't be deleted.
 - A laptop has one key until it's revoked, and none after. That key can't be swapped, moved to another
   laptop or given an expiry. A revocation can't be undone, and a laptop's row can't be deleted.
@@ -110,6 +114,7 @@ These are triggers, so they don't bind someone who turns triggers off or restore
 - Finding and caching the right version for a lookup, which is compared with a plain model, and showing
   the answer in JSON or on the page.
 - How application names are matched, and which spellings of a prefix are accepted.
+- Which names of laptops and policies are accepted, and which count as the same.
 - That a password link works at most once, and that revoking a laptop cuts off that one alone. Both are
   tried with crashes and lost replies.
 - What each role and each laptop's key may do, and that editors can't overwrite or publish an edit that
