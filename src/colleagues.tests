@@ -1,4 +1,4 @@
-import server/scenarios { anonymous, move_clock }
+import server/scenarios { TestClient, anonymous, move_clock }
 import ./scenes {
   ask_for_link, code_mailed_to, joined, password_of, send_invitation, signed_in, try_sign_in,
   use_code, with_server,
@@ -10,6 +10,21 @@ fn invitation_code(name: Str) -> Text {
   code_mailed_to(name, () => {
     expect send_invitation(signed_in("admin"), name, "editor").status() == 201
   })
+}
+
+// Returns the invited member's path, and the code in their link.
+fn invited_by(sender: TestClient, name: Str, role: Str) -> (Text, Text) {
+  var id = ""
+  code = code_mailed_to(name, () => { id = send_invitation(sender, name, role).text_at("id") })
+  ("/api/members/{id}", code)
+}
+
+fn expect_no_way_in(name: Str, code: Str) {
+  expect use_code(code, password_of(name)).status() == 403
+  move_clock(11m)
+  since = scenarios.checkpoint()
+  expect ask_for_link(name).status() == 202
+  expect scenarios.consistently(20s, () => since.outgoing_calls("MAIL").is_empty())
 }
 
 fn path_of(name: Str) -> Text {
@@ -47,6 +62,17 @@ test "disabling an invited colleague withdraws their invitation" {
     id = admin.get("/api/members").text_at("items.1.id")
     expect admin.post("/api/members/{id}/disable", "").status() == 204
     expect use_code(code, password_of("ed")).status() == 403
+  })
+}
+
+test "an ordinary admin withdraws an invitation to an admin, whoever sent it" {
+  with_server(() => {
+    (admin, bea, cy) = (signed_in("admin"), joined("bea", "admin"), joined("cy", "admin"))
+    for (name, sender, withdrawer) in [("dan", bea, bea), ("dab", bea, cy), ("dam", admin, bea)] {
+      (path, code) = invited_by(sender, name, "admin")
+      expect withdrawer.post("{path}/disable", "").status() == 204
+      expect_no_way_in(name, code)
+    }
   })
 }
 
