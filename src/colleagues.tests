@@ -76,6 +76,56 @@ test "an ordinary admin withdraws an invitation to an admin, whoever sent it" {
   })
 }
 
+test "any admin withdraws any invitation for good, and only the first disables an admin who's joined" {
+  (role, has_joined) = (each("help_desk", "editor", "admin"), each(false, true))
+  caller_role = each("help_desk", "editor", "admin", "first")
+  with_server(() => {
+    admin = signed_in("admin")
+    caller = if caller_role == "first" { admin } else { joined("cy", caller_role) }
+    (path, code) = invited_by(admin, "eve", role)
+    if has_joined { expect use_code(code, password_of("eve")).status() == 204 }
+
+    is_allowed =
+      caller_role == "first" or (caller_role == "admin" and not (has_joined and role == "admin"))
+    expect caller.post("{path}/disable", "").status() == if is_allowed { 204 } else { 403 }
+    if not is_allowed {
+      expect caller.put("{path}/role", `{"role":"help_desk"}`).status() == 403
+      if not has_joined { expect use_code(code, password_of("eve")).status() == 204 }
+      expect try_sign_in("eve", password_of("eve")).text_at("role") == role
+    } else if has_joined {
+      expect try_sign_in("eve", password_of("eve")).status() == 403
+    } else {
+      expect_no_way_in("eve", code)
+      expect admin.post("{path}/enable", "").status() == 204
+      expect_no_way_in("eve", code)
+    }
+  })
+}
+
+test "an invitation from before senders were recorded can be withdrawn too" {
+  with_server(() => {
+    bea = joined("bea", "admin")
+    (path, code) = invited_by(signed_in("admin"), "dan", "admin")
+    expect scenes.outcome_of(["delete from invitation"]) == "saved"
+    expect bea.post("{path}/disable", "").status() == 204
+    expect_no_way_in("dan", code)
+  })
+}
+
+test "when an ordinary admin's withdrawal meets an invited admin's link, just one succeeds" {
+  with_server(() => {
+    bea = joined("bea", "admin")
+    (path, code) = invited_by(bea, "eve", "admin")
+    statuses = scenes.race(2, i => match i {
+      0 => bea.post("{path}/disable", "").status()
+      else => use_code(code, password_of("eve")).status()
+    })
+
+    sign_in = try_sign_in("eve", password_of("eve")).status()
+    expect (statuses[0], statuses[1], sign_in) is (204, 403, 401) | (403, 204, 200)
+  })
+}
+
 test "only an admin adds colleagues, and a new role applies at once" {
   with_server(() => {
     ed = joined("ed", "editor")

@@ -76,8 +76,8 @@ def call(port, method, path, headers, body=None, status=200):
     return reply.headers, json.loads(text) if text.startswith("{") else text
 
 
-def sign_in(port):
-    credentials = {"email": "admin@example.com", "password": PASSWORD}
+def sign_in(port, email="admin@example.com"):
+    credentials = {"email": email, "password": PASSWORD}
     headers, _ = call(port, "POST", "/api/session", {}, credentials)
     return {"cookie": headers["set-cookie"].split(";")[0]}
 

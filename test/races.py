@@ -6,7 +6,7 @@ import re
 import threading
 import time
 
-from portal import PORTS, call, enroll, send, sign_in, two_servers
+from portal import PASSWORD, PORTS, call, enroll, send, sign_in, two_servers
 
 RACERS = 4
 QUESTION = "lookup?address=10.0.0.1&application=curl"
@@ -62,28 +62,47 @@ def race_on_a_revocation(admin):
             call(port, "GET", f"/api/devices/{device_id}/{QUESTION}", admin, status=409)
 
 
-def mailed_codes(count):
+def mailed_codes():
+    logs = "".join(pathlib.Path(f"{port}.log").read_text() for port in PORTS)
+    return set(re.findall(r'/choose-password#(\w+)"', logs))
+
+
+def invite(admin, email, role):
+    """Returns the invited member's id, and the code that they're mailed."""
+    earlier = mailed_codes()
+    member = call(PORTS[0], "POST", "/api/members", admin, {"email": email, "role": role}, 201)[1]
     for _ in range(600):
-        logs = "".join(pathlib.Path(f"{port}.log").read_text() for port in PORTS)
-        codes = set(re.findall(r'/choose-password#(\w+)"', logs))
-        if len(codes) == count:
-            return codes
+        if new := mailed_codes() - earlier:
+            [code] = new
+            return member["id"], code
         time.sleep(0.1)
     raise TimeoutError("the invitation wasn't mailed")
 
 
 def race_on_a_link(admin):
     """Four people use each invitation."""
-    used = set()
     for n in range(20):
         email = f"colleague{n}@example.com"
-        call(PORTS[0], "POST", "/api/members", admin, {"email": email, "role": "help_desk"}, 201)
-        [code] = mailed_codes(n + 1) - used
-        used.add(code)
+        _, code = invite(admin, email, "help_desk")
         statuses = race(lambda i: ("POST", "/api/password", {}, {"code": code, "password": f"password of racer {i}"}))
         assert sorted(statuses) == [204, 403, 403, 403], statuses
         winner = {"email": email, "password": f"password of racer {statuses.index(204)}"}
         call(PORTS[1], "POST", "/api/session", {}, winner)
+
+
+def race_on_a_withdrawal(admin):
+    """An ordinary admin withdraws each invitation to an admin, a little later each time, as its link is used."""
+    _, code = invite(admin, "bea@example.com", "admin")
+    call(PORTS[0], "POST", "/api/password", {}, {"code": code, "password": PASSWORD}, 204)
+    bea = sign_in(PORTS[0], "bea@example.com")
+    for n in range(20):
+        member_id, code = invite(bea, f"admin{n}@example.com", "admin")
+        with concurrent.futures.ThreadPoolExecutor(1) as pool:
+            link = pool.submit(send, PORTS[1], "POST", "/api/password", {}, {"code": code, "password": PASSWORD})
+            time.sleep(n * 0.003)
+            withdrawal = send(PORTS[0], "POST", f"/api/members/{member_id}/disable", bea)
+        statuses = [withdrawal[0].status, link.result()[0].status]
+        assert sorted(statuses) == [204, 403], statuses
 
 
 with two_servers():
@@ -91,3 +110,4 @@ with two_servers():
     race_on_a_draft(admin)
     race_on_a_revocation(admin)
     race_on_a_link(admin)
+    race_on_a_withdrawal(admin)
