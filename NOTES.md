@@ -14,8 +14,6 @@
 - **What happens when the first admin leaves?** No admin can disable them, not even one who's added by a
   new `ADMIN_EMAIL`. It takes setting `disabled` in their row of `st_member`. The alternative is to let
   admins disable each other, and then one stolen session could shut out all the rest.
-- **May an admin withdraw their own invitation to another admin?** Only the first admin can, so a link to
-  a mistyped address works until they do. The alternative is to let its sender withdraw it too.
 - **Should an invitation have a last day?** Anyone who knows the address can renew one by asking for a
   link, though the link only goes to that address. The alternative is to have an admin send it again.
 - **Should an override's application be refused if it has an unseen character?** It's accepted, so one
@@ -39,6 +37,9 @@
    can do nothing but ask about that laptop.
 7. I never overwrite or publish a colleague's edit that I haven't seen.
 8. An admin who's been disabled or demoted lets nobody else in, even by an invitation that they'd sent.
+9. Once withdrawing an invitation has succeeded, its link lets nobody in.
+10. No ordinary admin can disable or demote an admin who has chosen a password, and nobody can do that to
+    the current first admin.
 
 ## Other rules
 - A prefix needs its length. One written with bits past that is accepted and cleared, so `10.1.2.3/8` is
@@ -64,5 +65,8 @@
 - Asking for a link in an invited colleague's name renews their invitation for a week, unless it has expired.
 - While whoever last sent an invitation is disabled or isn't an admin, its link gets 409, and another admin
   can send it again. Those sent before senders were recorded aren't checked, so review them by hand.
-- To withdraw an invitation, disable the invited member. If it's for an admin, that takes the first admin.
-- Only the first admin can change or disable other admins, and no admin can do that to the first.
+- Any admin can withdraw any waiting invitation, by disabling the invited member. If an ordinary admin does
+  that just as an invited admin uses their link, one of the two gets 403.
+- To invite that address again, enable the member first, which doesn't bring back their old link.
+- Only the first admin can enable an admin, change their role or invite them again, even one who has no
+  password yet.

@@ -73,7 +73,7 @@ come 100 at a time, so pass a reply's `next` as `?after=`.
 | Admin | `GET /members` | | Lists colleagues |
 | | `POST /members` | `email`, `role` | Adds one, and mails them a link |
 | | `PUT /members/:id/role` | `role` | Changes their role |
-| | `POST /members/:id/disable`, `…/enable` | | Shuts them out, or lets them back in |
+| | `POST /members/:id/disable`, `…/enable` | | Shuts them out or withdraws their invitation, or lets them back in |
 
 ## What's proved, and what isn't
 **Proved,** for every policy, address and application:
@@ -119,8 +119,9 @@ These are triggers, so they don't bind someone who turns triggers off or restore
   tried with crashes and lost replies.
 - What each role and each laptop's key may do, and that editors can't overwrite or publish an edit that
   they haven't seen.
-- Races on one link, one revocation and one draft. Each runs in a sample of orders from ten starting
-  positions, and a script repeats them on two real servers.
+- Who may disable or demote whom, and that a withdrawn invitation's link lets nobody in.
+- Races on one link, one withdrawal, one revocation and one draft. Each runs in a sample of orders from ten
+  starting positions, and a script repeats them on two real servers.
 - That a key or a stranger learns nothing of drafts or of other policies and laptops, and that the
   replies to a sign-in or a request for a link don't show who has an account. Timing isn't compared.
 

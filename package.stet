@@ -5,9 +5,8 @@ limits src/main.stet
   may listen on ($HOST or 127.0.0.1):($PORT or 8080)
   may connect to $DATABASE_URL, $SMTP
 
-  // One file says which rows and keys a caller can reach. Plain SQL could reach any.
-  only src/access may use server/tables, server/api_keys_sql
-  nobody may use db.unchecked
+  // One file says which rows, keys and members a caller can reach. Plain SQL could reach any.
+  only src/access may use server/tables, server/api_keys_sql, db.unchecked, members.allowed_by_app
 
   // One file writes drafts and versions, and it only stores a policy that's unambiguous.
   only src/policy_rows may use src/access.policies_to_edit, src/access.versions_to_publish

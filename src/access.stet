@@ -6,6 +6,7 @@ import server/api_keys_sql
 import server/auth
 import server/db { Tx }
 import server/http
+import server/members
 import server/members_sql
 import server/row
 import server/tables
@@ -97,6 +98,16 @@ pub fn own_versions(agent: Agent) -> sql.Rows<Versions> {
   policy_id =
     row.required(db.one<Int>("select policy_id from {Devices.rows()} where id = {device_id}"))
   Versions.rows().read_only().where("policy_id = {policy_id}")
+}
+
+// ## Exceptions to rank
+// The library has no call that reads a member inside a transaction, and a read outside could be
+// stale by the commit. So this section names its st_member, which takes `db.unchecked`.
+
+// Any admin may withdraw an invitation, whatever its role.
+pub fn permission_to_disable(admin: Admin, edit tx: Tx, id: Str) -> members.Permission {
+  login = tx.one<Text>(db.unchecked("select login from st_member where id = {id}"))
+  if login == "invited" { members.allowed_by_app() } else { members.as_staff(admin) }
 }
 
 // ## Laptops' keys

@@ -57,7 +57,7 @@ fn set_role(admin: Admin, edit tx: Tx, id: Str, new: NewRole) {
 }
 
 fn disable(admin: Admin, edit tx: Tx, id: Str) {
-  members.disable(edit tx, id, members.as_staff(admin), accounts)
+  members.disable(edit tx, id, access.permission_to_disable(admin, edit tx, id), accounts)
 }
 
 fn enable(admin: Admin, edit tx: Tx, id: Str) {
