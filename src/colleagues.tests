@@ -1,7 +1,7 @@
 import server/scenarios { TestClient, anonymous, move_clock }
 import ./scenes {
-  ask_for_link, code_mailed_to, joined, password_of, send_invitation, signed_in, try_sign_in,
-  use_code, with_server,
+  ask_for_link, code_mailed_to, joined, password_of, path_of, send_invitation, signed_in,
+  try_sign_in, use_code, with_server,
 }
 
 with scenarios
@@ -25,10 +25,6 @@ fn expect_no_way_in(name: Str, code: Str) {
   since = scenarios.checkpoint()
   expect ask_for_link(name).status() == 202
   expect scenarios.consistently(20s, () => since.outgoing_calls("MAIL").is_empty())
-}
-
-fn path_of(name: Str) -> Text {
-  "/api/members/{try_sign_in(name, password_of(name)).text_at("id")}"
 }
 
 test "a colleague chooses a password from their invitation, which works once" {

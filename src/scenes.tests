@@ -70,6 +70,10 @@ pub fn signed_in(name: Str) -> TestClient {
   as_user(name).with_login(try_sign_in(name, password_of(name)))
 }
 
+pub fn path_of(name: Str) -> Text {
+  "/api/members/{try_sign_in(name, password_of(name)).text_at("id")}"
+}
+
 // Takes the step, and returns the code in the link that it causes to be mailed.
 pub fn code_mailed_to(name: Str, step: fn()) -> Text {
   since = checkpoint()
