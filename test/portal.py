@@ -12,10 +12,10 @@ PASSWORD = "the password of admin"
 PORTS = [int(os.environ["PORT"]), int(os.environ["PORT"]) + 1]
 
 
-def start(port):
+def start(port, admin_email):
     settings = {
         "PORT": str(port),
-        "ADMIN_EMAIL": "admin@example.com",
+        "ADMIN_EMAIL": admin_email,
         "ADMIN_PASSWORD": PASSWORD,
         "SMTP": "log",
         "MAIL_FROM": "portal@example.com",
@@ -36,12 +36,13 @@ def wait_until_ready(port):
 
 
 @contextlib.contextmanager
-def two_servers():
-    """They're killed at the end, so they get no chance to save anything."""
+def two_servers(admin_emails=("admin@example.com", "admin@example.com")):
+    """They start together. They're killed at the end, so they get no chance to save anything."""
     servers = []
     try:
+        for port, admin_email in zip(PORTS, admin_emails):
+            servers.append(start(port, admin_email))
         for port in PORTS:
-            servers.append(start(port))
             wait_until_ready(port)
         yield PORTS
     except Exception:

@@ -105,9 +105,22 @@ def race_on_a_withdrawal(admin):
         assert sorted(statuses) == [204, 403], statuses
 
 
+def race_to_take_over():
+    """The servers start with different new addresses, and just one of those then outranks the other."""
+    for n in range(10):
+        emails = [f"first{n}.{i}@example.com" for i in range(2)]
+        with two_servers(emails):
+            admins = [sign_in(PORTS[0], email) for email in emails]
+            ids = {member["email"]: member["id"] for member in call(PORTS[0], "GET", "/api/members", admins[0])[1]["items"]}
+            paths = [f"/api/members/{ids[email]}/role" for email in reversed(emails)]
+            statuses = [send(PORTS[0], "PUT", path, admin, {"role": "admin"})[0].status for path, admin in zip(paths, admins)]
+            assert sorted(statuses) == [204, 403], statuses
+
+
 with two_servers():
     admin = sign_in(PORTS[0])
     race_on_a_draft(admin)
     race_on_a_revocation(admin)
     race_on_a_link(admin)
     race_on_a_withdrawal(admin)
+race_to_take_over()
