@@ -11,9 +11,6 @@
   an exclusion. An agent on a dual-stack socket should ask about `10.0.0.1`.
 - **Who manages laptops, and who may use the help-desk page?** Editors and admins manage laptops. Any
   member may use the page, and there's a `help_desk` role that can look and change nothing.
-- **What happens when the first admin leaves?** No admin can disable them, not even one who's added by a
-  new `ADMIN_EMAIL`. It takes setting `disabled` in their row of `st_member`. The alternative is to let
-  admins disable each other, and then one stolen session could shut out all the rest.
 - **Should an invitation have a last day?** Anyone who knows the address can renew one by asking for a
   link, though the link only goes to that address. The alternative is to have an admin send it again.
 - **Should an override's application be refused if it has an unseen character?** It's accepted, so one
@@ -70,3 +67,5 @@
 - To invite that address again, enable the member first, which doesn't bring back their old link.
 - Only the first admin can enable an admin, change their role or invite them again, even one who has no
   password yet.
+- A database in which an earlier release added several first admins keeps them until the next is added. None
+  of them can disable or demote another.

@@ -15,11 +15,15 @@ database.
 | Setting | Meaning |
 |-|-|
 | `DATABASE_URL` | The Postgres database. The server creates its tables. |
-| `ADMIN_EMAIL`, `ADMIN_PASSWORD` | The first admin, who is added once. A new address adds another with the same rights. |
+| `ADMIN_EMAIL`, `ADMIN_PASSWORD` | The first admin, who is added once, and who alone can disable or demote other admins. |
 | `SMTP`, `SMTP_LOGIN` | The mail relay's `HOST:PORT`, and `user:password@HOST` if it needs a login. `SMTP=log` prints mail instead. |
 | `MAIL_FROM`, `SITE_URL` | Who password links come from, and the address that they lead to. |
 | `HOST`, `PORT` | Where it listens, which is 127.0.0.1:8080 by default. |
 | `HOSTS`, `STET_BEHIND_PROXY=https` | When it's deployed: its host names, and that a proxy in front provides TLS. |
+
+When the first admin leaves, restart with a new `ADMIN_EMAIL`. That admin takes over as the only first admin,
+and earlier ones become ordinary admins, so sign in and disable them. An address that was used before, or
+that's already a member's, changes nobody's rights.
 
 To try it on a development database:
 
@@ -120,6 +124,7 @@ These are triggers, so they don't bind someone who turns triggers off or restore
 - What each role and each laptop's key may do, and that editors can't overwrite or publish an edit that
   they haven't seen.
 - Who may disable or demote whom, and that a withdrawn invitation's link lets nobody in.
+- That just a new `ADMIN_EMAIL` takes over, and that two servers which start together leave one first admin.
 - Races on one link, one withdrawal, one revocation and one draft. Each runs in a sample of orders from ten
   starting positions, and a script repeats them on two real servers.
 - That a key or a stranger learns nothing of drafts or of other policies and laptops, and that the

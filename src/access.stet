@@ -110,6 +110,18 @@ pub fn permission_to_disable(admin: Admin, edit tx: Tx, id: Str) -> members.Perm
   if login == "invited" { members.allowed_by_app() } else { members.as_staff(admin) }
 }
 
+// Makes every earlier first admin an ordinary one, in the transaction that adds their successor.
+pub fn take_over(edit tx: Tx, successor: members.NewMember) {
+  earlier = tx.all<Text>(
+    db.unchecked(
+      "select id from st_member where role >= {first_admin_rank} and id <> {successor.id}"
+    )
+  )
+  for id in earlier {
+    members.set_role(edit tx, id, Role.admin.rank, members.allowed_by_app(), accounts)
+  }
+}
+
 // ## Laptops' keys
 // A key belongs to its device's row, and not to the editor who made it, so it works after they
 // leave.

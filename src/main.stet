@@ -58,11 +58,12 @@ fn main() {
   var opened = db.open_from_settings(db.all_serializable())
   opened.migrate<database.Migrations>()
   with Db = opened {
-    members.add_admin_from_env(
+    members.add_admin_from_env_with(
       "ADMIN_EMAIL",
       "ADMIN_PASSWORD",
       database.accounts,
       access.first_admin_rank,
+      access.take_over,
     )
   }
 
