@@ -128,3 +128,26 @@ test "laptops are still found under the names that the first release allowed" {
     }
   })
 }
+
+test "an old override with an unseen character answers as it did, and can't be published again" {
+  pasted: Sql = `
+    insert into policy (name, draft)
+    select name, '{"default":"direct","rules":[],"overrides":[{"application":"crm.exe\u00a0","path":"tunnel"}]}'
+    from (values ('Published'), ('Unpublished')) names (name);
+    insert into policy_version (policy_id, number, revision, published_by, content)
+    select id, 1, 1, 'm1', draft from policy where id = 2
+    `
+  with_old_database([stored_rows, pasted], () => {
+    (admin, lookup) = (signed_in("admin"), "/api/policies/2/versions/1/lookup?address=10.0.0.1")
+    expect admin.get("{lookup}&application=crm.exe%C2%A0").text_at("path") == "tunnel"
+    expect admin.get("{lookup}&application=crm.exe").text_at("path") == "direct"
+    for path in ["/api/policies/2/versions/1", "/api/policies/3/draft"] {
+      expect admin.get(path).text_at("policy.overrides.0.application") == "crm.exe\u{a0}"
+    }
+
+    refusal = scenes.publish_draft(admin, 3, 1)
+    expect refusal.status() == 400 and refusal.text_at("field") == "policy.overrides[0].application"
+    expect refusal.text_at("error").contains("U+00A0")
+    expect admin.get("/api/policies/3/versions").int_at("items.size") == 0
+  })
+}

@@ -1,4 +1,5 @@
-import server/scenarios
+import json
+import server/scenarios { Reply }
 import server/test_db
 import ./scenes {
   add_policy, all_tunneled, expect_refused_by, joined, office_policy, race, save_draft, signed_in,
@@ -98,5 +99,40 @@ test "the database itself refuses an edit that an editor couldn't notice" {
 
     expect scenes.outcome_of(["update policy set name = 'Head office'"]) == "saved"
     expect scenes.publish_draft(admin, id, 2).status() == 201
+  })
+}
+
+// The second override is for this application.
+fn overriding(application: Str) -> Text {
+  `{"default":"direct","overrides":[{"application":"bank","path":"tunnel"},{"application":`
+    + json.quote(application)
+    + `,"path":"tunnel"}]}`
+}
+
+fn expect_unseen(reply: Reply, number: Str) {
+  expect reply.status() == 400 and reply.text_at("field") == "policy.overrides[1].application"
+  expect reply.text_at("error").contains(number)
+}
+
+test "an override whose application has an unseen character is refused, with its number" {
+  with_server(() => {
+    admin = signed_in("admin")
+    id = add_policy(admin, "Office", office_policy).int_at("id")
+    before = admin.get("/api/policies/{id}/draft").body
+    faults: List<(Str, Str)> = [
+      ("crm.exe\u{a0}", "U+00A0"),
+      ("crm\u{200b}.exe", "U+200B"),
+      ("crm\t.exe", "U+0009"),
+    ]
+    for (application, number) in faults {
+      expect_unseen(save_draft(admin, id, 1, overriding(application)), number)
+      expect_unseen(add_policy(admin, "Other", overriding(application)), number)
+    }
+
+    expect admin.get("/api/policies/{id}/draft").body == before
+    expect admin.get("/api/policies").int_at("items.size") == 1
+    for at, application in ["Microsoft Teams", " Zoom.exe ", "微信.exe", "crm.exe\t"] {
+      expect save_draft(admin, id, at + 1, overriding(application)).status() == 200
+    }
   })
 }
