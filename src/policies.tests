@@ -136,3 +136,14 @@ test "an override whose application has an unseen character is refused, with its
     }
   })
 }
+
+test "a control character inside an application's name is given by its number too" {
+  with_server(() => {
+    admin = signed_in("admin")
+    for code in 0..0x80 {
+      if 0x20 <= code < 0x7f { continue }
+      reply = add_policy(admin, "Office", overriding("crm{Char(u8(code))}.exe"))
+      expect_unseen(reply, "U+{code.hex(4).upper_ascii()}")
+    }
+  })
+}

@@ -4,6 +4,7 @@
 import error
 import json { Json }
 import sql { Row }
+import server/account
 import server/db { Tx }
 import server/row
 import ./access { Editor }
@@ -19,6 +20,11 @@ const envelope_bytes = `{"revision":9223372036854775807,"policy":}`.size
 pub type Storable { checked: Unambiguous }
   // The harm: an editor can always send back a draft or a version as they were shown it.
   claim json.encode(@checked.policy).size <= max_request_bytes - envelope_bytes
+
+  // The harm: no new override looks like one application's and matches another name.
+  claim every override in @checked.policy.overrides {
+    account.is_visible_name(Text(override.application))
+  }
 
 // Fails with the place of the fault, for the editor who sent the policy.
 pub fn check(take policy: Policy) -> Storable {
