@@ -13,9 +13,6 @@
   member may use the page, and there's a `help_desk` role that can look and change nothing.
 - **Should an invitation have a last day?** Anyone who knows the address can renew one by asking for a
   link, though the link only goes to that address. The alternative is to have an admin send it again.
-- **Should an override's application be refused if it has an unseen character?** It's accepted, so one
-  that's pasted with a no-break space never matches. Refusing those would also stop an editor from going
-  back to a version that has one.
 - **How many large policies are in use at once?** A server keeps 500,000 lines in memory, which is about
   twelve of the largest. With more, a lookup can take about 35 ms in place of 2. The limit is in
   src/version_cache.stet.
@@ -26,7 +23,7 @@
 1. My traffic takes the path that the policy says: my application's override first, then any exclusion
    that covers the address, then the longest include or direct prefix, and then the default.
 2. A stored prefix has no bit set past its length, and an IPv4 prefix never matches an IPv6 address.
-3. Once a version is published, its answers never change.
+3. Once a version is published, its answers never change, even where its policy would now be refused.
 4. A mailed password link works at most once.
 5. Revoking a lost laptop cuts off that laptop for good, and no other. The help desk is told that a
    laptop is revoked just when its key is refused.
@@ -42,10 +39,13 @@
 - A prefix needs its length. One written with bits past that is accepted and cleared, so `10.1.2.3/8` is
   stored as `10.0.0.0/8`.
 - A policy has to state its default. It's sent whole, in up to 2 MB, which is about 40,000 rules. It has
-  to fit in that as the server writes it back too, so that it can always be sent again.
+  to fit in that as the server writes it back too, so that it's never too large to send again.
 - If several exclusions cover an address, the longest is the one that's shown.
 - An application is matched by its whole name, ignoring ASCII case and spaces at either end. A name has 1
   to 255 bytes, and every lookup has to give one.
+- A tab or a line break at either end of an application's name is dropped as a space is, and isn't refused.
+- What's unseen in an override's application is what's unseen in a laptop's name. So a joiner is allowed
+  inside a Persian or Indic word, and some emoji, such as ❤️, are refused.
 - A policy's or a laptop's name has 1 to 100 visible characters. It's unique whatever its case, as the
   database's locale has that, and however its accents were sent. Letters that only look alike, such as a
   Latin and a Cyrillic a, make different names. An older name with an unseen character is kept.

@@ -79,6 +79,12 @@ come 100 at a time, so pass a reply's `next` as `?after=`.
 | | `PUT /members/:id/role` | `role` | Changes their role |
 | | `POST /members/:id/disable`, `…/enable` | | Shuts them out or withdraws their invitation, or lets them back in |
 
+Adding, saving or publishing a policy gets 400 if an override's application has an unseen character, such as
+a no-break space. The reply names the field, and gives the character's number, such as U+00A0. So an
+application whose real name has one can't be given a new override, though a lookup may still ask about it.
+Older drafts and versions that have such an override can be read, and the versions answer as before. To
+publish that draft, or go back to that version, first mend or remove the override.
+
 ## What's proved, and what isn't
 **Proved,** for every policy, address and application:
 - Given a policy, the path follows the order above, and the override or rule that's reported is one of
@@ -94,9 +100,12 @@ come 100 at a time, so pass a reply's `next` as `?after=`.
   of the rules and overrides never changes a path.
 - A policy that passes the check for size is written as JSON that leaves room for its revision in a
   2 MB request. That rule is checked on every save and publication. Sending it back is only tested.
+- A policy that passes the check for unseen characters has none in any override, by the library's test
+  that a laptop's name also gets. That rule is checked on every save and publication. Which characters
+  the test finds, which names stay accepted, and the number in the reply are only tested.
 
 **Checked by the compiler:** a route can only write a draft or a version through src/policy_rows.stet, and
-can only hand it a policy that has passed those two checks. Its own three writes are only tested. A handler
+can only hand it a policy that has passed those three checks. Its own three writes are only tested. A handler
 that takes an agent is only given its own policy's versions. Neither binds src/access.stet, which hands out
 the tables, or a migration.
 

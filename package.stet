@@ -8,5 +8,5 @@ limits src/main.stet
   // One file says which rows, keys and members a caller can reach. Plain SQL could reach any.
   only src/access may use server/tables, server/api_keys_sql, db.unchecked, members.allowed_by_app
 
-  // One file writes drafts and versions, and it only stores a policy that's unambiguous.
+  // One file writes drafts and versions, and it only stores a policy that has passed its checks.
   only src/policy_rows may use src/access.policies_to_edit, src/access.versions_to_publish

@@ -38,12 +38,37 @@ fn show_draft(member: Member, id: Int) -> Draft {
 
 data NewPolicy is Json { name: Name, policy: Policy }
 
-fn add(editor: Editor, edit tx: Tx, new: NewPolicy) -> Created<Saved> {
+fn add(editor: Editor, edit tx: Tx, sent: SentJson, body: http.Later<NewPolicy>) -> Created<Saved> {
+  new = read_body(sent, body)
   Created(policy_rows.add(editor, edit tx, new.name, policy_rows.check(new.policy)))
 }
 
-fn replace_draft(editor: Editor, edit tx: Tx, id: Int, draft: Draft) -> Saved {
+fn replace_draft(
+  editor: Editor,
+  edit tx: Tx,
+  id: Int,
+  sent: SentJson,
+  body: http.Later<Draft>,
+) -> Saved {
+  draft = read_body(sent, body)
   policy_rows.replace_draft(editor, edit tx, id, draft.revision, policy_rows.check(draft.policy))
+}
+
+type SentJson = http.Later<json.Doc>
+
+// An application with a control character can't be read at all, and that error wouldn't say which
+// character it was.
+fn read_body<T: http.Input>(sent: SentJson, body: http.Later<T>) -> T {
+  body.read() catch e {
+    doc = sent.read() catch _ { fail e }
+    for at, override in doc.at("policy").at("overrides").as_list() else fail e {
+      if override.at("application").as_text() is some(name) {
+        policy_rows.check_visible(at, name.trim())
+      }
+    }
+
+    fail e
+  }
 }
 
 pub fn check_exists(member: Member, edit tx: Tx, id: Int) {

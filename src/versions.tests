@@ -1,3 +1,4 @@
+import server/account
 import server/scenarios
 import server/test_db
 import ./policy { Unambiguous }
@@ -117,6 +118,15 @@ test "any policy comes back from the database as it was sent" (policy: Policy) {
   with_server(() => {
     (admin, sent) = (signed_in("admin"), json.encode(policy))
     added = add_policy(admin, "Any", sent)
+    if not policy.overrides.all(override => account.is_visible_name("{override.application}")) {
+      // Only an earlier release could have stored this one, and it still has to be read.
+      expect added.text_at("code") == "unseen_character"
+      _ = add_policy(admin, "Any", all_tunneled)
+      write_by_hand(sent)
+      expect json.decode<Policy>(admin.get("/api/policies/1/draft").json_at("policy")) == policy
+      return
+    }
+
     _ = Unambiguous.check(policy) catch _ {
       expect added.text_at("code") == "ambiguous"
       return
