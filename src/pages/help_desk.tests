@@ -73,13 +73,31 @@ test "the page says why there's no answer, and keeps what was typed" {
     mistyped = ask(admin, "lost", "10.0.0")
     expect mistyped.status() == 400 and mistyped.body.contains(`value="10.0.0"`)
     expect ask(admin, "lost", application: "").status() == 400
-    incomplete = admin.get("/help-desk?laptop=lost&application=curl")
-    expect incomplete.status() == 400 and incomplete.body.contains("role='alert'")
     expect ask(admin, "nobody").status() == 404 and ask(admin, "%00").status() == 404
     expect ask(admin, "new").contains("no published version")
     expect ask(admin, "lost").contains("was revoked")
     _ = enroll_laptop(admin, "lost", office)
     expect ask(admin, "lost").contains("Through the tunnel")
+  })
+}
+
+// What's in the form's laptop, address and application.
+fn filled_in(page: Reply) -> List<Text> {
+  ["laptop", "address", "application"].map(name => {
+    rest = page.body.cut_text("name=\"{name}\" value=\"").1 else panic("the form has no such field")
+    Text(rest.cut('"').0)
+  })
+}
+
+test "a link from a support case fills in the form, and a whole one is still checked" {
+  with_server(() => {
+    admin = signed_in("admin")
+    partial = admin.get("/help-desk?laptop=ann&application=ssh")
+    expect partial.status() == 200 and filled_in(partial) == ["ann", "", "ssh"]
+    expect not partial.body.contains("role='alert'") and not partial.body.contains("role='status'")
+
+    whole = ask(admin, "ann", "nonsense", "ssh")
+    expect whole.status() == 400 and filled_in(whole) == ["ann", "nonsense", "ssh"]
   })
 }
 
