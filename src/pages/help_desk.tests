@@ -101,6 +101,37 @@ test "a link from a support case fills in the form, and a whole one is still che
   })
 }
 
+type Field = left_out | empty | right | wrong
+
+fn Field.value(self, right: Str) -> Text {
+  match self {
+    :left_out | :empty => ""
+    :right => right
+    :wrong => "x".repeat(256)
+  }
+}
+
+test "the form keeps whatever a link gives, and only all three fields get an answer or an error" {
+  fields = [each(Field.all), each(Field.all), each(Field.all)]
+  values = [fields[0].value("ann"), fields[1].value("10.0.0.1"), fields[2].value("ssh")]
+  var link = "/help-desk?case=7"
+  for at, name in ["laptop", "address", "application"] {
+    if fields[at] != :left_out { link.add("&{name}={values[at]}") }
+  }
+
+  with_server(() => {
+    admin = signed_in("admin")
+    _ = enroll_laptop(admin, "ann", published(admin, "Office", office_policy))
+    page = admin.get(link)
+    has_answer = fields.all(field => field == :right)
+    has_error = not has_answer and not fields.has(:left_out)
+    expect filled_in(page) == values
+    expect page.body.contains("role='status'") == has_answer
+    expect page.body.contains("role='alert'") == has_error
+    expect (page.status() == 200) == not has_error
+  })
+}
+
 test "names are shown as text, and never as markup" {
   with_server(() => {
     admin = signed_in("admin")
@@ -108,5 +139,6 @@ test "names are shown as text, and never as markup" {
     _ = enroll_laptop(admin, "<i>", published(admin, "<i>", policy))
     page = ask(admin, "%3Ci%3E", application: "%3Ci%3E").body
     expect page.contains("<code>&lt;i&gt;</code>") and not page.contains("<i>")
+    expect not admin.get("/help-desk?laptop=%22%3E%3Ci%3E").body.contains("<i>")
   })
 }
