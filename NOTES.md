@@ -52,6 +52,8 @@
 - Policies and versions are never deleted. To go back, save an old version's policy as the draft, and
   publish that. Each revision of a draft can be published once.
 - A laptop whose policy has no published version gets 409 `not_published`, and never a guessed path.
+- A help-desk link that leaves out a field gets the form, with no error and no answer. A field that's there
+  but empty counts as given, so a link with all three and one of them empty gets an error.
 - Revoking frees the laptop's name. To replace a key, revoke the laptop and enroll it again.
 - To revoke a laptop in the database, set its `revoked_at` and delete its row of `st_key` in one
   transaction. An upgrade revokes any laptop for which only one of those had been done.

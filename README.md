@@ -47,8 +47,9 @@ The last prints:
 
     {"policy_id":1,"version":1,"path":"tunnel","matched":{"kind":"rule","prefix":"10.0.0.0/8","action":"include"}}
 
-The help-desk page is at http://127.0.0.1:8080/help-desk. The only other pages are for signing in and
-choosing a password, so editors and admins work through the API.
+The help-desk page is at http://127.0.0.1:8080/help-desk. A link can fill in its `laptop`, `address` or
+`application`, as in `/help-desk?laptop=ann`, and one with all three shows the answer. The only other pages
+are for signing in and choosing a password, so editors and admins work through the API.
 
 ## The API
 Paths are under /api, and bodies are JSON. The roles are `help_desk`, `editor` and `admin`, and each may

@@ -3,7 +3,7 @@ import error
 import markup
 import sql { Row }
 import server/db
-import server/http { Request, Response }
+import server/http { Response }
 import server/row
 import server/verbs { Verbs }
 import ../access { Member }
@@ -19,16 +19,28 @@ pub fn add_routes(edit router: http.Router<Text>) {
   router.read("GET /help-desk", show)
 }
 
-// A question needs all three. They're plain text, so that a mistake can be shown beside what was
-// typed.
-data Typed is http.Query { laptop: Text, address: Text, application: Text }
+// A link may leave out any field. One that's there but empty has been given.
+data Given { laptop: Text?, address: Text?, application: Text? }
+Given is http.Query { null_is_none = false }
+
+// These are plain text, so that a mistake can be shown beside what was typed.
+data Typed { laptop: Text, address: Text, application: Text }
 
 const blank = Typed { laptop: "", address: "", application: "" }
 
-fn show(member: Member, request: Request, query: http.Later<Typed>) -> Response {
-  if request.target() == request.path { return respond(200, blank, "") }
-  typed = query.read() catch e {
+fn show(member: Member, query: http.Later<Given>) -> Response {
+  given = query.read() catch e {
     return respond(e.status, blank, layout.alert(layout.in_words(e)))
+  }
+
+  typed = Typed {
+    laptop: given.laptop else "",
+    address: given.address else "",
+    application: given.application else "",
+  }
+
+  if given.laptop is none or given.address is none or given.application is none {
+    return respond(200, typed, "")
   }
 
   outcome = look_up(member, typed) catch e {
