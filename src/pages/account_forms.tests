@@ -22,6 +22,15 @@ test "an invited colleague opens their link, chooses a password, and can't do so
   })
 }
 
+// A scene runs no scripts, so this only reads it.
+test "the page's script listens for a second link, and doesn't keep the code that's there" {
+  with_server(() => {
+    script = anonymous().get("/choose-password.js").body
+    expect script.contains(`addEventListener("hashchange"`)
+    expect script.contains(".value = ") and not script.contains("||")
+  })
+}
+
 test "the page for a forgotten password says the same to a member and a stranger" {
   with_server(() => {
     expect anonymous().get("/forgot-password").status() == 200
