@@ -61,6 +61,7 @@
 - A laptop's key works until it's revoked, whatever happens to the editor who enrolled it.
 - A password link lasts an hour, and an invitation a week. A newer link ends the last, and using one signs
   the member out everywhere. Asking again within ten minutes of an unused link sends nothing.
+- A link that's opened in a tab that's already at /choose-password replaces any code that's in the form.
 - Asking for a link in an invited colleague's name renews their invitation for a week, unless it has expired.
 - While whoever last sent an invitation is disabled or isn't an admin, its link gets 409, and another admin
   can send it again. Those sent before senders were recorded aren't checked, so review them by hand.

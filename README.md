@@ -140,5 +140,5 @@ These are triggers, so they don't bind someone who turns triggers off or restore
 - That a key or a stranger learns nothing of drafts or of other policies and laptops, and that the
   replies to a sign-in or a request for a link don't show who has an account. Timing isn't compared.
 
-**Not tested:** the pages in a real browser, including the one line of script that copies a link's code
-into the form.
+**Not tested:** the pages in a real browser, including the script that copies a link's code into the form.
+A test reads that script, and none runs it.

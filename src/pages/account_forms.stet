@@ -86,8 +86,17 @@ fn request_link(_: Anyone<NoLimit>, request: Request, given: LinkRequest) -> Res
   )
 }
 
-// A browser doesn't send what follows a link's #, so this copies it into the form.
-const fill_in_code: Literal = `document.getElementById("code").value ||= location.hash.slice(1);`
+// A browser doesn't send what follows a link's #, so this copies it into the form. Nor does it load
+// the page again for a second link. A form that was refused comes back with no #, and keeps its
+// code.
+const fill_in_code: Literal = `
+  function fillInCode() {
+    const code = location.hash.slice(1);
+    if (code) document.getElementById("code").value = code;
+  }
+  fillInCode();
+  window.addEventListener("hashchange", fillInCode);
+  `
 
 fn password_form(status: u16, code: Str = "", problem: Str? = none) -> Response {
   layout.respond(
