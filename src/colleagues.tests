@@ -98,6 +98,21 @@ test "any admin withdraws any invitation for good, and only the first disables a
   })
 }
 
+test "an invitation that's withdrawn before it's mailed isn't mailed once the member is enabled" {
+  with_server(() => {
+    (admin, bea) = (signed_in("admin"), joined("bea", "admin"))
+    scenarios.set_peer("smtp", :down)
+    path = "/api/members/{send_invitation(bea, "dan", "admin").text_at("id")}"
+    expect bea.post("{path}/disable", "").status() == 204
+    expect admin.post("{path}/enable", "").status() == 204
+
+    since = scenarios.checkpoint()
+    scenarios.set_peer("smtp", :ok)
+    expect scenarios.consistently(1m, () => since.outgoing_calls("MAIL").is_empty())
+    expect use_code(invitation_code("dan"), password_of("dan")).status() == 204
+  })
+}
+
 test "an invitation from before senders were recorded can be withdrawn too" {
   with_server(() => {
     bea = joined("bea", "admin")
