@@ -102,12 +102,18 @@ pub fn own_versions(agent: Agent) -> sql.Rows<Versions> {
 
 // ## Exceptions to rank
 // The library has no call that reads a member inside a transaction, and a read outside could be
-// stale by the commit. So this section names its st_member, which takes `db.unchecked`.
+// stale by the commit. So this section names its tables, which takes `db.unchecked`.
 
 // Any admin may withdraw an invitation, whatever its role.
-pub fn permission_to_disable(admin: Admin, edit tx: Tx, id: Str) -> members.Permission {
+pub fn disable_member(admin: Admin, edit tx: Tx, id: Str) {
   login = tx.one<Text>(db.unchecked("select login from st_member where id = {id}"))
-  if login == "invited" { members.allowed_by_app() } else { members.as_staff(admin) }
+  if login != "invited" { return members.disable(edit tx, id, members.as_staff(admin), accounts) }
+
+  // The library has no call to cancel a mail, and would send this one if the member were enabled.
+  tx.execute(
+    db.unchecked("delete from st_call where queue = 'st_password_reset/' and body = {id.bytes}")
+  )
+  members.disable(edit tx, id, members.allowed_by_app(), accounts)
 }
 
 // Makes every earlier first admin an ordinary one, in the transaction that adds their successor.

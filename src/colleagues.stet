@@ -56,9 +56,7 @@ fn set_role(admin: Admin, edit tx: Tx, id: Str, new: NewRole) {
   members.set_role(edit tx, id, new.role.rank, members.as_staff(admin), accounts)
 }
 
-fn disable(admin: Admin, edit tx: Tx, id: Str) {
-  members.disable(edit tx, id, access.permission_to_disable(admin, edit tx, id), accounts)
-}
+fn disable(admin: Admin, edit tx: Tx, id: Str) { access.disable_member(admin, edit tx, id) }
 
 fn enable(admin: Admin, edit tx: Tx, id: Str) {
   members.enable(edit tx, id, members.as_staff(admin), accounts)

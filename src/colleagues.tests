@@ -102,13 +102,14 @@ test "an invitation that's withdrawn before it's mailed isn't mailed once the me
   with_server(() => {
     (admin, bea) = (signed_in("admin"), joined("bea", "admin"))
     scenarios.set_peer("smtp", :down)
+    expect send_invitation(bea, "eve", "admin").status() == 201
     path = "/api/members/{send_invitation(bea, "dan", "admin").text_at("id")}"
     expect bea.post("{path}/disable", "").status() == 204
     expect admin.post("{path}/enable", "").status() == 204
 
     since = scenarios.checkpoint()
-    scenarios.set_peer("smtp", :ok)
-    expect scenarios.consistently(1m, () => since.outgoing_calls("MAIL").is_empty())
+    _ = code_mailed_to("eve", () => scenarios.set_peer("smtp", :ok))
+    expect scenarios.consistently(1m, () => since.outgoing_calls("MAIL dan@").is_empty())
     expect use_code(invitation_code("dan"), password_of("dan")).status() == 204
   })
 }
