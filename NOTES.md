@@ -1,23 +1,7 @@
 # Notes
 
 ## Open questions
-- **Is excluded traffic blocked?** The spec names two paths, so no: `exclude` and `direct` both go
-  straight out. They differ only in that a longer `include` can beat a `direct`, and never an `exclude`.
-- **Which wins if one prefix is marked both `include` and `direct`?** The spec doesn't say, so such a
-  policy is refused. So is one that gives an application two different overrides.
-- **Which policy does a laptop follow?** The spec has several policies and one "current version". Each
-  laptop is assigned one policy, and follows its highest-numbered version.
-- **Is `::ffff:10.0.0.1` an IPv4 address?** It's taken as IPv6, so no IPv4 prefix matches it, not even
-  an exclusion. An agent on a dual-stack socket should ask about `10.0.0.1`.
-- **Who manages laptops, and who may use the help-desk page?** Editors and admins manage laptops. Any
-  member may use the page, and there's a `help_desk` role that can look and change nothing.
-- **Should an invitation have a last day?** Anyone who knows the address can renew one by asking for a
-  link, though the link only goes to that address. The alternative is to have an admin send it again.
-- **How many large policies are in use at once?** A server keeps 500,000 lines in memory, which is about
-  twelve of the largest. With more, a lookup can take about 35 ms in place of 2. The limit is in
-  src/version_cache.stet.
-- **What should restoring a backup do?** It brings back laptops that were revoked and links that were used
-  since then, and hands out version numbers again. Preventing that needs a record outside the database.
+None.
 
 ## Rules that must always hold
 1. My traffic takes the path that the policy says: my application's override first, then any exclusion
@@ -36,6 +20,17 @@
     the current first admin.
 
 ## Other rules
+- Excluded traffic isn't blocked. `exclude` and `direct` both go straight out, and differ only in that a
+  longer `include` can beat a `direct`, and never an `exclude`.
+- An ambiguous policy is refused: one that marks a prefix both `include` and `direct`, or gives an
+  application two different overrides.
+- Each laptop is assigned one policy, and follows its highest-numbered version.
+- `::ffff:10.0.0.1` is IPv6, so no IPv4 prefix matches it, not even an exclusion. An agent on a dual-stack
+  socket should ask about `10.0.0.1`.
+- Editors and admins manage laptops. Any member may use the help-desk page, and the `help_desk` role can
+  look and change nothing.
+- A server keeps a limited number of policies in memory, and the portal does nothing of its own about a
+  restored backup. README.md gives the limit, and what to redo after a restore.
 - A prefix needs its length. One written with bits past that is accepted and cleared, so `10.1.2.3/8` is
   stored as `10.0.0.0/8`.
 - A policy has to state its default. It's sent whole, in up to 2 MB, which is about 40,000 rules. It has
@@ -62,12 +57,13 @@
 - A password link lasts an hour, and an invitation a week. A newer link ends the last, and using one signs
   the member out everywhere. Asking again within ten minutes of an unused link sends nothing.
 - A link that's opened in a tab that's already at /choose-password replaces any code that's in the form.
-- Asking for a link in an invited colleague's name renews their invitation for a week, unless it has expired.
+- An invitation can be renewed until it's withdrawn or expires. Anyone can do that, for a week at a time, by
+  asking for a link in the invited colleague's name. The link only goes to that address.
 - While whoever last sent an invitation is disabled or isn't an admin, its link gets 409, and another admin
   can send it again. Those sent before senders were recorded aren't checked, so review them by hand.
 - Any admin can withdraw any waiting invitation, by disabling the invited member. If an ordinary admin does
   that just as an invited admin uses their link, one of the two gets 403.
-- To invite that address again, enable the member first, which doesn't bring back their old link.
+- To invite that address again, enable the member first, which brings back no link and no unsent mail.
 - Only the first admin can enable an admin, change their role or invite them again, even one who has no
   password yet.
 - A database in which an earlier release added several first admins keeps them until the next is added. None

@@ -6,7 +6,7 @@ with its own key, and a help-desk page shows the rule that matched.
 
 An override for the application decides first. Otherwise any `exclude` prefix that covers the address
 sends it straight out. Otherwise the longest `include` (tunnel) or `direct` prefix decides, and then the
-policy's default. NOTES.md has the open questions and the finer rules.
+policy's default. NOTES.md has the finer rules.
 
 ## Running it
 `stet release` builds out/main. It needs Postgres 14 or later, and any number of copies can share one
@@ -50,6 +50,26 @@ The last prints:
 The help-desk page is at http://127.0.0.1:8080/help-desk. A link can fill in its `laptop`, `address` or
 `application`, as in `/help-desk?laptop=ann`, and one with all three shows the answer. The only other pages
 are for signing in and choosing a password, so editors and admins work through the API.
+
+### Policies in memory
+Each server keeps up to 1,000 versions in memory, with up to 500,000 rules and overrides in all, which is
+about twelve of the largest policies. With more than that in use, the answers are the same, but a lookup can
+take about 35 ms in place of 2. The limit is in src/version_cache.stet.
+
+### After restoring a backup
+A restore undoes all that happened since the backup, so keep a record of revocations and of who has left
+outside the database. Before starting a server, run `update st_origin set is_copy = true`. That has the next
+start end every session, password link and invitation, including those that had been used or withdrawn. Then,
+before letting people back in:
+1. Revoke again each laptop that was revoked since, because its key works again.
+2. Disable again whoever was disabled or had their invitation withdrawn, and repeat any change of role. If
+   the first admin has changed, start with the current `ADMIN_EMAIL`, which takes over again.
+3. Send again the invitations that are still wanted, and invite again whoever joined since. Anyone who changed
+   their password has the old one back, and should ask for a link.
+4. Save and publish again any later policy. Version numbers are handed out again, so a number that was noted
+   since the backup may come to mean another version.
+5. Enroll again the laptops that were enrolled since, whose keys are gone, and repeat any change of a
+   laptop's policy.
 
 ## The API
 Paths are under /api, and bodies are JSON. The roles are `help_desk`, `editor` and `admin`, and each may
