@@ -107,7 +107,9 @@ pub fn own_versions(agent: Agent) -> sql.Rows<Versions> {
 // Any admin may withdraw an invitation, whatever its role.
 pub fn disable_member(admin: Admin, edit tx: Tx, id: Str) {
   login = tx.one<Text>(db.unchecked("select login from st_member where id = {id}"))
-  if login != "invited" { return members.disable(edit tx, id, members.as_staff(admin), accounts) }
+  if login != "invited" {
+    return members.disable(edit tx, id, members.as_staff(admin), accounts)
+  }
 
   // The library has no call to cancel a mail, and would send this one if the member were enabled.
   tx.execute(
