@@ -1,7 +1,8 @@
 # Notes
 
 ## Open questions
-None.
+- Before a policy's first version, no traffic is in the tunnel to leave it. Which ranges should its page put
+  first? For now it's those that will go straight out, under the heading "Traffic that won't use the tunnel".
 
 ## Rules that must always hold
 1. My traffic takes the path that the policy says: my application's override first, then any exclusion
@@ -18,12 +19,24 @@ None.
 9. Once withdrawing an invitation has succeeded, its link lets nobody in.
 10. No ordinary admin can disable or demote an admin who has chosen a password, and nobody can do that to
     the current first admin.
+11. For an application with no override on either side, a comparison lists an address just when its path
+    changes, with the paths that lookups give.
+12. The Publish button never publishes an edit that its page didn't compare.
+13. A draft never answers a laptop, and a laptop's key learns nothing of it.
+14. Signing in never leads to another site.
 
 ## Other rules
 - Excluded traffic isn't blocked. `exclude` and `direct` both go straight out, and differ only in that a
   longer `include` can beat a `direct`, and never an `exclude`.
 - An ambiguous policy is refused: one that marks a prefix both `include` and `direct`, or gives an
   application two different overrides.
+- An older or hand-edited draft that's ambiguous is asked and compared by the first of the lines that clash.
+  The later rule isn't listed as unused for that, since no exclusion or longer prefix is to blame.
+- A comparison's `from` and `to` have to be whole numbers that fit in 64 bits, so an empty one gets 400.
+- A policy's page always compares the current version with the draft, whatever its link says. It says that no
+  path changes only if no range and no override does. Every member is told why a draft can't be published.
+- Signing in returns only to the help-desk page, the list of policies or a policy's page. Someone whose
+  session ended before they pressed Publish returns to the comparison, with nothing published.
 - Each laptop is assigned one policy, and follows its highest-numbered version.
 - `::ffff:10.0.0.1` is IPv6, so no IPv4 prefix matches it, not even an exclusion. An agent on a dual-stack
   socket should ask about `10.0.0.1`.
