@@ -12,6 +12,7 @@ import server/row
 import server/tables
 import server/verbs
 import ./database { accounts }
+import ./library_tables
 
 const editor_rank = 10
 
@@ -101,31 +102,21 @@ pub fn own_versions(agent: Agent) -> sql.Rows<Versions> {
 }
 
 // ## Exceptions to rank
-// The library has no call that reads a member inside a transaction, and a read outside could be
-// stale by the commit. So this section names its tables, which takes `db.unchecked`.
 
 // Any admin may withdraw an invitation, whatever its role.
 pub fn disable_member(admin: Admin, edit tx: Tx, id: Str) {
-  login = tx.one<Text>(db.unchecked("select login from st_member where id = {id}"))
-  if login != "invited" {
+  if not library_tables.is_invited(edit tx, id) {
     return members.disable(edit tx, id, members.as_staff(admin), accounts)
   }
 
-  // The library has no call to cancel a mail, and would send this one if the member were enabled.
-  tx.execute(
-    db.unchecked("delete from st_call where queue = 'st_password_reset/' and body = {id.bytes}")
-  )
+  // The library would still send this mail if the member were enabled.
+  library_tables.cancel_password_mail(edit tx, id)
   members.disable(edit tx, id, members.allowed_by_app(), accounts)
 }
 
 // Makes every earlier first admin an ordinary one, in the transaction that adds their successor.
 pub fn take_over(edit tx: Tx, successor: members.NewMember) {
-  earlier = tx.all<Text>(
-    db.unchecked(
-      "select id from st_member where role >= {first_admin_rank} and id <> {successor.id}"
-    )
-  )
-  for id in earlier {
+  for id in library_tables.others_of_rank(edit tx, first_admin_rank, successor.id) {
     members.set_role(edit tx, id, Role.admin.rank, members.allowed_by_app(), accounts)
   }
 }

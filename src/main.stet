@@ -14,6 +14,7 @@ import ./accounts
 import ./colleagues
 import ./database
 import ./devices
+import ./library_tables
 import ./lookups
 import ./pages/account_forms
 import ./pages/help_desk
@@ -22,6 +23,13 @@ import ./password_mail { Mailer }
 import ./policies
 import ./version_cache { VersionCache }
 import ./versions
+
+// Every other statement of ours is checked against the schema.
+claim never uses db.unchecked except [
+  library_tables.is_invited,
+  library_tables.others_of_rank,
+  library_tables.cancel_password_mail,
+]
 
 fn add_routes(edit router: http.Router<Text>, mailer: Mailer) {
   from mailer
