@@ -21,6 +21,7 @@ import ./pages/help_desk
 import ./pages/layout
 import ./password_mail { Mailer }
 import ./policies
+import ./previews
 import ./version_cache { VersionCache }
 import ./versions
 
@@ -44,6 +45,7 @@ fn add_routes(edit router: http.Router<Text>, mailer: Mailer) {
     policies.add_routes(edit group)
     versions.add_routes(edit group)
     lookups.add_routes(edit group)
+    previews.add_routes(edit group)
     help_desk.add_routes(edit group)
   })
 

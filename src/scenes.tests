@@ -39,6 +39,12 @@ pub fn outcome_of(statements: [sql.Statement]) -> Text {
   "saved"
 }
 
+// Replaces every draft, with none of the program's checks.
+pub fn write_by_hand(draft: Str) {
+  outcome = outcome_of(["update policy set draft = {draft}::text::jsonb, revision = revision + 1"])
+  expect outcome == "saved"
+}
+
 pub fn expect_refused_by(rule: Str, statements: [sql.Statement]) {
   expect outcome_of(statements).contains("the rule {rule}")
 }
@@ -138,4 +144,22 @@ pub fn published(editor: TestClient, name: Str, policy: Str) -> Int {
 pub fn agent_of(enrollment: Reply) -> TestClient {
   as_user("agent {enrollment.int_at("id")}")
     .with_header("authorization", "Bearer {enrollment.text_at("key")}")
+}
+
+// ## A draft that's waiting to be published
+
+pub const office_version_1: Str = `{"default":"direct","rules":[{"prefix":"10.0.0.0/8","action":"include"},{"prefix":"10.9.0.0/16","action":"exclude"}],"overrides":[{"application":"zoom.exe","path":"direct"}]}`
+pub const office_revision_2: Str = `{"default":"direct","rules":[{"prefix":"10.0.0.0/8","action":"include"},{"prefix":"10.9.0.0/16","action":"exclude"},{"prefix":"10.9.4.0/24","action":"include"},{"prefix":"10.8.0.0/16","action":"direct"},{"prefix":"2001:db8::/32","action":"include"}],"overrides":[{"application":"CRM.exe","path":"tunnel"}]}`
+
+// Both its rules and its overrides clash, and the application's name has a no-break space.
+pub const unpublishable: Str = `{"default":"direct","rules":[{"prefix":"10.0.0.0/8","action":"direct"},{"prefix":"10.0.0.0/8","action":"include"}],"overrides":[{"application":"my\u00a0crm","path":"tunnel"},{"application":"my\u00a0crm","path":"direct"}]}`
+
+// Publishes Office, with three laptops of which one is revoked, and saves the draft as revision 2.
+// Returns one laptop's agent.
+pub fn draft_office(editor: TestClient, draft: Str) -> TestClient {
+  id = published(editor, "Office", office_version_1)
+  laptops = ["ann", "bo", "lost"].map(name => enroll_laptop(editor, name, id))
+  expect editor.post("/api/devices/{laptops[2].int_at("id")}/revoke", "").status() == 204
+  expect save_draft(editor, id, 1, draft).int_at("revision") == 2
+  agent_of(laptops[0])
 }

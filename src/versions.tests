@@ -4,7 +4,7 @@ import server/test_db
 import ./policy { Unambiguous }
 import ./scenes {
   add_policy, all_tunneled, joined, office_policy, publish_draft, race, save_draft, signed_in,
-  with_server,
+  with_server, write_by_hand,
 }
 
 with scenarios
@@ -105,12 +105,6 @@ test "a draft that another program wrote is checked before it's published for go
     expect test_db.rows("select content->'rules'->0->>'prefix' from policy_version")
       == [["10.0.0.0/8"]]
   })
-}
-
-fn write_by_hand(draft: Str) {
-  outcome =
-    scenes.outcome_of(["update policy set draft = {draft}::text::jsonb, revision = revision + 1"])
-  expect outcome == "saved"
 }
 
 // The proof that a policy reads back stops at its JSON, which Postgres then rewrites as jsonb.
