@@ -73,6 +73,40 @@ pub fn Prefix.covers(self, address: Address) -> Bool {
 pub Address is Equal
 pub Prefix is Equal
 
+// ## Order
+// Addresses ascend, with IPv4 first.
+
+pub fn Address.sort_key(self) -> (Int, u64, u64) { (@family.width, @bits.high, @bits.low) }
+pub fn Address.is_before(self, other: Address) -> Bool { @sort_key() < other.sort_key() }
+
+pub fn Address.lowest(family: Family) -> Address { Address { family, bits: u128.zero } }
+
+pub fn Address.highest(family: Family) -> Address {
+  Address { family, bits: leading_bits(u128.max_value, family.width) }
+}
+
+// What sets apart two addresses that are neighbors.
+fn Family.step(self) -> U128 {
+  match self {
+    :ipv4 => U128 { high: 1 << 32 }
+    :ipv6 => U128 { low: 1 }
+  }
+}
+
+// These two return none at the end of the address's family.
+pub fn Address.next(self) -> Address? {
+  Address { family: @family, bits: try @bits.checked_add(@family.step()) }
+}
+
+pub fn Address.previous(self) -> Address? {
+  Address { family: @family, bits: try @bits.checked_sub(@family.step()) }
+}
+
+pub fn Prefix.last(self) -> Address {
+  filled = @first.bits.bit_or(u128.max_value.shr(@length))
+  Address { family: @first.family, bits: leading_bits(filled, @first.family.width) }
+}
+
 // ## Text
 // A policy is stored with its prefixes as text, so each has to read back as what was printed.
 

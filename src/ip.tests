@@ -66,3 +66,31 @@ test "prefixes read, print and match as std's networks do" (
     }
   }
 }
+
+fn address_of(written: addr.Addr) -> Address {
+  Address.read("{written}") else panic("not an address")
+}
+
+test "addresses are ordered, and prefixes end, as std's do" (
+  base: addr.Addr,
+  other: addr.Addr,
+  length: Length,
+) {
+  net = addr.Net.new(base, length) else return
+  prefix = Prefix.read("{net}") else panic("not a prefix")
+  expect prefix.last() == address_of(net.last())
+  for written in [base, net.first, net.last()] {
+    address = address_of(written)
+    expect address.next() == written.next().map(next => address_of(next))
+    expect address.previous() == written.previous().map(previous => address_of(previous))
+    expect address.is_before(address_of(other)) == written.is_before(other)
+  }
+}
+
+test "each family ends by itself, and IPv4 comes first" {
+  expect "{Address.highest(:ipv4)}" == "255.255.255.255"
+  expect "{Address.highest(:ipv6)}" == "ffff:ffff:ffff:ffff:ffff:ffff:ffff:ffff"
+  expect Address.highest(:ipv4).is_before(Address.lowest(:ipv6))
+  family = each(Family.all)
+  expect Address.highest(family).next() is none and Address.lowest(family).previous() is none
+}
