@@ -1,5 +1,5 @@
 import ./ip { Prefix }
-import ./policy { Action, Application, Rule }
+import ./policy { Action }
 
 // Each line is an action and a prefix, such as "include 10.0.0.0/8".
 fn policy_of(default: TrafficPath, lines: [Str]) -> Policy {
@@ -64,6 +64,58 @@ test "with nothing published, every address is listed" {
   ]
 }
 
+fn unused_in_words(policy: Policy) -> List<Text> {
+  unused_rules(policy).map(rule => "{rule.action.name} {rule.prefix}")
+}
+
+test "a rule is unused if exclusions and longer prefixes cover it between them" {
+  expect unused_in_words(office(["include 10.9.4.0/24"])) == ["include 10.9.4.0/24"]
+  expect unused_in_words(office(["include 10.0.0.0/9", "include 10.128.0.0/9"]))
+    == ["include 10.0.0.0/8"]
+  expect unused_in_words(office(split_exclusion)) == ["include 10.2.0.0/16"]
+}
+
+test "unused rules are given once each, in the policy's order" {
+  added = ["direct 10.9.8.0/24", "include 10.9.0.0/16", "direct 10.9.8.0/24", "direct 10.9.0.0/24"]
+  expect unused_in_words(office(added))
+    == ["direct 10.9.8.0/24", "include 10.9.0.0/16", "direct 10.9.0.0/24"]
+}
+
+test "a repeat, a clash, a needless exclusion and a rule that agrees with the default aren't unused" {
+  added = each("include 10.0.0.0/8", "direct 10.0.0.0/8", "exclude 10.9.0.0/24", "direct ::/0")
+  expect unused_rules(office([added])) == []
+}
+
+fn overriding(overrides: [(Str, TrafficPath)]) -> Policy {
+  Policy {
+    default: :direct,
+    overrides: overrides.map(((name, path)) => Override {
+      application: Application.read(name) else panic("not a name"),
+      path,
+    }),
+  }
+}
+
+fn overrides_in_words(before: Policy?, after: Policy) -> List<Text> {
+  changed_overrides(before, after).map(change => {
+    "{change.application} {change.before?.name else "null"} {change.after?.name else "null"}"
+  })
+}
+
+test "overrides that are added, removed or changed are listed in byte order" {
+  before = overriding([("zoom", :direct), ("écran", :tunnel), ("Same", :direct), ("b", :direct)])
+  after = overriding([("same", :direct), ("écran", :direct), ("b", :tunnel), ("_crm", :tunnel)])
+  expect overrides_in_words(before, after)
+    == ["_crm null tunnel", "b direct tunnel", "zoom direct null", "écran tunnel direct"]
+  expect overrides_in_words(none, overriding([("zoom", :direct)])) == ["zoom null direct"]
+}
+
+test "an application's first override is the one that's compared, as it's the one that answers" {
+  clashing = overriding([("crm", :tunnel), ("crm", :direct), ("crm", :tunnel), ("crm", :direct)])
+  expect overrides_in_words(overriding([]), clashing) == ["crm null tunnel"]
+  expect overrides_in_words(overriding([("crm", :tunnel)]), clashing) == []
+}
+
 // ## Against lookups
 // These prefixes lie in a few blocks of eight addresses, so that they often nest, meet and tie.
 
@@ -126,4 +178,22 @@ test "the ranges say what lookups say, and are in order and as few as can be" (
     expect range.last.next() != next.first
       or (range.before, range.after) != (next.before, next.after)
   }
+}
+
+test "a rule is unused just when an exclusion or a longer prefix covers each of its addresses" (
+  drawn: NearbyPolicy,
+) {
+  policy = drawn.policy()
+  var expected = List<Rule>()
+  for rule in policy.rules {
+    stronger = policy.rules.filter(
+      other => other.action == :exclude or other.prefix.length > rule.prefix.length
+    )
+    is_covered = nearby_addresses()
+      .filter(address => rule.prefix.covers(address))
+      .all(address => stronger.any(other => other.prefix.covers(address)))
+    if rule.action != :exclude and is_covered { expected.push_unique(rule) }
+  }
+
+  expect unused_rules(policy) == expected
 }
