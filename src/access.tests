@@ -22,6 +22,7 @@ fn set_up_team(name: Str) -> Customer {
   _ = editor.get("/api/devices/{enrollment.int_at("id")}/lookup?{question}")
   _ = editor.get("/api/policies/{policy_id}/versions/1/lookup?{question}")
   _ = editor.get("/api/policies/{policy_id}/draft/lookup?{question}")
+  _ = editor.get("/api/policies/{policy_id}/changes")
   expect help_desk.get("/help-desk?laptop={name}&{question}").status() == 200
 
   code = scenes.code_mailed_to(name, () => { _ = scenes.send_invitation(admin, name, "help_desk") })

@@ -5,14 +5,16 @@ import error
 import json { Json }
 import sql { Row }
 import server/db
-import server/http { Request }
+import server/http { Request, Response }
 import server/verbs { Verbs }
 import ./access { Member }
+import ./changes { OverrideChange, RangeChange }
 import ./lookups { Question }
-import ./policy { Matched, Policy, TrafficPath }
+import ./policy { Matched, Policy, Rule, TrafficPath }
 
 pub fn add_routes(edit router: http.Router<Text>) {
   router.read("GET /api/policies/:id/draft/lookup", ask_draft)
+  router.read("GET /api/policies/:id/changes", show_changes)
 }
 
 data Draft is Row { revision: Int, content: Text }
@@ -31,6 +33,66 @@ fn ask_draft(member: Member, request: Request, id: Int, question: Question) -> D
     revision: draft.revision,
     path: decision.path,
     matched: decision.matched,
+  }
+}
+
+pub data Comparison {
+  from: Int?,
+  to: Int?,
+  revision: Int?,
+  laptops: Int,
+  addresses: List<RangeChange>,
+  applications: List<OverrideChange>,
+  unused: List<Rule>,
+}
+
+pub Comparison is Json { writes_null = true }
+
+data Sides { from: Int?, to: Int? }
+Sides is http.Query { null_is_none = false }
+
+fn show_changes(member: Member, request: Request, id: Int, sides: Sides) -> Response {
+  stored = read_policy(member, id)
+  from = (sides.from else stored.current_version).map(number => read_version(member, id, number))
+  to = sides.to.map(number => read_version(member, id, number))
+  request.compute(() => http.json(200, json.encode(compare(stored, from, to))))
+}
+
+data StoredPolicy is Row { revision: Int, draft: Text, current_version: Int?, laptops: Int }
+
+// This is one statement, so it sees one moment even if a colleague is saving or publishing.
+// Versions never change, so they can be read afterward.
+fn read_policy(member: Member, id: Int) -> StoredPolicy {
+  error.found(db.one<StoredPolicy>("""
+    select revision, draft::text as draft,
+      (select max(number) from {access.versions(member)} where policy_id = {id}) as current_version,
+      (select count(*) from {access.devices(member)} where policy_id = {id} and revoked_at is null)
+        as laptops
+    from {access.policies(member)} where id = {id}
+    """))
+}
+
+data StoredVersion is Row { number: Int, content: Text }
+
+fn read_version(member: Member, id: Int, number: Int) -> StoredVersion {
+  error.found(db.one<StoredVersion>("""
+    select number, content::text as content from {access.versions(member)}
+    where policy_id = {id} and number = {number}
+    """))
+}
+
+// With no `to`, the second policy is the draft.
+fn compare(stored: StoredPolicy, from: StoredVersion?, to: StoredVersion?) -> Comparison {
+  before = from.map(version => parse(version.content))
+  after = parse(to?.content else stored.draft)
+  Comparison {
+    from: from?.number,
+    to: to?.number,
+    revision: if to is none { stored.revision } else { none },
+    laptops: stored.laptops,
+    addresses: changes.changed_ranges(before, after),
+    applications: changes.changed_overrides(before, after),
+    unused: changes.unused_rules(after),
   }
 }
 
