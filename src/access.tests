@@ -23,6 +23,7 @@ fn set_up_team(name: Str) -> Customer {
   _ = editor.get("/api/policies/{policy_id}/versions/1/lookup?{question}")
   _ = editor.get("/api/policies/{policy_id}/draft/lookup?{question}")
   _ = editor.get("/api/policies/{policy_id}/changes")
+  _ = help_desk.get("/policies/{policy_id}")
   expect help_desk.get("/help-desk?laptop={name}&{question}").status() == 200
 
   code = scenes.code_mailed_to(name, () => { _ = scenes.send_invitation(admin, name, "help_desk") })

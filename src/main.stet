@@ -19,6 +19,7 @@ import ./lookups
 import ./pages/account_forms
 import ./pages/help_desk
 import ./pages/layout
+import ./pages/policy_pages
 import ./password_mail { Mailer }
 import ./policies
 import ./previews
@@ -47,6 +48,7 @@ fn add_routes(edit router: http.Router<Text>, mailer: Mailer) {
     lookups.add_routes(edit group)
     previews.add_routes(edit group)
     help_desk.add_routes(edit group)
+    policy_pages.add_routes(edit group)
   })
 
   router.background(() => mailer.send_links())

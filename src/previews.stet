@@ -58,13 +58,32 @@ fn show_changes(member: Member, request: Request, id: Int, sides: Sides) -> Resp
   request.compute(() => http.json(200, json.encode(compare(stored, from, to))))
 }
 
-data StoredPolicy is Row { revision: Int, draft: Text, current_version: Int?, laptops: Int }
+// A draft beside the current version.
+pub data Review { name: Text, revision: Int, comparison: Comparison }
+
+pub fn review_draft(member: Member, request: Request, id: Int) -> Frozen<Review> {
+  stored = read_policy(member, id)
+  current = stored.current_version.map(number => read_version(member, id, number))
+  request.compute(() => Frozen.of(Review {
+    name: stored.name,
+    revision: stored.revision,
+    comparison: compare(stored, current, none),
+  }))
+}
+
+data StoredPolicy is Row {
+  name: Text,
+  revision: Int,
+  draft: Text,
+  current_version: Int?,
+  laptops: Int,
+}
 
 // This is one statement, so it sees one moment even if a colleague is saving or publishing.
 // Versions never change, so they can be read afterward.
 fn read_policy(member: Member, id: Int) -> StoredPolicy {
   error.found(db.one<StoredPolicy>("""
-    select revision, draft::text as draft,
+    select name, revision, draft::text as draft,
       (select max(number) from {access.versions(member)} where policy_id = {id}) as current_version,
       (select count(*) from {access.devices(member)} where policy_id = {id} and revoked_at is null)
         as laptops

@@ -108,6 +108,7 @@ fn respond(status: u16, typed: Typed, outcome: Html) -> Response {
       </form>
       {outcome}
       <hr>
+      <p><a href="/policies">Policies</a></p>
       <form method="post" action="/sign-out"><button>Sign out</button></form>
       """,
   )

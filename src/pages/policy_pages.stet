@@ -1,0 +1,110 @@
+// The list of policies, and the page that shows what publishing a policy's draft would change.
+import markup
+import sql { Row }
+import server/db
+import server/http { Request, Response }
+import server/verbs { Verbs }
+import ../access { Member }
+import ../changes { OverrideChange, RangeChange }
+import ../policy { Rule, TrafficPath }
+import ../previews { Comparison }
+import ./layout
+
+pub fn add_routes(edit router: http.Router<Text>) {
+  router.read("GET /policies", list)
+  router.read("GET /policies/:id", show)
+}
+
+data ListedPolicy is Row { id: Int, name: Text }
+
+fn list(member: Member) -> Response {
+  var items = List<Html>()
+  for policy in db.all<ListedPolicy>(
+    "select id, name from {access.policies(member)} order by lower(name)"
+  ) {
+    items.push("<li><a href='/policies/{policy.id}'>{policy.name}</a></li>")
+  }
+
+  policies: Html = if items.is_empty() {
+    "<p>There are no policies yet.</p>"
+  } else {
+    "<ul>{items}</ul>"
+  }
+
+  layout.respond(200, "Policies", "{policies}<hr><p><a href='/help-desk'>Help desk</a></p>")
+}
+
+fn show(member: Member, request: Request, id: Int) -> Response {
+  review = previews.review_draft(member, request, id)
+  layout.respond(200, review.name, """
+    {summary(review.revision, review.comparison)}
+    {differences(review.comparison)}
+    <hr>
+    <p><a href="/policies">All policies</a></p>
+    """)
+}
+
+fn summary(revision: Int, comparison: Comparison) -> Html {
+  compared = match comparison.from {
+    some(number) => "This compares version {number} with the draft, at revision {revision}."
+    none =>
+      "This shows the draft, at revision {revision}. There's no version to compare it with yet."
+  }
+
+  "<p>{compared} The policy is followed by {comparison.laptops.with_noun("laptop")}.</p>"
+}
+
+fn differences(comparison: Comparison) -> Html {
+  // Before the first version, there's no traffic in the tunnel to leave it.
+  (risk_heading, others_heading) = if comparison.from is none {
+    ("Traffic that won't use the tunnel", "Traffic that will use the tunnel")
+  } else {
+    ("Traffic that leaves the tunnel", "Traffic that enters the tunnel")
+  }
+
+  risks = comparison.addresses.filter(range => range.after == :direct)
+  others = comparison.addresses.filter(range => range.after != :direct)
+  range_columns: Html = "<th>Addresses</th><th>Before</th><th>After</th>"
+  override_columns: Html = "<th>Application</th><th>Before</th><th>After</th>"
+  paths: Html = if comparison.addresses.is_empty() and comparison.applications.is_empty() {
+    "<p role='status'>No path changes.</p>"
+  } else {
+    """
+      {section(risk_heading, range_columns, risks, range_cells)}
+      {section(others_heading, range_columns, others, range_cells)}
+      {section("Overrides that change", override_columns, comparison.applications, override_cells)}
+      """
+  }
+
+  rule_columns: Html = "<th>Rule that exclusions and longer prefixes cover</th>"
+  "{paths}{section("Unused rules", rule_columns, comparison.unused, rule_cells)}"
+}
+
+const max_rows = 200
+
+fn section<T>(heading: Str, columns: Html, items: [T], cells: fn(T) -> Html) -> Html {
+  if items.is_empty() { return "<h2>{heading}</h2><p>None.</p>" }
+  var rows = List<Html>()
+  for item in items.first_items(max_rows) { rows.push("<tr>{cells(item)}</tr>") }
+  left_out = items.size - rows.size
+  note: Html = if left_out > 0 {
+    "<p><strong>This list leaves out {left_out} more.</strong></p>"
+  } else {
+    ""
+  }
+
+  "<h2>{heading}</h2>{note}<table><tr>{columns}</tr>{rows}</table>"
+}
+
+fn range_cells(range: RangeChange) -> Html {
+  before = range.before?.name else "no answer"
+  "<td>{range.first.text()} to {range.last.text()}</td><td>{before}</td><td>{range.after.name}</td>"
+}
+
+fn override_cells(change: OverrideChange) -> Html {
+  "<td>{change.application}</td><td>{in_words(change.before)}</td><td>{in_words(change.after)}</td>"
+}
+
+fn in_words(override: TrafficPath?) -> Str { override?.name else "no override" }
+
+fn rule_cells(rule: Rule) -> Html { "<td>{rule.action.name} {rule.prefix.text()}</td>" }

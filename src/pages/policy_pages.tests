@@ -1,0 +1,140 @@
+import server/scenarios { Reply }
+import ../scenes {
+  add_policy, all_tunneled, draft_office, joined, office_revision_2, office_version_1, published,
+  save_draft, signed_in, with_server,
+}
+
+with scenarios
+
+// The page's headings, paragraphs and rows as they're read, with a bar between cells.
+fn lines_of(page: Reply) -> List<Text> {
+  var html = Text(page.body.cut_text("<main>").1 else panic("it isn't a page"))
+  for tag in ["h1", "h2", "p", "li", "tr", "button"] { html = html.replace("</{tag}>", "\n") }
+  html = html.replace("</td><td>", " | ").replace("</th><th>", " | ").replace("&#39;", "'")
+  text = html.split('<').map(piece => piece.cut('>').1 else piece).join("")
+  text.lines().map(line => Text(line.trim())).filter(line => not line.is_empty())
+}
+
+test "the policies are listed, with links to their pages and to and from the help desk" {
+  with_server(() => {
+    (admin, hal) = (signed_in("admin"), joined("hal", "help_desk"))
+    expect lines_of(hal.get("/policies")) == ["Policies", "There are no policies yet.", "Help desk"]
+    for name in ["Office", "lab"] { _ = add_policy(admin, name, all_tunneled) }
+    page = hal.get("/policies")
+    expect lines_of(page) == ["Policies", "lab", "Office", "Help desk"]
+    expect page.body.contains("href='/policies/1'>Office<")
+      and page.body.contains("href='/help-desk'")
+    expect hal.get("/help-desk").body.contains(`href="/policies"`)
+    expect hal.get("/policies/3").status() == 404
+  })
+}
+
+test "a policy's page puts what leaves the tunnel first, and always compares the draft" {
+  with_server(() => {
+    _ = draft_office(signed_in("admin"), office_revision_2)
+    expect lines_of(joined("hal", "help_desk").get("/policies/1" + each("", "?from=1&to=1"))) == [
+      "Office",
+      "This compares version 1 with the draft, at revision 2. The policy is followed by 2 laptops.",
+      "Traffic that leaves the tunnel",
+      "Addresses | Before | After",
+      "10.8.0.0 to 10.8.255.255 | tunnel | direct",
+      "Traffic that enters the tunnel",
+      "Addresses | Before | After",
+      "2001:db8:: to 2001:db8:ffff:ffff:ffff:ffff:ffff:ffff | direct | tunnel",
+      "Overrides that change",
+      "Application | Before | After",
+      "crm.exe | no override | tunnel",
+      "zoom.exe | direct | no override",
+      "Unused rules",
+      "Rule that exclusions and longer prefixes cover",
+      "include 10.9.4.0/24",
+      "All policies",
+    ]
+  })
+}
+
+test "the page says when no path changes, and still shows an unused rule" {
+  with_server(() => {
+    admin = signed_in("admin")
+    halves =
+      `,{"prefix":"10.0.0.0/9","action":"include"},{"prefix":"10.128.0.0/9","action":"include"}],`
+    _ = draft_office(admin, office_version_1.replace("],", halves))
+    expect admin.get("/api/policies/1/changes").body
+      == `{"from":1,"to":null,"revision":2,"laptops":2,"addresses":[],"applications":[],"unused":[{"prefix":"10.0.0.0/8","action":"include"}]}`
+    lines = lines_of(admin.get("/policies/1"))
+    expect lines.has("No path changes.") and lines.has("include 10.0.0.0/8")
+
+    _ = save_draft(admin, 1, 2, office_version_1.replace("zoom", "teams"))
+    expect not lines_of(admin.get("/policies/1")).has("No path changes.")
+  })
+}
+
+test "before the first version, what will go straight out comes first" {
+  with_server(() => {
+    admin = signed_in("admin")
+    _ = add_policy(
+      admin,
+      "New",
+      `{"default":"tunnel","rules":[{"prefix":"::/0","action":"direct"}]}`,
+    )
+    expect lines_of(admin.get("/policies/1"))[1..10] == [
+      "This shows the draft, at revision 1. There's no version to compare it with yet. The policy is followed by 0 laptops.",
+      "Traffic that won't use the tunnel",
+      "Addresses | Before | After",
+      ":: to ffff:ffff:ffff:ffff:ffff:ffff:ffff:ffff | no answer | direct",
+      "Traffic that will use the tunnel",
+      "Addresses | Before | After",
+      "0.0.0.0 to 255.255.255.255 | no answer | tunnel",
+      "Overrides that change",
+      "None.",
+    ]
+  })
+}
+
+fn numbered(count: Int, template: Str) -> Text {
+  List.filled_by(count, n => template.replace("#", "{n}")).join(",")
+}
+
+test "each list shows its first 200, and says how many it left out" {
+  with_server(() => {
+    admin = signed_in("admin")
+    id = published(admin, "Office", office_version_1)
+    rules = [
+      numbered(200, `{"prefix":"9.0.#.0/25","action":"include"}`),
+      numbered(201, `{"prefix":"10.1.#.0/25","action":"direct"}`),
+      numbered(203, `{"prefix":"10.9.#.0/25","action":"include"}`),
+    ].join(",")
+    overrides = numbered(202, `{"application":"app#","path":"tunnel"}`)
+    draft = office_version_1.replace("],", ",{rules}],").replace("]}", ",{overrides}]}")
+    expect save_draft(admin, id, 1, draft).status() == 200
+
+    lines = lines_of(admin.get("/policies/1"))
+    for start in ["10.1.", "9.0.", "app", "include 10.9."] {
+      expect lines.count(line => line.starts_with(start)) == 200
+    }
+
+    expect lines.filter(line => line.starts_with("Traffic") or line.contains("leaves out")) == [
+      "Traffic that leaves the tunnel",
+      "This list leaves out 1 more.",
+      "Traffic that enters the tunnel",
+      "This list leaves out 2 more.",
+      "This list leaves out 3 more.",
+    ]
+    expect admin.get("/api/policies/1/changes").int_at("addresses.size") == 401
+  })
+}
+
+test "names are shown as text, and never as markup" {
+  with_server(() => {
+    admin = signed_in("admin")
+    _ = add_policy(
+      admin,
+      "<i>",
+      `{"default":"direct","overrides":[{"application":"<i>","path":"tunnel"}]}`,
+    )
+    for path in ["/policies", "/policies/1"] {
+      page = admin.get(path).body
+      expect page.contains("&lt;i&gt;") and not page.contains("<i>")
+    }
+  })
+}
