@@ -43,6 +43,9 @@ pub type Member = http.SignedIn<Text>
 pub type Editor = verbs.HasRole<Text, editor_rank>
 pub type Admin = http.Staff<Text>
 
+// Only for choosing what a page offers. A route that edits takes an Editor.
+pub fn may_edit(member: Member) -> Bool { member.role >= editor_rank }
+
 // A laptop's agent. Its key is refused on every route that isn't under `agents_only`. The field is
 // private, so a handler can't pass an agent off as a Member.
 pub check Agent { caller: http.SignedIn<Text> }

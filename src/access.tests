@@ -24,6 +24,7 @@ fn set_up_team(name: Str) -> Customer {
   _ = editor.get("/api/policies/{policy_id}/draft/lookup?{question}")
   _ = editor.get("/api/policies/{policy_id}/changes")
   _ = help_desk.get("/policies/{policy_id}")
+  _ = editor.post("/policies/{policy_id}", "revision=1", :form)
   expect help_desk.get("/help-desk?laptop={name}&{question}").status() == 200
 
   code = scenes.code_mailed_to(name, () => { _ = scenes.send_invitation(admin, name, "help_desk") })
@@ -34,7 +35,7 @@ fn set_up_team(name: Str) -> Customer {
     refused: [
       (editor, "/api/members/*"),
       (help_desk, "/api/members/*"),
-      (help_desk, "POST PUT /api/policies/* /api/devices/*"),
+      (help_desk, "POST PUT /api/policies/* /api/devices/* /policies/*"),
       (agent, "/api/* except /api/lookup /api/session /api/password /api/password-links"),
     ],
     never_changes: [

@@ -11,6 +11,7 @@ import ./access { Member }
 import ./changes { OverrideChange, RangeChange }
 import ./lookups { Question }
 import ./policy { Matched, Policy, Rule, TrafficPath }
+import ./policy_rows
 
 pub fn add_routes(edit router: http.Router<Text>) {
   router.read("GET /api/policies/:id/draft/lookup", ask_draft)
@@ -59,7 +60,10 @@ fn show_changes(member: Member, request: Request, id: Int, sides: Sides) -> Resp
 }
 
 // A draft beside the current version.
-pub data Review { name: Text, revision: Int, comparison: Comparison }
+pub data Review { name: Text, revision: Int, comparison: Comparison, obstacle: Obstacle? }
+
+// Why the draft can't be published.
+pub type Obstacle = published_as(Int) | refused(Text)
 
 pub fn review_draft(member: Member, request: Request, id: Int) -> Frozen<Review> {
   stored = read_policy(member, id)
@@ -68,7 +72,15 @@ pub fn review_draft(member: Member, request: Request, id: Int) -> Frozen<Review>
     name: stored.name,
     revision: stored.revision,
     comparison: compare(stored, current, none),
+    obstacle: obstacle_to(stored),
   }))
+}
+
+fn obstacle_to(stored: StoredPolicy) -> Obstacle? {
+  if stored.published_as is some(number) { return :published_as(number) }
+  draft = parse(stored.draft)
+  _ = policy_rows.check(draft) catch e { return :refused(e.public_message()) }
+  none
 }
 
 data StoredPolicy is Row {
@@ -76,6 +88,7 @@ data StoredPolicy is Row {
   revision: Int,
   draft: Text,
   current_version: Int?,
+  published_as: Int?,
   laptops: Int,
 }
 
@@ -85,6 +98,8 @@ fn read_policy(member: Member, id: Int) -> StoredPolicy {
   error.found(db.one<StoredPolicy>("""
     select name, revision, draft::text as draft,
       (select max(number) from {access.versions(member)} where policy_id = {id}) as current_version,
+      (select number from {access.versions(member)}
+        where policy_id = {id} and policy_version.revision = policy.revision) as published_as,
       (select count(*) from {access.devices(member)} where policy_id = {id} and revoked_at is null)
         as laptops
     from {access.policies(member)} where id = {id}

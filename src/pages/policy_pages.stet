@@ -4,15 +4,17 @@ import sql { Row }
 import server/db
 import server/http { Request, Response }
 import server/verbs { Verbs }
-import ../access { Member }
+import ../access { Editor, Member }
 import ../changes { OverrideChange, RangeChange }
 import ../policy { Rule, TrafficPath }
-import ../previews { Comparison }
+import ../policy_rows
+import ../previews { Comparison, Review }
 import ./layout
 
 pub fn add_routes(edit router: http.Router<Text>) {
   router.read("GET /policies", list)
   router.read("GET /policies/:id", show)
+  router.write("POST /policies/:id", publish)
 }
 
 data ListedPolicy is Row { id: Int, name: Text }
@@ -34,14 +36,65 @@ fn list(member: Member) -> Response {
   layout.respond(200, "Policies", "{policies}<hr><p><a href='/help-desk'>Help desk</a></p>")
 }
 
-fn show(member: Member, request: Request, id: Int) -> Response {
+// The Publish button leads here with the new version's number.
+data Arrival is http.Query { published: Int? }
+
+fn show(member: Member, request: Request, id: Int, arrival: Arrival) -> Response {
   review = previews.review_draft(member, request, id)
-  layout.respond(200, review.name, """
+  var notice: Html = ""
+  if arrival.published is some(number) and 1 <= number <= (review.comparison.from else 0) {
+    notice = "<p role='status'>Version {number} has been published.</p>"
+  }
+
+  respond(200, member, id, review, notice)
+}
+
+data Reviewed is http.Form { revision: Int }
+
+// This isn't a `change`, since a refusal is shown with a comparison, which mustn't hold a lock.
+fn publish(editor: Editor, request: Request, id: Int, reviewed: Reviewed) -> Response {
+  version = db.transaction(
+    tx => policy_rows.publish(editor, edit tx, id, reviewed.revision)
+  ) catch e {
+    if e.status >= 500 { fail e }
+    review = previews.review_draft(editor.caller, request, id)
+    reason = if e.client_code() == "stale_revision" {
+      "the draft has changed since you saw revision {reviewed.revision}. Check the new comparison below"
+    } else {
+      e.public_message()
+    }
+
+    notice = layout.alert("Nothing was published: {reason}.")
+    return respond(e.status, editor.caller, id, review, notice)
+  }
+
+  http.redirect("/policies/{id}?published={version.number}")
+}
+
+fn respond(status: u16, member: Member, id: Int, review: Review, notice: Html) -> Response {
+  layout.respond(status, review.name, """
+    {notice}
     {summary(review.revision, review.comparison)}
     {differences(review.comparison)}
     <hr>
+    {button_or_reason(member, id, review)}
     <p><a href="/policies">All policies</a></p>
     """)
+}
+
+// The form sends the revision that was compared, so it can't publish any other.
+fn button_or_reason(member: Member, id: Int, review: Review) -> Html {
+  match review.obstacle {
+    some(:published_as(number)) => "<p>This draft is published, as version {number}.</p>"
+    some(:refused(reason)) => layout.alert("This draft would be refused: {reason}.")
+    none if access.may_edit(member) => """
+      <form method="post" action="/policies/{id}">
+        <input type="hidden" name="revision" value="{review.revision}">
+        <button>Publish</button>
+      </form>
+      """
+    none => ""
+  }
 }
 
 fn summary(revision: Int, comparison: Comparison) -> Html {

@@ -1,7 +1,7 @@
-import server/scenarios { Reply }
+import server/scenarios { Reply, TestClient }
 import ../scenes {
   add_policy, all_tunneled, draft_office, joined, office_revision_2, office_version_1, published,
-  save_draft, signed_in, with_server,
+  race, save_draft, signed_in, with_server,
 }
 
 with scenarios
@@ -135,6 +135,119 @@ test "names are shown as text, and never as markup" {
     for path in ["/policies", "/policies/1"] {
       page = admin.get(path).body
       expect page.contains("&lt;i&gt;") and not page.contains("<i>")
+    }
+  })
+}
+
+// ## Publishing
+
+fn between(page: Reply, start: Str, end: Str) -> Text {
+  (page.body.cut_text(start).1 else panic("the page has no {start}")).cut_text(end).0
+}
+
+// Sends the page's form, and follows where it leads.
+fn press_publish(member: TestClient, page: Reply) -> Reply {
+  revision = between(page, `name="revision" value="`, `"`)
+  reply = member.post(between(page, `action="`, `"`), "revision={revision}", :form)
+  if reply.status() == 303 { member.get(reply.header("location")) } else { reply }
+}
+
+fn has_button(page: Reply) -> Bool { page.body.contains("<button") }
+
+fn version_count(member: TestClient) -> Int {
+  member.get("/api/policies/1/versions").int_at("items.size")
+}
+
+test "the button only publishes the revision that its page compared" {
+  with_server(() => {
+    (admin, ed) = (signed_in("admin"), joined("ed", "editor"))
+    agent = draft_office(admin, office_revision_2)
+    page = ed.get("/policies/1")
+    expect lines_of(page).has("Publish") and has_button(admin.get("/policies/1"))
+    _ = save_draft(admin, 1, 2, office_revision_2)
+
+    stale = press_publish(ed, page)
+    expect stale.status() == 409 and version_count(ed) == 1
+    expect lines_of(stale)[1..3] == [
+      "Nothing was published: the draft has changed since you saw revision 2. Check the new comparison below.",
+      "This compares version 1 with the draft, at revision 3. The policy is followed by 2 laptops.",
+    ]
+    expect lines_of(stale).has("10.8.0.0 to 10.8.255.255 | tunnel | direct")
+
+    expect lines_of(press_publish(ed, stale))[1] == "Version 2 has been published."
+    expect agent.get("/api/lookup?address=10.8.1.1&application=ssh").text_at("path") == "direct"
+    done = ed.get("/policies/1")
+    expect lines_of(done).has("This draft is published, as version 2.") and not has_button(done)
+
+    again = press_publish(ed, stale)
+    expect again.status() == 409 and version_count(ed) == 2 and not has_button(again)
+    expect lines_of(again)[1] == "Nothing was published: that revision is already published."
+    expect not ed.get("/policies/1?published=3").contains("has been published")
+  })
+}
+
+test "the help desk has no button, and neither it, a laptop nor another site can send the form" {
+  with_server(() => {
+    (admin, hal) = (signed_in("admin"), joined("hal", "help_desk"))
+    agent = draft_office(admin, office_revision_2)
+    page = admin.get("/policies/1")
+    expect not has_button(hal.get("/policies/1"))
+    refused = press_publish(hal, page)
+    expect refused.status() == 403
+    expect lines_of(refused)[1] == "this isn't allowed"
+    expect press_publish(agent, page).status() == 401
+
+    var browser = scenarios.anonymous().with_cookies()
+    _ = browser.post("/sign-in", "email=admin@example.com&password=the+password+of+admin")
+    expect browser.post_cross_site("/policies/1", "revision=2").status() == 403
+    expect admin.post("/policies/2", "revision=2", :form).status() == 404
+    expect version_count(admin) == 1
+  })
+}
+
+test "a draft that would be refused is compared, with the reason in place of the button" {
+  (draft, reason) = each(
+    (scenes.unpublishable, "policy.overrides[0].application: has the unseen character U+00A0."),
+    (
+      scenes.unpublishable.replace(`\u00a0`, " ")[..],
+      "policy.rules[0]: its prefix is also marked include.",
+    ),
+  )
+  with_server(() => {
+    admin = signed_in("admin")
+    _ = draft_office(admin, office_revision_2)
+    scenes.write_by_hand(draft)
+    page = admin.get("/policies/1")
+    expect lines_of(page).has("This draft would be refused: {reason}") and not has_button(page)
+    expect lines_of(page).has("10.0.0.0 to 10.8.255.255 | tunnel | direct")
+
+    forced = admin.post("/policies/1", "revision=3", :form)
+    expect forced.status() == 400 and lines_of(forced)[1] == "Nothing was published: {reason}"
+    expect version_count(admin) == 1
+  })
+}
+
+test "while a colleague saves, a page's button publishes what that page showed, or nothing" {
+  with_server(() => {
+    admin = signed_in("admin")
+    _ = published(admin, "Office", office_version_1)
+    _ = save_draft(admin, 1, 1, office_revision_2)
+    outcomes = race(2, i => {
+      if i == 1 {
+        return (false, save_draft(admin, 1, 2, all_tunneled).status())
+      }
+
+      page = admin.get("/policies/1")
+      (page.contains("10.8.0.0 to 10.8.255.255"), press_publish(admin, page).status())
+    })
+
+    (saw_revision_2, status) = outcomes[0]
+    expect outcomes[1].1 == 200
+    if status == 200 {
+      expect admin.get("/api/policies/1/versions/2").json_at("policy")
+        == if saw_revision_2 { office_revision_2.replace("CRM", "crm") } else { all_tunneled }
+    } else {
+      expect status == 409 and saw_revision_2 and version_count(admin) == 1
     }
   })
 }
