@@ -8,9 +8,10 @@ import server/verbs { Verbs }
 import ../access { Member }
 import ../database { accounts }
 import ./layout
+import ./return_to
 
 pub fn add_routes(edit router: http.Router<Text>) {
-  router.read("GET /sign-in", (_: Anyone) => sign_in_form(200))
+  router.read("GET /sign-in", (_: Anyone, link: SignInLink) => sign_in_form(200, link.next))
   router.write("POST /sign-out", sign_out)
   router.read("GET /forgot-password", (_: Anyone) => link_form())
   router.write("POST /forgot-password", request_link)
@@ -25,14 +26,18 @@ pub fn add_routes(edit router: http.Router<Text>) {
   })
 }
 
+// `next` is the page to return to.
+data SignInLink is http.Query { next: Text = "" }
+
 // A field of type email would refuse addresses that members may have, such as zoë@example.com.
-fn sign_in_form(status: u16, email: Str = "", problem: Str? = none) -> Response {
+fn sign_in_form(status: u16, next: Str, email: Str = "", problem: Str? = none) -> Response {
   layout.respond(
     status,
     "Sign in",
     """
       {layout.alert(problem)}
       <form method="post" action="/sign-in">
+        <input type="hidden" name="next" value="{next}">
         <label>Email <input name="email" inputmode="email" autocapitalize="none" value="{email}" autocomplete="username" required></label>
         <label>Password <input name="password" type="password" autocomplete="current-password" required></label>
         <button>Sign in</button>
@@ -42,7 +47,7 @@ fn sign_in_form(status: u16, email: Str = "", problem: Str? = none) -> Response 
   )
 }
 
-data Credentials is http.Form { email: Text, password: Password }
+data Credentials is http.Form { email: Text, password: Password, next: Text = "" }
 
 fn sign_in(_: Anyone<NoLimit>, request: Request, given: Credentials) -> Response {
   login = members.Login(given.email, given.password)
@@ -50,9 +55,9 @@ fn sign_in(_: Anyone<NoLimit>, request: Request, given: Credentials) -> Response
     request,
     login,
     accounts,
-    (_, _) => http.redirect("/"),
+    (_, _) => http.redirect(return_to.page_or_home(given.next)),
   ) catch error.Error { status: 401, .. } {
-    sign_in_form(401, given.email, "That email or password is wrong.")
+    sign_in_form(401, given.next, given.email, "That email or password is wrong.")
   }
 }
 

@@ -36,7 +36,8 @@ test "a stranger is sent to sign in, and then reaches the form" {
   with_server(() => {
     var browser = anonymous().with_cookies()
     _ = browser.get("/help-desk?laptop=ann&address=10.0.0.1&application=curl")
-    expect browser.path == "/sign-in"
+    expect browser.path
+      == "/sign-in?next=%2Fhelp-desk%3Flaptop%3Dann%26address%3D10.0.0.1%26application%3Dcurl"
     page = browser.post("/sign-in", "email=admin@example.com&password=the+password+of+admin")
     expect browser.path == "/help-desk"
       and page.status() == 200
@@ -55,7 +56,9 @@ test "a laptop's key and a colleague who has left get no answer from the page" {
     for outsider in [agent, hal, anonymous()] {
       for laptop in ["ann", "nobody"] {
         reply = ask(outsider, laptop)
-        expect reply.status() == 303 and reply.header("location") == "/sign-in"
+        link = "/help-desk?laptop={laptop}&address=10.0.0.1&application=curl"
+        expect reply.status() == 303
+        expect reply.header("location") == "/sign-in?next={link.percent_encode()}"
         expect not reply.contains("Office")
       }
     }

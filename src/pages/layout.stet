@@ -3,6 +3,7 @@ import error
 import markup
 import server/http { Request, Response }
 import server/page
+import ./return_to
 
 const style: Html = embed "style.html"
 
@@ -40,6 +41,6 @@ pub fn in_words(failure: error.Error) -> Text {
 // The API's failures are JSON. A page's are pages, and a stranger is sent to sign in.
 pub fn respond_to_error(request: Request, failure: error.Error) -> Response {
   if request.path.starts_with("/api/") { return http.json_errors(request, failure) }
-  if failure.status == 401 { return http.redirect("/sign-in") }
+  if failure.status == 401 { return http.redirect(return_to.by_sign_in(request.target())) }
   respond(failure.status, "That didn't work", alert(in_words(failure)))
 }

@@ -1,0 +1,22 @@
+// Where someone goes once they've signed in.
+
+const home: Href = "/help-desk"
+
+// Returns the page that a path and query name, if it's one to come back to. Anyone can write a link
+// to the sign-in form, so nothing else is followed.
+pub fn page(target: Str) -> Href? {
+  path = target.cut('?').0
+  is_policy = path.strip_prefix("/policies/") is some(id) and id.to_u64() is not none
+  if not (path == "/help-desk" or path == "/policies" or is_policy) { return none }
+
+  // A browser sends a query's backslash as it is, as in ?laptop=CORP\ann, and an Href can't have
+  // one.
+  Href.on_this_site(target.replace(`\`, "%5C"))
+}
+
+pub fn page_or_home(target: Str) -> Href { page(target) else home }
+
+// The link to the sign-in form, for someone who was refused this target.
+pub fn by_sign_in(target: Str) -> Href {
+  if page(target) is none { "/sign-in" } else { "/sign-in?next={target}" }
+}
