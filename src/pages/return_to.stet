@@ -9,6 +9,9 @@ pub fn page(target: Str) -> Href? {
   is_policy = path.strip_prefix("/policies/") is some(id) and id.to_u64() is not none
   if not (path == "/help-desk" or path == "/policies" or is_policy) { return none }
 
+  // An Href can have this control character, but a header can't.
+  if target.has(0x7f) { return none }
+
   // A browser sends a query's backslash as it is, as in ?laptop=CORP\ann, and an Href can't have
   // one.
   Href.on_this_site(target.replace(`\`, "%5C"))

@@ -57,6 +57,7 @@ test "a sign-in that's made to name any other place ends at the help-desk page" 
       "/help-desk?a\r\nlocation: //evil.example",
       "javascript:alert(1)",
       `"><script>`,
+      "/help-desk?\u{7f}",
       "/sign-out",
       "/api/members",
       "",
