@@ -7,8 +7,50 @@ import ./spans { Span }
 pub data RangeChange { first: Address, last: Address, before: TrafficPath?, after: TrafficPath }
 pub RangeChange is Json { writes_null = true }
 
+spec fn RangeChange.has(self, address: Address) -> Bool {
+  @first.number() <= address.number() <= @last.number()
+}
+
+// Whether they ascend, each stays in its family, and no two neighbors could be one range.
+spec fn are_tidy(ranges: [RangeChange]) -> Bool {
+  (every range in ranges {
+    range.first.number() <= range.last.number() and range.first.family == range.last.family
+  })
+    and every at in 1..ranges.size {
+      (left, right) = (ranges[at - 1], ranges[at])
+      left.last.number() < right.first.number()
+        and (left.last.number() + 1 < right.first.number()
+          or left.last.family != right.first.family
+          or left.before != right.before
+          or left.after != right.after)
+    }
+}
+
+spec fn path_before(before: Policy?, address: Address) -> TrafficPath? {
+  if before is some(policy) { policy.path_by_rules(address) } else { none }
+}
+
+spec fn is_true_of(range: RangeChange, before: Policy?, after: Policy) -> Bool {
+  range.before != range.after and every address: Address {
+    if range.has(address) {
+      range.before == path_before(before, address) and range.after == after.path_by_rules(address)
+    }
+  }
+}
+
+spec fn lists(ranges: [RangeChange], address: Address) -> Bool {
+  any range in ranges { range.has(address) }
+}
+
 // Returns the addresses whose path changes, for an application that has no override.
 pub fn changed_ranges(before: Policy?, after: Policy) -> List<RangeChange> {
+  claim every range in result { is_true_of(range, before, after) }
+  claim every address: Address {
+    if path_before(before, address) != after.path_by_rules(address) { lists(result, address) }
+  }
+
+  claim are_tidy(result)
+
   pieces =
     spans.cut_by(if before is some(policy) { policy.rules + after.rules } else { after.rules })
   old_paths = before.map(policy => paths(policy, pieces))
@@ -16,11 +58,32 @@ pub fn changed_ranges(before: Policy?, after: Policy) -> List<RangeChange> {
 
   var ranges = List<RangeChange>()
   for at, piece in pieces {
+    invariant every range in ranges { is_true_of(range, before, after) }
+    invariant are_tidy(ranges)
+    invariant ranges.size == 0
+      or (at > 0 and ranges[ranges.size - 1].last.number() <= pieces[at - 1].last.number())
+    invariant every address: Address {
+      if at > 0
+          and address.number() <= pieces[at - 1].last.number()
+          and path_before(before, address) != after.path_by_rules(address) {
+        lists(ranges, address)
+      }
+    }
+
     change = RangeChange {
       first: piece.first,
       last: piece.last,
       before: old_paths.map(known => known[at]),
       after: new_paths[at],
+    }
+
+    prove every address: Address {
+      if change.has(address) {
+        change.before == path_before(before, address)
+          and change.after == after.path_by_rules(address)
+      }
+    } by {
+      prove piece.has(address)
     }
 
     if change.before != change.after { add_range(edit ranges, change) }
@@ -29,7 +92,37 @@ pub fn changed_ranges(before: Policy?, after: Policy) -> List<RangeChange> {
   ranges
 }
 
+// Whether a comparison lists this address just when its path changes, with the paths that lookups
+// give.
+pub proof fn ranges_agree_with_lookups(
+  before: Policy?,
+  after: Policy,
+  address: Address,
+  application: Application,
+) {
+  require not after.has_override(application)
+  require if before is some(policy) { not policy.has_override(application) }
+
+  spec old_path = before.map(policy => policy.decide(address, application).path)
+  spec new_path = after.decide(address, application).path
+  claim lists(changed_ranges(before, after), address) == (old_path != new_path)
+  claim every range in changed_ranges(before, after) {
+    if range.has(address) { range.before == old_path and range.after == new_path }
+  }
+}
+
 fn paths(policy: Policy, pieces: [Span]) -> List<TrafficPath> {
+  proved require spans.is_tiling(pieces)
+  proved require every piece in pieces { spans.is_uncut(piece, policy.rules) }
+  claim result.size == pieces.size
+  claim every at in 0..pieces.size {
+    every address: Address {
+      if pieces[at].has(address) { result[at] == policy.path_by_rules(address) }
+    }
+  } by {
+    spans.one_rule_decides(policy.rules, pieces[at], address)
+  }
+
   spans.deciding_rules(policy.rules, pieces).map(rule => rule?.action.path else policy.default)
 }
 

@@ -76,12 +76,43 @@ pub Prefix is Equal
 // ## Order
 // Addresses ascend, with IPv4 first.
 
+// An address's place in that order. Each number up to `address_count` is one address's.
+pub spec fn Address.number(self) -> Int {
+  claim 0 <= result < address_count() and (@family == :ipv4) == (result < ipv4_count)
+
+  match @family {
+    :ipv4 => Int(@bits.high) / ipv4_count
+    :ipv6 => ipv4_count + @bits.value()
+  }
+}
+
+const ipv4_count = 0x1_0000_0000
+pub spec fn address_count() -> Int { ipv4_count + (1 << 128) }
+
+pub proof fn numbers_follow_order(a: Address, b: Address) {
+  about a.number(), b.number()
+  claim (a.number() == b.number()) == (a == b)
+  claim (a.number() < b.number()) == (a.sort_key() < b.sort_key())
+
+  zero_past_ipv4(a.bits)
+  zero_past_ipv4(b.bits)
+}
+
 pub fn Address.sort_key(self) -> (Int, u64, u64) { (@family.width, @bits.high, @bits.low) }
-pub fn Address.is_before(self, other: Address) -> Bool { @sort_key() < other.sort_key() }
+
+pub fn Address.is_before(self, other: Address) -> Bool {
+  claim result == (@number() < other.number())
+
+  proof numbers_follow_order(self, other)
+  @sort_key() < other.sort_key()
+}
 
 pub fn Address.lowest(family: Family) -> Address { Address { family, bits: u128.zero } }
 
 pub fn Address.highest(family: Family) -> Address {
+  claim result.family == family
+  claim result.number() + 1 == if family == :ipv4 { ipv4_count } else { address_count() }
+
   Address { family, bits: leading_bits(u128.max_value, family.width) }
 }
 
@@ -95,16 +126,78 @@ fn Family.step(self) -> U128 {
 
 // These two return none at the end of the address's family.
 pub fn Address.next(self) -> Address? {
-  Address { family: @family, bits: try @bits.checked_add(@family.step()) }
+  claim match result {
+    some(next) => next.family == @family and next.number() == @number() + 1
+    none => @number() + 1 == if @family == :ipv4 { ipv4_count } else { address_count() }
+  }
+
+  proof zero_past_ipv4(@bits)
+  bits = try @bits.checked_add(@family.step())
+  proof zero_past_ipv4(bits)
+  Address { family: @family, bits }
 }
 
 pub fn Address.previous(self) -> Address? {
-  Address { family: @family, bits: try @bits.checked_sub(@family.step()) }
+  claim match result {
+    some(previous) => previous.family == @family and previous.number() == @number() - 1
+    none => @number() == if @family == :ipv4 { 0 } else { ipv4_count }
+  }
+
+  proof zero_past_ipv4(@bits)
+  bits = try @bits.checked_sub(@family.step())
+  proof zero_past_ipv4(bits)
+  Address { family: @family, bits }
 }
 
 pub fn Prefix.last(self) -> Address {
+  claim result.family == @first.family and @first.number() <= result.number()
+  claim every address: Address {
+    @covers(address) == (@first.number() <= address.number() <= result.number())
+  } by {
+    covers_a_range(self, result, address)
+  }
+
   filled = @first.bits.bit_or(u128.max_value.shr(@length))
   Address { family: @first.family, bits: leading_bits(filled, @first.family.width) }
+}
+
+proof fn covers_a_range(prefix: Prefix, last: Address, address: Address) {
+  require last.family == prefix.first.family
+  require last.bits
+    == leading_bits(prefix.first.bits.bit_or(u128.max_value.shr(prefix.length)), last.family.width)
+  claim prefix.covers(address) == (prefix.first.number() <= address.number() <= last.number())
+
+  numbers_follow_order(address, prefix.first)
+  numbers_follow_order(prefix.first, last)
+  numbers_follow_order(last, address)
+  zero_past_ipv4(address.bits)
+  alike_and_zero_are_equal(
+    prefix.first.bits,
+    leading_bits(prefix.first.bits, prefix.length),
+    prefix.length,
+  )
+  masked_is_between(prefix.first.bits, prefix.length, address.bits)
+  masking_keeps_order(
+    address.bits,
+    prefix.first.bits.bit_or(u128.max_value.shr(prefix.length)),
+    last.family,
+  )
+}
+
+proof fn masked_is_between(first: U128, length: Length, bits: U128) {
+  spec mask = u128.max_value.shl(128 - length)
+  spec last = first.bit_or(u128.max_value.shr(length))
+  claim if first.bit_and(mask) == first {
+    (bits.bit_and(mask) == first) == (not bits.less(first) and not last.less(bits))
+  } by bits
+}
+
+proof fn masking_keeps_order(bits: U128, filled: U128, family: Family) {
+  claim if is_zero_from(bits, family.width) {
+    leading_bits(filled, family.width).less(bits) == filled.less(bits)
+  }
+
+  zero_past_ipv4(bits)
 }
 
 // ## Text
@@ -128,7 +221,7 @@ spec fn Address.as_std(self) -> addr.Addr {
 }
 
 proof fn zero_past_ipv4(bits: U128) {
-  claim if is_zero_from(bits, 32) { bits.low == 0 and (bits.high & 0xffff_ffff) == 0 } by bits
+  claim is_zero_from(bits, 32) == (bits.low == 0 and (bits.high & 0xffff_ffff) == 0) by bits
 }
 
 pub Address is Shown {

@@ -42,12 +42,35 @@ pub Matched is Json { tag = :member("kind") }
 
 pub data Decision { path: TrafficPath, matched: Matched }
 
-spec fn Policy.has_override(self, application: Application) -> Bool {
+pub spec fn Policy.has_override(self, application: Application) -> Bool {
   any override in @overrides { override.application == application }
 }
 
 spec fn Policy.excludes(self, address: Address) -> Bool {
   any rule in @rules { rule.action == :exclude and rule.prefix.covers(address) }
+}
+
+pub spec fn Rule.strength(self) -> Int {
+  @prefix.length + if @action == :exclude { 129 } else { 0 }
+}
+
+// The first of the strongest rules that cover the address.
+pub spec fn strongest(rules: [Rule], address: Address) -> Rule? {
+  claim match result {
+    some(found) => rules.has(found) and found.prefix.covers(address) and every rule in rules {
+      if rule.prefix.covers(address) { rule.strength() <= found.strength() }
+    }
+    none => every rule in rules { not rule.prefix.covers(address) }
+  }
+
+  last = rules.last() else return none
+  earlier = strongest(rules[..rules.size - 1], address)
+  if not last.prefix.covers(address) { return earlier }
+  if earlier is some(found) and found.strength() >= last.strength() { earlier } else { last }
+}
+
+pub spec fn Policy.path_by_rules(self, address: Address) -> TrafficPath {
+  if strongest(@rules, address) is some(rule) { rule.action.path } else { @default }
 }
 
 pub fn Policy.decide(self, address: Address, application: Application) -> Decision {
@@ -89,6 +112,9 @@ pub fn Policy.decide(self, address: Address, application: Application) -> Decisi
     }
   }
 
+  // That leaves open a tie, which only an ambiguous policy has. There the earlier rule decides.
+  claim if not @has_override(application) { result.path == @path_by_rules(address) }
+
   // The harm: traffic that's only ever included never leaks out of the tunnel.
   claim if not @has_override(application)
       and (any rule in @rules { rule.prefix.covers(address) })
@@ -104,6 +130,7 @@ pub fn Policy.decide(self, address: Address, application: Application) -> Decisi
 
   covering = @rules.filter(rule => rule.prefix.covers(address))
   exclusions = covering.filter(rule => rule.action == :exclude)
+  proof longest_is_strongest(@rules, address)
   match longest(exclusions) else longest(covering) {
     some(rule) => Decision { path: rule.action.path, matched: :rule(rule) }
     none => Decision { path: @default, matched: :default }
@@ -111,6 +138,15 @@ pub fn Policy.decide(self, address: Address, application: Application) -> Decisi
 }
 
 fn longest(rules: [Rule]) -> Rule? { rules.max_by(rule => rule.prefix.length) }
+
+proof fn longest_is_strongest(rules: [Rule], address: Address) {
+  spec covering = rules.filter(rule => rule.prefix.covers(address))
+  claim if every rule in covering { rule.action != :exclude } {
+    strongest(rules, address) == covering.max_by(rule => rule.prefix.length)
+  }
+
+  if rules.size > 0 { longest_is_strongest(rules[..rules.size - 1], address) }
+}
 
 // The position of a line that sends straight out just what another sends through the tunnel. An
 // exclusion is never in conflict, since it beats an include of the same prefix.
