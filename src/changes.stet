@@ -82,8 +82,6 @@ pub fn changed_ranges(before: Policy?, after: Policy) -> List<RangeChange> {
         change.before == path_before(before, address)
           and change.after == after.path_by_rules(address)
       }
-    } by {
-      prove piece.has(address)
     }
 
     if change.before != change.after { add_range(edit ranges, change) }

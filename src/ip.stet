@@ -103,7 +103,6 @@ pub fn Address.sort_key(self) -> (Int, u64, u64) { (@family.width, @bits.high, @
 pub fn Address.is_before(self, other: Address) -> Bool {
   claim result == (@number() < other.number())
 
-  proof numbers_follow_order(self, other)
   @sort_key() < other.sort_key()
 }
 
@@ -143,7 +142,6 @@ pub fn Address.previous(self) -> Address? {
     none => @number() == if @family == :ipv4 { 0 } else { ipv4_count }
   }
 
-  proof zero_past_ipv4(@bits)
   bits = try @bits.checked_sub(@family.step())
   proof zero_past_ipv4(bits)
   Address { family: @family, bits }
@@ -168,9 +166,7 @@ proof fn covers_a_range(prefix: Prefix, last: Address, address: Address) {
   claim prefix.covers(address) == (prefix.first.number() <= address.number() <= last.number())
 
   numbers_follow_order(address, prefix.first)
-  numbers_follow_order(prefix.first, last)
   numbers_follow_order(last, address)
-  zero_past_ipv4(address.bits)
   alike_and_zero_are_equal(
     prefix.first.bits,
     leading_bits(prefix.first.bits, prefix.length),

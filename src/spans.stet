@@ -62,7 +62,6 @@ fn starts_of(rules: [Rule]) -> List<Address> {
 
   var starts: List<Address> = [Address.lowest(:ipv4), Address.lowest(:ipv6)]
   for at, rule in rules {
-    invariant starts.has(Address.lowest(:ipv4)) and starts.has(Address.lowest(:ipv6))
     invariant every done in rules[..at] { has_ends_of(starts, done) }
 
     starts.push(rule.prefix.first)
@@ -98,7 +97,6 @@ pub fn deciding_rules(rules: [Rule], spans: [Span]) -> List<Rule?> {
   // With repeats skipped, a span is visited at most once for each length and action.
   var seen = Set<Rule>()
   for done, rule in rules {
-    invariant deciding.size == spans.size
     invariant every earlier in seen { rules[..done].has(earlier) }
     invariant every at in 0..spans.size {
       deciding[at] == strongest(rules[..done], spans[at].first)
@@ -129,16 +127,6 @@ fn apply(rule: Rule, spans: [Span], edit deciding: List<Rule?>) {
   end = spans.partition_point(span => not last.is_before(span.first))
   prove every at in 0..spans.size { rule.prefix.covers(spans[at].first) == (start <= at < end) }
   for at in start..end {
-    invariant deciding.size == spans.size
-    invariant every i in 0..spans.size {
-      deciding[i]
-        == if start <= i < at and beats(rule, (old deciding)[i]) {
-          some(rule)
-        } else {
-          (old deciding)[i]
-        }
-    }
-
     if beats(rule, deciding[at]) { deciding[at] = rule }
   }
 }
