@@ -1,7 +1,7 @@
 // What differs between two policies. The first is none if nothing has been published.
 import json { Json }
-import ./ip { Address }
-import ./policy { Application, Override, Policy, Rule, TrafficPath }
+import ./ip { Address, Prefix }
+import ./policy { Application, Override, Policy, Rule, TrafficPath, strongest }
 import ./spans { Span }
 
 pub data RangeChange { first: Address, last: Address, before: TrafficPath?, after: TrafficPath }
@@ -140,23 +140,62 @@ fn RangeChange.joins(self, next: RangeChange) -> Bool {
 pub data OverrideChange { application: Application, before: TrafficPath?, after: TrafficPath? }
 pub OverrideChange is Json { writes_null = true }
 
+spec fn first_path(overrides: [Override], application: Application) -> TrafficPath? {
+  overrides.first_where(override => override.application == application)?.path
+}
+
+spec fn override_in(policy: Policy?, application: Application) -> TrafficPath? {
+  if policy is some(known) { first_path(known.overrides, application) } else { none }
+}
+
 // Returns the applications whose override is added, removed or changed, in byte order.
 pub fn changed_overrides(before: Policy?, after: Policy) -> List<OverrideChange> {
+  claim every change in result {
+    change.before == override_in(before, change.application)
+      and change.after == override_in(after, change.application)
+      and change.before != change.after
+  }
+
+  claim every application: Application {
+    if override_in(before, application) != override_in(after, application) {
+      any change in result { change.application == application }
+    }
+  }
+
+  claim every at in 1..result.size { result[at - 1].application < result[at].application }
+
   old_paths = if before is some(policy) { by_application(policy.overrides) } else { Map() }
   new_paths = by_application(after.overrides)
-  Set.of(old_paths.keys() + new_paths.keys())
-    .keys()
-    .sorted()
-    .map(application => OverrideChange {
-      application,
-      before: old_paths.get(application),
-      after: new_paths.get(application),
-    })
-    .filter(change => change.before != change.after)
+  var applications = old_paths.keys() + new_paths.keys()
+  applications.sort()
+  applications.dedup()
+  prove every application: Application {
+    if old_paths.has(application) or new_paths.has(application) { applications.has(application) }
+  }
+
+  changed =
+    applications.filter(application => old_paths.get(application) != new_paths.get(application))
+  prove every later in 0..applications.size {
+    every earlier in 0..later { applications[earlier] < applications[later] }
+  }
+
+  prove every at in 1..changed.size { changed[at - 1] < changed[at] }
+  listed = changed.map(application => OverrideChange {
+    application,
+    before: old_paths.get(application),
+    after: new_paths.get(application),
+  })
+
+  prove every at in 0..changed.size { listed[at].application == changed[at] }
+  listed
 }
 
 // An application's first override decides, as it does in a lookup.
 fn by_application(overrides: [Override]) -> Map<Application, TrafficPath> {
+  claim every application: Application {
+    result.get(application) == first_path(overrides, application)
+  }
+
   var paths = Map<Application, TrafficPath>()
   for override in overrides {
     if not paths.has(override.application) { paths[override.application] = override.path }
@@ -165,13 +204,91 @@ fn by_application(overrides: [Override]) -> Map<Application, TrafficPath> {
   paths
 }
 
+spec fn is_outranked(rule: Rule, rules: [Rule], address: Address) -> Bool {
+  any other in rules {
+    other.prefix.covers(address)
+      and (other.action == :exclude or other.prefix.length > rule.prefix.length)
+  }
+}
+
 // Returns each include or direct rule that exclusions and longer prefixes cover all of, once, in
 // the policy's order.
 pub fn unused_rules(policy: Policy) -> List<Rule> {
-  deciding = spans.deciding_rules(policy.rules, spans.cut_by(policy.rules))
+  claim every rule in result {
+    policy.rules.has(rule) and rule.action != :exclude and every address: Address {
+      if rule.prefix.covers(address) { is_outranked(rule, policy.rules, address) }
+    }
+  }
+
+  claim every rule in policy.rules {
+    rule.action == :exclude or result.has(rule) or any address: Address {
+      rule.prefix.covers(address) and not is_outranked(rule, policy.rules, address)
+    }
+  }
 
   // This goes by prefix, so a rule that only loses to another of the same prefix isn't listed.
-  used =
-    Set.of(deciding.filter_map(rule => if rule?.action != :exclude { rule?.prefix } else { none }))
+  used = deciding_prefixes(policy.rules)
+  prove every rule in policy.rules {
+    every address: Address {
+      (rule.prefix.covers(address) and not is_outranked(rule, policy.rules, address))
+        == decides(rule.prefix, policy.rules, address)
+    }
+  } by {
+    outranked_or_decides(rule, policy.rules, address)
+  }
+
   Set.of(policy.rules.filter(rule => rule.action != :exclude and not used.has(rule.prefix))).keys()
+}
+
+// Whether an include or direct rule with this prefix decides the address.
+spec fn decides(prefix: Prefix, rules: [Rule], address: Address) -> Bool {
+  strongest(rules, address) is some(rule) and rule.action != :exclude and rule.prefix == prefix
+}
+
+proof fn outranked_or_decides(rule: Rule, rules: [Rule], address: Address) {
+  require rules.has(rule)
+  claim (rule.prefix.covers(address) and not is_outranked(rule, rules, address))
+    == decides(rule.prefix, rules, address)
+
+  if strongest(rules, address) is some(found) {
+    ip.one_prefix_of_each_length(rule.prefix, found.prefix, address)
+  }
+}
+
+fn deciding_prefixes(rules: [Rule]) -> Set<Prefix> {
+  claim every prefix in result {
+    any address: Address { decides(prefix, rules, address) }
+  }
+
+  claim every address: Address {
+    if strongest(rules, address) is some(rule) and rule.action != :exclude {
+      result.has(rule.prefix)
+    }
+  }
+
+  pieces = spans.cut_by(rules)
+  deciding = spans.deciding_rules(rules, pieces)
+  prove every address: Address {
+    any piece in pieces { strongest(rules, address) == strongest(rules, piece.first) }
+  } by {
+    spans.some_span_has(pieces, address, pieces.size)
+    if pieces.first_where(piece => piece.has(address)) is some(piece) {
+      spans.one_rule_decides(rules, piece, address)
+    }
+  }
+
+  var prefixes = Set<Prefix>()
+  for at, decider in deciding {
+    invariant every prefix in prefixes {
+      any i in 0..at { decides(prefix, rules, pieces[i].first) }
+    }
+
+    invariant every i in 0..at {
+      if deciding[i] is some(rule) and rule.action != :exclude { prefixes.has(rule.prefix) }
+    }
+
+    if decider is some(rule) and rule.action != :exclude { prefixes.add(rule.prefix) }
+  }
+
+  prefixes
 }

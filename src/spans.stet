@@ -145,14 +145,11 @@ pub proof fn one_rule_decides(rules: [Rule], span: Span, address: Address) {
   if rules.size > 0 { one_rule_decides(rules[..rules.size - 1], span, address) }
 }
 
-// Returns the position of the span that has the address.
-pub spec fn position_of(spans: [Span], address: Address, count: Int) -> Int {
-  claim if is_tiling(spans)
-      and 0 < count <= spans.size
-      and address.number() <= spans[count - 1].last.number() {
-    0 <= result < count and spans[result].has(address)
+pub proof fn some_span_has(spans: [Span], address: Address, count: Int) {
+  require is_tiling(spans) and 0 < count <= spans.size
+  claim if address.number() <= spans[count - 1].last.number() {
+    any span in spans { span.has(address) }
   }
 
-  if count <= 1 or count > spans.size { return 0 }
-  if spans[count - 1].has(address) { count - 1 } else { position_of(spans, address, count - 1) }
+  if count > 1 { some_span_has(spans, address, count - 1) }
 }
