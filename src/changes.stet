@@ -90,8 +90,7 @@ pub fn changed_ranges(before: Policy?, after: Policy) -> List<RangeChange> {
   ranges
 }
 
-// Whether a comparison lists this address just when its path changes, with the paths that lookups
-// give.
+// The harm: a comparison never hides a change of path, or shows one that lookups wouldn't give.
 pub proof fn ranges_agree_with_lookups(
   before: Policy?,
   after: Policy,
@@ -249,10 +248,6 @@ proof fn outranked_or_decides(rule: Rule, rules: [Rule], address: Address) {
   require rules.has(rule)
   claim (rule.prefix.covers(address) and not is_outranked(rule, rules, address))
     == decides(rule.prefix, rules, address)
-
-  if strongest(rules, address) is some(found) {
-    ip.one_prefix_of_each_length(rule.prefix, found.prefix, address)
-  }
 }
 
 fn deciding_prefixes(rules: [Rule]) -> Set<Prefix> {
@@ -272,9 +267,6 @@ fn deciding_prefixes(rules: [Rule]) -> Set<Prefix> {
     any piece in pieces { strongest(rules, address) == strongest(rules, piece.first) }
   } by {
     spans.some_span_has(pieces, address, pieces.size)
-    if pieces.first_where(piece => piece.has(address)) is some(piece) {
-      spans.one_rule_decides(rules, piece, address)
-    }
   }
 
   var prefixes = Set<Prefix>()

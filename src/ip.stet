@@ -70,12 +70,6 @@ pub fn Prefix.covers(self, address: Address) -> Bool {
   @first.family == address.family and masked == @first.bits
 }
 
-pub proof fn one_prefix_of_each_length(a: Prefix, b: Prefix, address: Address) {
-  claim if a.covers(address) and b.covers(address) and a.length == b.length { a == b }
-
-  alike_and_zero_are_equal(a.first.bits, b.first.bits, a.length)
-}
-
 pub Address is Equal
 pub Prefix is Equal
 
