@@ -2,7 +2,8 @@
 
 An HTTP service on Postgres that says whether a laptop's traffic goes through the office tunnel or
 straight out. Editors write policies and publish them as numbered versions, each laptop's agent asks
-with its own key, and a help-desk page shows the rule that matched.
+with its own key, and a help-desk page shows the rule that matched. Any member can see what a draft will
+change before it's published.
 
 An override for the application decides first. Otherwise any `exclude` prefix that covers the address
 sends it straight out. Otherwise the longest `include` (tunnel) or `direct` prefix decides, and then the
@@ -48,8 +49,12 @@ The last prints:
     {"policy_id":1,"version":1,"path":"tunnel","matched":{"kind":"rule","prefix":"10.0.0.0/8","action":"include"}}
 
 The help-desk page is at http://127.0.0.1:8080/help-desk. A link can fill in its `laptop`, `address` or
-`application`, as in `/help-desk?laptop=ann`, and one with all three shows the answer. The only other pages
-are for signing in and choosing a password, so editors and admins work through the API.
+`application`, as in `/help-desk?laptop=ann`, and one with all three shows the answer.
+
+/policies lists the policies. Each one's page, such as /policies/1, compares its current version with its draft,
+and starts with the traffic that would leave the tunnel. It shows up to 200 lines of each list, and the API gives
+them all. Editors and admins can publish from there, and do the rest of their work through the API. Someone who
+opens one of these links while signed out returns to it after signing in.
 
 ### Policies in memory
 Each server keeps up to 1,000 versions in memory, with up to 500,000 rules and overrides in all, which is
@@ -67,7 +72,8 @@ before letting people back in:
 3. Send again the invitations that are still wanted, and invite again whoever joined since. Anyone who changed
    their password has the old one back, and should ask for a link.
 4. Save and publish again any later policy. Version numbers are handed out again, so a number that was noted
-   since the backup may come to mean another version.
+   since the backup may come to mean another version. So are revisions, so reload any policy's page that was
+   left open before pressing Publish.
 5. Enroll again the laptops that were enrolled since, whose keys are gone, and repeat any change of a
    laptop's policy.
 
@@ -87,6 +93,8 @@ come 100 at a time, so pass a reply's `next` as `?after=`.
 | | `GET /policies`, `/policies/:id/draft` | | Lists policies, or shows a draft and its `revision` |
 | | `GET /policies/:id/versions`, `…/versions/:number` | | Lists versions, newest first, or shows one |
 | | `GET /policies/:id/versions/:number/lookup` | | Answers under that version |
+| | `GET /policies/:id/draft/lookup` | | Answers under the draft, with its `revision` |
+| | `GET /policies/:id/changes` | | Compares the current version with the draft |
 | | `GET /devices`, `/devices?name=…` | | Lists laptops |
 | | `GET /devices/:id/lookup` | | Answers as that laptop would be answered |
 | Editor | `POST /policies` | `name`, `policy` | Adds a policy, as a draft at revision 1 |
@@ -106,6 +114,21 @@ application whose real name has one can't be given a new override, though a look
 Older drafts and versions that have such an override can be read, and the versions answer as before. To
 publish that draft, or go back to that version, first mend or remove the override.
 
+### Comparing
+In `/policies/:id/changes`, `?from=N` puts version N in place of the current one, and `?to=N` in place of the
+draft. A draft that couldn't be published can still be asked and compared.
+
+| Field | What it holds |
+|-|-|
+| `from`, `to`, `revision` | The versions' numbers, and the draft's revision. `from` is null if nothing's published, `to` is null for the draft, and `revision` is null otherwise. |
+| `laptops` | How many follow the policy now, leaving out revoked ones. |
+| `addresses` | Each range whose path changes for an application with no override, as `first`, `last`, `before` and `after`. Both ends are included. They ascend, IPv4 first. If nothing's published, they hold every address, with `before` null. |
+| `applications` | Each whose override is added, removed or changed, as `application`, `before` and `after`, in byte order. Null means no override. |
+| `unused` | Each `include` or `direct` rule of the second policy that exclusions and longer prefixes cover all of. These don't prevent publishing. |
+
+Two of the largest policies take about 0.2 s to compare, and the reply can be about 10 MB. That's done on other
+threads than laptops' lookups.
+
 ## What's proved, and what isn't
 **Proved,** for every policy, address and application:
 - Given a policy, the path follows the order above, and the override or rule that's reported is one of
@@ -124,11 +147,21 @@ publish that draft, or go back to that version, first mend or remove the overrid
 - A policy that passes the check for unseen characters has none in any override, by the library's test
   that a laptop's name also gets. That rule is checked on every save and publication. Which characters
   the test finds, which names stay accepted, and the number in the reply are only tested.
+- Given two policies, or just a first, and an application with no override in either, an address is listed just
+  when its path changes, with the paths that lookups give. That holds for an ambiguous draft too. The ranges
+  ascend, each stays in its family, and no two could be joined.
+- An application is listed just when its override differs, once, and in byte order. A rule is listed as unused
+  just when it's an `include` or `direct` rule that exclusions and longer prefixes cover all of. The order of
+  those rules, and that each comes once, are only tested. So are reading the right two policies for a
+  comparison, counting the laptops, and showing it all in JSON or on the page.
+- The place that's chosen to return to after a sign-in starts with /help-desk or /policies, so it's on this site.
+  That the form's reply leads there, and that it's the link that was opened, are only tested.
 
 **Checked by the compiler:** a route can only write a draft or a version through src/policy_rows.stet, and
 can only hand it a policy that has passed those three checks. Its own three writes are only tested. A handler
 that takes an agent is only given its own policy's versions. Neither binds src/access.stet, which hands out
-the tables, or a migration.
+the tables, or a migration. Each statement that a route or a job sends is checked against the schema when the tests run, but
+for the three in src/library_tables.stet, which name the library's tables and are only tested.
 
 **Checked by the database, at every commit,** whichever program sends it:
 - A published version can't be updated or deleted, and a new one has to name its draft's latest revision.
@@ -153,6 +186,10 @@ These are triggers, so they don't bind someone who turns triggers off or restore
   tried with crashes and lost replies.
 - What each role and each laptop's key may do, and that editors can't overwrite or publish an edit that
   they haven't seen.
+- That the Publish button only publishes the revision that its page compared, that a comparison describes one
+  moment while a colleague saves and publishes, and that a draft never answers a laptop.
+- That comparing the largest policies takes under two seconds, and doesn't hold up lookups. A script times that
+  on the built server, and checks each reply whole against a model in Python.
 - Who may disable or demote whom, and that a withdrawn invitation's link lets nobody in.
 - That just a new `ADMIN_EMAIL` takes over, and that two servers which start together leave one first admin.
 - Races on one link, one withdrawal, one revocation and one draft. Each runs in a sample of orders from ten
