@@ -147,9 +147,9 @@ threads than laptops' lookups.
 - A policy that passes the check for unseen characters has none in any override, by the library's test
   that a laptop's name also gets. That rule is checked on every save and publication. Which characters
   the test finds, which names stay accepted, and the number in the reply are only tested.
-- Given two policies, or just a first, and an application with no override in either, an address is listed just
-  when its path changes, with the paths that lookups give. That holds for an ambiguous draft too. The ranges
-  ascend, each stays in its family, and no two could be joined.
+- Given two policies, and an application with no override in either, a comparison lists an address just when
+  its path changes, with the paths that lookups give. That holds for an ambiguous draft too, and with nothing
+  published, when every address is listed. The ranges ascend, each stays in its family, and no two could be joined.
 - An application is listed just when its override differs, once, and in byte order. A rule is listed as unused
   just when it's an `include` or `direct` rule that exclusions and longer prefixes cover all of. The order of
   those rules, and that each comes once, are only tested. So are reading the right two policies for a
@@ -189,7 +189,7 @@ These are triggers, so they don't bind someone who turns triggers off or restore
 - That the Publish button only publishes the revision that its page compared, that a comparison describes one
   moment while a colleague saves and publishes, and that a draft never answers a laptop.
 - That comparing the largest policies takes under two seconds, and doesn't hold up lookups. A script times that
-  on the built server, and checks each reply whole against a model in Python.
+  on the built server, and checks every range and unused rule against a model in Python.
 - Who may disable or demote whom, and that a withdrawn invitation's link lets nobody in.
 - That just a new `ADMIN_EMAIL` takes over, and that two servers which start together leave one first admin.
 - Races on one link, one withdrawal, one revocation and one draft. Each runs in a sample of orders from ten

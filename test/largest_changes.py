@@ -1,6 +1,6 @@
 #!/usr/bin/env python3
-"""Compares pairs of the largest policies on the built server, while a laptop keeps asking. Checks each
-reply whole, against a model that's built on Python's ipaddress module."""
+"""Compares pairs of the largest policies on the built server, while a laptop keeps asking. Checks every
+range and unused rule against a model that's built on Python's ipaddress module."""
 import bisect
 import concurrent.futures
 import ipaddress
