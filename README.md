@@ -126,7 +126,7 @@ draft. A draft that couldn't be published can still be asked and compared.
 | `applications` | Each whose override is added, removed or changed, as `application`, `before` and `after`, in byte order. Null means no override. |
 | `unused` | Each `include` or `direct` rule of the second policy that exclusions and longer prefixes cover all of. These don't prevent publishing. |
 
-Two of the largest policies take about 0.2 s to compare, and the reply can be about 10 MB. That's done on other
+Two of the largest policies take 0.2 to 0.6 s to compare, and the reply can be about 10 MB. That's done on other
 threads than laptops' lookups.
 
 ## What's proved, and what isn't

@@ -5,8 +5,8 @@ import bisect
 import concurrent.futures
 import ipaddress
 import json
+import os
 import random
-import statistics
 import time
 import urllib.error
 import urllib.request
@@ -112,6 +112,9 @@ def press_publish(port, editor, id, revision):
         return reply.status, reply.read().decode()
 
 
+# With one core to serve on, no idle one can take the lookups and hide a stall.
+os.environ["STET_CORES"] = "1"
+
 with two_servers() as (port, _):
     admin = sign_in(port)
     for id, shape in enumerate([tangled, deep, scattered], 1):
@@ -137,15 +140,20 @@ with two_servers() as (port, _):
         status, page = press_publish(port, admin, id, 2)
         assert status == 200 and "Version 2 has been published" in page, (status, page[:2000])
 
-    # There are more comparisons than cores, so a lookup would wait for one if they held their cores.
     agent = enroll(port, admin, "ann")
     lookup = "/api/lookup?address=10.0.0.1&application=ssh"
     timed(port, lookup, agent)
+    slowest = "/api/policies/2/changes?from=1"
+    alone = timed(port, slowest, admin)[0]
     with concurrent.futures.ThreadPoolExecutor(8) as pool:
-        comparisons = [pool.submit(timed, port, "/api/policies/2/changes?from=1", admin) for _ in range(8)]
+        comparisons = [pool.submit(timed, port, slowest, admin) for _ in range(8)]
         waits = []
-        while not any(comparison.done() for comparison in comparisons):
+        while not all(comparison.done() for comparison in comparisons):
             waits.append(timed(port, lookup, agent)[0])
-        quickest = min(comparison.result()[0] for comparison in comparisons)
-    print(f"{len(waits)} lookups beside 8 comparisons took {statistics.median(waits):.3f} s each, and at most {max(waits):.3f} s, of {quickest:.2f} s")
-    assert statistics.median(waits) < quickest / 5
+        for comparison in comparisons:
+            comparison.result()
+
+    # Each wait counts by its length, since a laptop that asks at any moment is likelier to meet a long one.
+    usual_wait = sum(wait * wait for wait in waits) / sum(waits)
+    print(f"A comparison alone took {alone:.2f} s. Beside 8 of them, a lookup took {usual_wait:.3f} s")
+    assert usual_wait < alone / 2
