@@ -1,14 +1,17 @@
 # Notes
 
 ## Open questions
-- Before a policy's first version, no traffic is in the tunnel to leave it. Which ranges should its page put
-  first? For now it's those that will go straight out, under the heading "Traffic that won't use the tunnel".
+- Should versions that were published before file names were matched start to match them? That would change
+  their answers, against rule 3, so for now they match whole names only. Their laptops get the new matching once
+  an editor saves the draft again, even unchanged, and publishes it.
 
 ## Rules that must always hold
-1. My traffic takes the path that the policy says: my application's override first, then any exclusion
-   that covers the address, then the longest include or direct prefix, and then the default.
+1. My traffic takes the path that the policy says: the override for my application's whole name first, then
+   the one for its file name, then any exclusion that covers the address, then the longest include or direct
+   prefix, and then the default.
 2. A stored prefix has no bit set past its length, and an IPv4 prefix never matches an IPv6 address.
 3. Once a version is published, its answers never change, even where its policy would now be refused.
+   So one that was published before file names were matched never matches them, whatever rules 1 and 15 say.
 4. A mailed password link works at most once.
 5. Revoking a lost laptop cuts off that laptop for good, and no other. The help desk is told that a
    laptop is revoked just when its key is refused.
@@ -19,22 +22,31 @@
 9. Once withdrawing an invitation has succeeded, its link lets nobody in.
 10. No ordinary admin can disable or demote an admin who has chosen a password, and nobody can do that to
     the current first admin.
-11. For an application with no override on either side, a comparison lists an address just when its path
-    changes, with the paths that lookups give.
+11. For an application that no override matches on either side, a comparison lists an address just when its
+    path changes, with the paths that lookups give.
 12. The Publish button never publishes an edit that its page didn't compare.
 13. A draft never answers a laptop, and a laptop's key learns nothing of it.
 14. Signing in never leads to another site.
+15. An override with no folder decides for that file name in any folder, unless another names the whole of
+    what was sent.
+16. An override never decides for a name of which it's neither the whole nor the file name.
 
 ## Other rules
 - Excluded traffic isn't blocked. `exclude` and `direct` both go straight out, and differ only in that a
   longer `include` can beat a `direct`, and never an `exclude`.
 - An ambiguous policy is refused: one that marks a prefix both `include` and `direct`, or gives an
-  application two different overrides.
+  application two different overrides. An override with a folder may disagree with the one for its file name.
 - An older or hand-edited draft that's ambiguous is asked and compared by the first of the lines that clash.
   The later rule isn't listed as unused for that, since no exclusion or longer prefix is to blame.
 - A comparison's `from` and `to` have to be whole numbers that fit in 64 bits, so an empty one gets 400.
 - A policy's page always compares the current version with the draft, whatever its link says. It says that no
   path changes only if no range and no override does. Every member is told why a draft can't be published.
+- Under its first heading, the page counts the changed overrides that may take traffic out: each that becomes
+  `direct`, and each to the tunnel that's removed. It leaves out a count of 0, and says "None." only if there's
+  no such override and no range. Before the first version, what will go straight out comes first.
+- If the current version matches whole names only, the page also lists the unchanged overrides that will start
+  to match in any folder, and counts the `direct` ones under its first heading. It then doesn't say that no path
+  changes, or "None." above such a count. The API's comparison doesn't list them.
 - Signing in returns only to the help-desk page, the list of policies or a policy's page. Someone whose
   session ended before they pressed Publish returns to the comparison, with nothing published.
 - Each laptop is assigned one policy, and follows its highest-numbered version.
@@ -49,8 +61,12 @@
 - A policy has to state its default. It's sent whole, in up to 2 MB, which is about 40,000 rules. It has
   to fit in that as the server writes it back too, so that it's never too large to send again.
 - If several exclusions cover an address, the longest is the one that's shown.
-- An application is matched by its whole name, ignoring ASCII case and spaces at either end. A name has 1
-  to 255 bytes, and every lookup has to give one.
+- ASCII case, and spaces at either end of an application's whole name, are ignored. The whole name has 1 to
+  255 bytes, and every lookup has to give one.
+- An application's file name is what follows its last `\` or `/`. A space after the slash is part of it, and a
+  name that ends in a slash has none. An override with a folder matches only that whole name, with the same
+  slashes. Answers and comparisons show each override by its own name.
+- A draft always matches file names, and so does every new version, even one that goes back to an older policy.
 - A tab or a line break at either end of an application's name is dropped as a space is, and isn't refused.
 - What's unseen in an override's application is what's unseen in a laptop's name. So a joiner is allowed
   inside a Persian or Indic word, and some emoji, such as ❤️, are refused.
