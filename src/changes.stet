@@ -1,7 +1,7 @@
 // What differs between two policies. The first is none if nothing has been published.
 import json { Json }
 import ./ip { Address, Prefix }
-import ./policy { Application, Override, Policy, Rule, TrafficPath, strongest }
+import ./policy { Application, Matching, Override, Policy, Rule, TrafficPath, strongest }
 import ./spans { Span }
 
 pub data RangeChange { first: Address, last: Address, before: TrafficPath?, after: TrafficPath }
@@ -96,12 +96,14 @@ pub proof fn ranges_agree_with_lookups(
   after: Policy,
   address: Address,
   application: Application,
+  old_matching: Matching,
+  new_matching: Matching,
 ) {
-  require not after.has_override(application)
-  require if before is some(policy) { not policy.has_override(application) }
+  require not after.has_override(application, new_matching)
+  require if before is some(policy) { not policy.has_override(application, old_matching) }
 
-  spec old_path = before.map(policy => policy.decide(address, application).path)
-  spec new_path = after.decide(address, application).path
+  spec old_path = before.map(policy => policy.decide(address, application, old_matching).path)
+  spec new_path = after.decide(address, application, new_matching).path
   claim lists(changed_ranges(before, after), address) == (old_path != new_path)
   claim every range in changed_ranges(before, after) {
     if range.has(address) { range.before == old_path and range.after == new_path }

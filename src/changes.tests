@@ -153,7 +153,11 @@ fn NearbyPolicy.policy(self) -> Policy {
 }
 
 fn look_up(policy: Policy, address: Address) -> TrafficPath {
-  policy.decide(address, Application.read("curl") else panic("not a name")).path
+  policy.decide(
+    address,
+    Application.read("curl") else panic("not a name"),
+    :whole_or_file_name,
+  ).path
 }
 
 test "the ranges say what lookups say, and are in order and as few as can be" (

@@ -51,7 +51,7 @@ fn by_newest(versions: sql.Rows<Versions>, question: Question) -> Answer? {
   key = try db.one<VersionKey>(
     "select policy_id, number, published_at from {versions} order by number desc limit 1"
   )
-  decision = content_of(versions, key).decide(question.address, question.application)
+  decision = content_of(versions, key).decide(question.address, question.application, :whole_name)
   Answer {
     policy_id: key.policy_id,
     version: key.number,

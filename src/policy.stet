@@ -31,6 +31,34 @@ pub Application is FromText {
   fn read(text: Str) -> Application? { Application.of(text.trim().lower_ascii()) }
 }
 
+// Whether `whole` is some folder, then a slash, and then `name`, which has no slash of its own.
+pub spec fn is_file_name(name: Application, whole: Application) -> Bool {
+  (tail, bytes) = (Text(name).bytes, Text(whole).bytes)
+  start = bytes.size - tail.size
+  start >= 1
+    and (bytes[start - 1] == '/' or bytes[start - 1] == '\\')
+    and bytes[start..] == tail
+    and every byte in tail { byte != '/' and byte != '\\' }
+}
+
+fn is_slash(byte: u8) -> Bool { byte is '/' | '\\' }
+
+// Returns what follows the last slash. That's none if it's empty or starts with a space, since no
+// override can have such a name.
+fn Application.file_name(self) -> Application? {
+  claim every name: Application { (result == name) == is_file_name(name, self) }
+
+  whole = Text(self)
+  slash = try whole.bytes.find_last_where(is_slash)
+  Application.of(whole[slash + 1..])
+}
+
+// Which of an application's names an override can match.
+pub type Matching = whole_name | whole_or_file_name
+
+// A draft is asked as it would answer if it were published today.
+pub const current_matching: Matching = :whole_or_file_name
+
 pub data Rule { prefix: Prefix, action: Action }
 pub data Override { application: Application, path: TrafficPath }
 
@@ -42,8 +70,14 @@ pub Matched is Json { tag = :member("kind") }
 
 pub data Decision { path: TrafficPath, matched: Matched }
 
-pub spec fn Policy.has_override(self, application: Application) -> Bool {
+spec fn Policy.names_whole(self, application: Application) -> Bool {
   any override in @overrides { override.application == application }
+}
+
+pub spec fn Policy.has_override(self, application: Application, matching: Matching) -> Bool {
+  @names_whole(application)
+    or (matching == :whole_or_file_name
+      and any override in @overrides { is_file_name(override.application, application) })
 }
 
 spec fn Policy.excludes(self, address: Address) -> Bool {
@@ -73,18 +107,31 @@ pub spec fn Policy.path_by_rules(self, address: Address) -> TrafficPath {
   if strongest(@rules, address) is some(rule) { rule.action.path } else { @default }
 }
 
-pub fn Policy.decide(self, address: Address, application: Application) -> Decision {
-  // An override for the application decides first.
-  claim if @has_override(application) {
+pub fn Policy.decide(
+  self,
+  address: Address,
+  application: Application,
+  matching: Matching,
+) -> Decision {
+  // An override for the application's whole name decides first.
+  claim if @names_whole(application) {
     result.matched is :override(found)
       and @overrides.has(found)
       and found.application == application
       and result.path == found.path
   }
 
+  // Otherwise an override for its file name does.
+  claim if not @names_whole(application) and @has_override(application, matching) {
+    result.matched is :override(found)
+      and @overrides.has(found)
+      and is_file_name(found.application, application)
+      and result.path == found.path
+  }
+
   // Otherwise an exclusion that covers the address sends it straight out, however short it is.
   // The longest of them is the one that's shown.
-  claim if not @has_override(application) and @excludes(address) {
+  claim if not @has_override(application, matching) and @excludes(address) {
     result.matched is :rule(found)
       and @rules.has(found)
       and found.action == :exclude
@@ -98,7 +145,7 @@ pub fn Policy.decide(self, address: Address, application: Application) -> Decisi
   }
 
   // Otherwise the longest prefix that covers it decides, or the default if there's none.
-  claim if not @has_override(application) and not @excludes(address) {
+  claim if not @has_override(application, matching) and not @excludes(address) {
     match result.matched {
       :override(_) => false
       :rule(found) => @rules.has(found)
@@ -113,10 +160,10 @@ pub fn Policy.decide(self, address: Address, application: Application) -> Decisi
   }
 
   // That leaves open a tie, which only an ambiguous policy has. There the earlier rule decides.
-  claim if not @has_override(application) { result.path == @path_by_rules(address) }
+  claim if not @has_override(application, matching) { result.path == @path_by_rules(address) }
 
   // The harm: traffic that's only ever included never leaks out of the tunnel.
-  claim if not @has_override(application)
+  claim if not @has_override(application, matching)
       and (any rule in @rules { rule.prefix.covers(address) })
       and (every rule in @rules {
         if rule.prefix.covers(address) { rule.action == :include }
@@ -124,7 +171,7 @@ pub fn Policy.decide(self, address: Address, application: Application) -> Decisi
     result.path == :tunnel
   }
 
-  if @overrides.first_where(override => override.application == application) is some(override) {
+  if @override_for(application, matching) is some(override) {
     return Decision { path: override.path, matched: :override(override) }
   }
 
@@ -135,6 +182,18 @@ pub fn Policy.decide(self, address: Address, application: Application) -> Decisi
     some(rule) => Decision { path: rule.action.path, matched: :rule(rule) }
     none => Decision { path: @default, matched: :default }
   }
+}
+
+fn Policy.override_for(self, application: Application, matching: Matching) -> Override? {
+  if @override_named(application) is some(override) { return override }
+  match matching {
+    :whole_name => none
+    :whole_or_file_name => @override_named(try application.file_name())
+  }
+}
+
+fn Policy.override_named(self, name: Application) -> Override? {
+  @overrides.first_where(override => override.application == name)
 }
 
 fn longest(rules: [Rule]) -> Rule? { rules.max_by(rule => rule.prefix.length) }
@@ -203,13 +262,15 @@ pub proof fn order_never_changes_a_path(
   sorted: Policy,
   address: Address,
   application: Application,
+  matching: Matching,
 ) {
   require saved.policy.default == sorted.default
   require every rule in saved.policy.rules { sorted.rules.has(rule) },
     every rule in sorted.rules { saved.policy.rules.has(rule) }
   require every override in saved.policy.overrides { sorted.overrides.has(override) },
     every override in sorted.overrides { saved.policy.overrides.has(override) }
-  claim saved.policy.decide(address, application).path == sorted.decide(address, application).path
+  claim saved.policy.decide(address, application, matching).path
+    == sorted.decide(address, application, matching).path
 }
 
 // The database holds a policy as this JSON, so a version answers as the policy that was published.

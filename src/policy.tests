@@ -4,8 +4,13 @@ fn rule(action: Action, prefix: Str) -> Rule {
 
 fn application(name: Str) -> Application { Application.read(name) else panic("not a name") }
 
-fn ask(policy: Policy, address: Str, name: Str = "curl") -> Decision {
-  policy.decide(Address.read(address) else panic("not an address"), application(name))
+fn ask(
+  policy: Policy,
+  address: Str,
+  name: Str = "curl",
+  matching: Matching = current_matching,
+) -> Decision {
+  policy.decide(Address.read(address) else panic("not an address"), application(name), matching)
 }
 
 fn by_rule(path: TrafficPath, action: Action, prefix: Str) -> Decision {
@@ -59,6 +64,84 @@ test "an override beats an exclusion and an include, for its application alone" 
   expect ask(policy, "10.0.0.1", " ZOOM.EXE")
     == Decision { path: :direct, matched: :override(zoom) }
   expect ask(policy, "10.0.0.1", "zoom") == by_rule(:tunnel, :include, "10.0.0.0/8")
+}
+
+const zoom_anywhere = Override { application: application("zoom.exe"), path: :direct }
+const zoom_in_lab = Override { application: application(`C:\Lab\zoom.exe`), path: :tunnel }
+
+fn by_override(override: Override) -> Decision {
+  Decision { path: override.path, matched: :override(override) }
+}
+
+test "an override for the whole name beats one for the file name, in either order" {
+  overrides = [zoom_anywhere, zoom_in_lab]
+  policy = Policy {
+    default: :tunnel,
+    overrides: if each(true, false) { overrides.reversed() } else { overrides },
+  }
+
+  expect policy.find_conflict() is none
+  expect ask(policy, "::1", ` c:\lab\ZOOM.exe `) == by_override(zoom_in_lab)
+  for name in ["C:/Lab/zoom.exe", `D:\C:\Lab\zoom.exe`, `\\É\微信/Zoom.exe `, "/zoom.exe"] {
+    expect ask(policy, "::1", name) == by_override(zoom_anywhere)
+  }
+}
+
+test "an override doesn't match what only looks like its name" {
+  name = each(
+    `C:\notzoom.exe`,
+    `C:\zoom.exe\helper.exe`,
+    `C:\zoom.exe\`,
+    "zoom.exe/ ",
+    `C:\ zoom.exe`,
+    "C:zoom.exe",
+    `C:\zoom.exe.bak`,
+    "C:\u{ff0f}zoom.exe",
+    "/",
+    `\`,
+  )
+  expect ask(Policy { default: :tunnel, overrides: [zoom_anywhere] }, "::1", name).matched
+    == :default
+}
+
+// Names of so few characters often end in one another.
+table Letter | written: Str {
+  a          | "a"
+  capital_a  | "A"
+  accented   | "é"
+  space      | " "
+  slash      | "/"
+  backslash  | `\`
+}
+
+type ShortName = List<Letter> where it.size <= 4
+
+fn spelled(name: [Letter]) -> Text { name.map(letter => letter.written).join("") }
+
+test "overrides match as a plain model does" (
+  lines: List<(ShortName, TrafficPath)>,
+  folder: ShortName,
+  matching: Matching,
+) {
+  overrides = lines.filter_map(((name, path)) => Override {
+    application: try Application.read(spelled(name)),
+    path,
+  })
+
+  policy = Policy { default: :tunnel, overrides }
+  for (name, _) in lines {
+    for joint in ["", "/", `\`] {
+      sent = spelled(folder) + joint + spelled(name)
+      if sent.is_blank() { continue }
+      whole = sent.trim().lower_ascii()
+      file = whole.replace(`\`, "/").cut_last('/').1.map(tail => Text(tail))
+      candidates = overrides.filter(override => "{override.application}" == whole)
+        + overrides.filter(override => matching != :whole_name and file == "{override.application}")
+      expect ask(policy, "::1", sent, matching)
+        == (candidates.first().map(found => by_override(found))
+          else Decision { path: :tunnel, matched: :default })
+    }
+  }
 }
 
 test "the default applies when nothing matches" {

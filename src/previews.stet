@@ -10,7 +10,7 @@ import server/verbs { Verbs }
 import ./access { Member }
 import ./changes { OverrideChange, RangeChange }
 import ./lookups { Question }
-import ./policy { Matched, Policy, Rule, TrafficPath }
+import ./policy { Matched, Policy, Rule, TrafficPath, current_matching }
 import ./policy_rows
 
 pub fn add_routes(edit router: http.Router<Text>) {
@@ -27,8 +27,9 @@ fn ask_draft(member: Member, request: Request, id: Int, question: Question) -> D
       "select revision, draft::text as content from {access.policies(member)} where id = {id}"
     )
   )
-  decision =
-    request.compute(() => parse(draft.content).decide(question.address, question.application))
+  decision = request.compute(
+    () => parse(draft.content).decide(question.address, question.application, current_matching)
+  )
   DraftAnswer {
     policy_id: id,
     revision: draft.revision,

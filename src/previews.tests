@@ -26,6 +26,16 @@ test "a draft answers any member as a version does, while laptops still get the 
   })
 }
 
+test "a draft matches an application that's sent with its folder" {
+  with_server(() => {
+    admin = signed_in("admin")
+    _ = draft_office(admin, office_revision_2)
+    expect admin.get("/api/policies/1/draft/lookup?address=::1&application=C:%5CApps%5CCrm.exe")
+        .json_at("matched")
+      == `{"kind":"override","application":"crm.exe","path":"tunnel"}`
+  })
+}
+
 test "a draft that couldn't be published can be asked, and the first of two clashing lines decides" {
   with_server(() => {
     admin = signed_in("admin")
