@@ -169,5 +169,11 @@ pub Migrations is db.Schema {
         """,
       message: "Whoever invited you is no longer an admin. Ask an admin to invite you again.",
     ).ignorable(),
+    // The default is for the versions that earlier builds publish, whose answers mustn't change.
+    // Those builds would match a later version by whole names too, so they must not start.
+    db.step(
+      "add_version_matching",
+      "alter table policy_version add column matching text not null default 'whole_name'",
+    ).block_rollback(),
   ]
 }

@@ -96,6 +96,35 @@ test "versions that the first release stored give the answers that they gave the
   })
 }
 
+test "a laptop on an old version gets file names matched once that policy is published again" {
+  follow_bank: Sql = `
+    insert into policy (name, draft) select 'Bank', content from policy_version where number = 1;
+    update policy set draft = draft #- '{overrides,2}', revision = 2 where id = 2;
+    insert into policy_version (policy_id, number, revision, published_by, content)
+    select id, 1, 2, 'm1', draft from policy where id = 2;
+    update device set policy_id = 2
+    `
+  with_old_database([stored_rows, follow_bank], () => {
+    (admin, ann) =
+      (signed_in("admin"), anonymous().with_header("authorization", "Bearer {ann_key}"))
+    question = "lookup?address=8.8.8.8&application=/opt/bank.exe"
+    by_bank = by_override("bank.exe", "tunnel")
+    expect ann.get("/api/{question}").json_at("matched") == by_default
+    expect admin.get("/api/devices/1/{question}").json_at("matched") == by_default
+    expect admin.get("/api/policies/2/draft/{question}").json_at("matched") == by_bank
+
+    unchanged = admin.get("/api/policies/2/draft").body
+    expect admin.put("/api/policies/2/draft", unchanged).status() == 200
+    expect scenes.publish_draft(admin, 2, 3).int_at("number") == 2
+    for _ in 0..2 {
+      expect ann.get("/api/{question}").json_at("matched") == by_bank
+      expect admin.get("/api/policies/2/versions/1/{question}").json_at("matched") == by_default
+      scenarios.kill()
+      scenarios.start([])
+    }
+  })
+}
+
 test "keys that the first release made still work, until they're revoked" {
   with_old_database([stored_rows], () => {
     expect ask_with(ann_key).int_at("version") == 3 and ask_with(bo_key).int_at("version") == 3

@@ -9,7 +9,7 @@ import server/row
 import server/verbs { Verbs }
 import ./access { Agent, Member, Versions }
 import ./ip { Address }
-import ./policy { Application, Matched, Policy, TrafficPath }
+import ./policy { Application, Matched, Matching, Policy, TrafficPath }
 import ./version_cache { VersionCache, VersionKey }
 
 pub fn add_routes(edit router: http.Router<Text>) {
@@ -47,11 +47,13 @@ fn by_current_version(versions: sql.Rows<Versions>, question: Question) -> Answe
     else fail error.conflict("the policy has no published version", code: "not_published")
 }
 
+data Newest is Row { key: VersionKey, matching: Matching }
+
 fn by_newest(versions: sql.Rows<Versions>, question: Question) -> Answer? {
-  key = try db.one<VersionKey>(
-    "select policy_id, number, published_at from {versions} order by number desc limit 1"
+  Newest { key, matching } = try db.one<Newest>(
+    "select policy_id, number, published_at, matching from {versions} order by number desc limit 1"
   )
-  decision = content_of(versions, key).decide(question.address, question.application, :whole_name)
+  decision = content_of(versions, key).decide(question.address, question.application, matching)
   Answer {
     policy_id: key.policy_id,
     version: key.number,

@@ -46,6 +46,46 @@ test "an agent is told the path and what decided it, and a member is told the sa
   })
 }
 
+test "an override decides for its file name in any folder, unless another names the whole" {
+  with_server(() => {
+    admin = signed_in("admin")
+    agent = scenes.publish_overrides(admin)
+    zoom: Str = `{"kind":"override","application":"zoom.exe","path":"direct"}`
+    payroll: Str = `{"kind":"override","application":"payroll.exe","path":"tunnel"}`
+    lab: Str = `{"kind":"override","application":"c:\\lab\\zoom.exe","path":"tunnel"}`
+    include: Str = `{"kind":"rule","prefix":"10.0.0.0/8","action":"include"}`
+    longest = "a".repeat(246) + `\zoom.exe`
+    cases: List<(Str, Str, Str, Str)> = [
+      ("10.1.1.1", `C:\Program Files\Zoom\Zoom.EXE`, "direct", zoom),
+      ("10.1.1.1", "/opt/zoom/zoom.exe", "direct", zoom),
+      ("10.1.1.1", `C:\Apps/zoom.exe`, "direct", zoom),
+      ("10.1.1.1", `\zoom.exe`, "direct", zoom),
+      ("10.1.1.1", "zoom.exe", "direct", zoom),
+      ("10.1.1.1", longest, "direct", zoom),
+      ("8.8.8.8", `D:\HR\payroll.exe`, "tunnel", payroll),
+      ("8.8.8.8", `c:\lab\ZOOM.exe`, "tunnel", lab),
+      ("10.1.1.1", "C:/Lab/zoom.exe", "direct", zoom),
+      ("10.1.1.1", `D:\Lab\zoom.exe`, "direct", zoom),
+      ("10.1.1.1", `C:\Zoom\notzoom.exe`, "tunnel", include),
+      ("10.1.1.1", `C:\zoom.exe\helper.exe`, "tunnel", include),
+      ("10.1.1.1", `C:\Zoom\zoom.exe\`, "tunnel", include),
+      ("10.1.1.1", `C:\Zoom\ zoom.exe`, "tunnel", include),
+    ]
+    for (address, name, path, matched) in cases {
+      application = name.percent_encode()
+      reply = ask(agent, address, application)
+      expect reply.text_at("path") == path and reply.json_at("matched") == matched
+      for owner in ["devices/1", "policies/1/versions/1", "policies/1/draft"] {
+        told = admin.get("/api/{owner}/lookup?address={address}&application={application}")
+        expect told.text_at("path") == path and told.json_at("matched") == matched
+      }
+    }
+
+    expect longest.size == 255
+    expect ask(agent, "10.1.1.1", "a{longest}".percent_encode()).status() == 400
+  })
+}
+
 test "an agent follows the newest version of its policy, and old versions answer as they did" {
   with_server(() => {
     admin = signed_in("admin")

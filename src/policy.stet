@@ -1,5 +1,6 @@
 // What a policy says, and which path it gives to an address and an application.
 import json { Json }
+import sql { Row }
 import ./ip { Address, Prefix }
 
 pub type TrafficPath = tunnel | direct
@@ -53,10 +54,12 @@ fn Application.file_name(self) -> Application? {
   Application.of(whole[slash + 1..])
 }
 
-// Which of an application's names an override can match.
+// Which of an application's names an override can match. Each version keeps the kind that it was
+// published with, so that its answers never change.
 pub type Matching = whole_name | whole_or_file_name
+pub Matching is Row
 
-// A draft is asked as it would answer if it were published today.
+// What a new version gets, and so how a draft is asked.
 pub const current_matching: Matching = :whole_or_file_name
 
 pub data Rule { prefix: Prefix, action: Action }

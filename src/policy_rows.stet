@@ -9,7 +9,7 @@ import server/db { Tx }
 import server/row
 import ./access { Editor }
 import ./names { Name }
-import ./policy { Conflict, Policy, Unambiguous }
+import ./policy { Conflict, Policy, Unambiguous, current_matching }
 
 // This has room for about 40,000 rules.
 pub const max_request_bytes = 2_000_000
@@ -115,12 +115,13 @@ pub fn publish(editor: Editor, edit tx: Tx, id: Int, seen: Int) -> Published {
   content = check(draft.value)
   versions = access.versions_to_publish(editor)
   tx.execute_one<Published>("""
-    insert into {versions} (policy_id, number, revision, content, published_by)
+    insert into {versions} (policy_id, number, revision, content, matching, published_by)
     values (
       {id},
       (select coalesce(max(number), 0) + 1 from {versions} earlier where earlier.policy_id = {id}),
       {seen},
       {as_column(content)},
+      {current_matching},
       {editor.caller.id})
     on conflict (policy_id, revision) do nothing returning number
     """)

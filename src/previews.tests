@@ -36,6 +36,26 @@ test "a draft matches an application that's sent with its folder" {
   })
 }
 
+test "a draft's new override matches in any folder, and a laptop doesn't get it" {
+  with_server(() => {
+    admin = signed_in("admin")
+    agent = scenes.publish_overrides(admin)
+    draft = scenes.office_with([scenes.zoom_direct, scenes.lab_zoom_tunneled, scenes.teams_direct])
+    _ = save_draft(admin, 1, 1, draft)
+    question = "lookup?address=10.1.1.1&application=" + `C:\Apps\Teams.exe`.percent_encode()
+    expect admin.get("/api/policies/1/draft/{question}").body
+      == `{"policy_id":1,"revision":2,"path":"direct","matched":{"kind":"override","application":"teams.exe","path":"direct"}}`
+    expect agent.get("/api/{question}").body
+      == `{"policy_id":1,"version":1,"path":"tunnel","matched":{"kind":"rule","prefix":"10.0.0.0/8","action":"include"}}`
+
+    changes = admin.get("/api/policies/1/changes")
+    expect changes.json_at("addresses") == "[]"
+    expect changes.json_at("applications")
+      == `[{"application":"payroll.exe","before":"tunnel","after":null},`
+        + `{"application":"teams.exe","before":null,"after":"direct"}]`
+  })
+}
+
 test "a draft that couldn't be published can be asked, and the first of two clashing lines decides" {
   with_server(() => {
     admin = signed_in("admin")

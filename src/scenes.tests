@@ -163,3 +163,22 @@ pub fn draft_office(editor: TestClient, draft: Str) -> TestClient {
   expect save_draft(editor, id, 1, draft).int_at("revision") == 2
   agent_of(laptops[0])
 }
+
+// ## Applications that are sent with their folders
+
+pub const zoom_direct: Str = `{"application":"zoom.exe","path":"direct"}`
+pub const payroll_tunneled: Str = `{"application":"payroll.exe","path":"tunnel"}`
+pub const lab_zoom_tunneled: Str = `{"application":"C:\\Lab\\zoom.exe","path":"tunnel"}`
+pub const teams_direct: Str = `{"application":"teams.exe","path":"direct"}`
+
+pub fn office_with(overrides: [Str]) -> Text {
+  `{"default":"direct","rules":[{"prefix":"10.0.0.0/8","action":"include"}],"overrides":[`
+    + overrides.join(",")
+    + "]}"
+}
+
+// Publishes Office with three overrides, and returns the agent of its laptop, ann.
+pub fn publish_overrides(editor: TestClient) -> TestClient {
+  policy = office_with([zoom_direct, payroll_tunneled, lab_zoom_tunneled])
+  agent_of(enroll_laptop(editor, "ann", published(editor, "Office", policy)))
+}

@@ -80,6 +80,10 @@ test "the database itself refuses to change or delete a version" {
       expect db.execute("update policy set draft = '\{}', revision = 2") == 1
       expect db.execute("update policy_version set content = '\{}'") fails error.Error { .. }
       expect db.execute("update policy_version set number = 2") fails error.Error { .. }
+      expect db.execute("update policy_version set matching = 'whole_name'") fails error.Error {
+        ..,
+      }
+
       expect db.execute("delete from policy_version") fails error.Error { .. }
       expect db.execute("delete from policy") fails error.Error { .. }
       expect db.execute("truncate policy_version") fails error.Error { .. }

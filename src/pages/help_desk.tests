@@ -32,6 +32,17 @@ test "the help desk is shown the path, the rule that matched and the version" {
   })
 }
 
+test "for an application with its folder, the page names the override for its file name" {
+  with_server(() => {
+    admin = signed_in("admin")
+    _ = scenes.publish_overrides(admin)
+    page = ask(admin, "ann", "8.8.8.8", `D:\HR\payroll.exe`.percent_encode())
+    expect page.body.contains("Through the tunnel")
+    expect page.body.contains("The override for <code>payroll.exe</code> matched.")
+    expect filled_in(page)[2] == `D:\HR\payroll.exe`
+  })
+}
+
 test "a stranger is sent to sign in, and then reaches the form" {
   with_server(() => {
     var browser = anonymous().with_cookies()
