@@ -141,6 +141,11 @@ fn RangeChange.joins(self, next: RangeChange) -> Bool {
 pub data OverrideChange { application: Application, before: TrafficPath?, after: TrafficPath? }
 pub OverrideChange is Json { writes_null = true }
 
+// A removed override leaves its application to the other lines, which may send it either way.
+pub fn OverrideChange.may_take_traffic_out(self) -> Bool {
+  @after == :direct or (@before == :tunnel and @after is none)
+}
+
 spec fn first_path(overrides: [Override], application: Application) -> TrafficPath? {
   overrides.first_where(override => override.application == application)?.path
 }

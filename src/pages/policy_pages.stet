@@ -115,15 +115,13 @@ fn differences(comparison: Comparison) -> Html {
     ("Traffic that leaves the tunnel", "Traffic that enters the tunnel")
   }
 
-  risks = comparison.addresses.filter(range => range.after == :direct)
   others = comparison.addresses.filter(range => range.after != :direct)
-  range_columns: Html = "<th>Addresses</th><th>Before</th><th>After</th>"
   override_columns: Html = "<th>Application</th><th>Before</th><th>After</th>"
   paths: Html = if comparison.addresses.is_empty() and comparison.applications.is_empty() {
     "<p role='status'>No path changes.</p>"
   } else {
     """
-      {section(risk_heading, range_columns, risks, range_cells)}
+      <h2>{risk_heading}</h2>{risks(comparison)}
       {section(others_heading, range_columns, others, range_cells)}
       {section("Overrides that change", override_columns, comparison.applications, override_cells)}
       """
@@ -133,10 +131,28 @@ fn differences(comparison: Comparison) -> Html {
   "{paths}{section("Unused rules", rule_columns, comparison.unused, rule_cells)}"
 }
 
+const range_columns: Html = "<th>Addresses</th><th>Before</th><th>After</th>"
+
+fn risks(comparison: Comparison) -> Html {
+  var parts = List<Html>()
+  changed = comparison.applications.count(change => change.may_take_traffic_out())
+  if changed > 0 {
+    parts.push("<p><strong>{changed.with_noun("override")} may take traffic out.</strong></p>")
+  }
+
+  ranges = comparison.addresses.filter(range => range.after == :direct)
+  if not ranges.is_empty() { parts.push(table_of(range_columns, ranges, range_cells)) }
+  if parts.is_empty() { "<p>None.</p>" } else { "{parts}" }
+}
+
 const max_rows = 200
 
 fn section<T>(heading: Str, columns: Html, items: [T], cells: fn(T) -> Html) -> Html {
   if items.is_empty() { return "<h2>{heading}</h2><p>None.</p>" }
+  "<h2>{heading}</h2>{table_of(columns, items, cells)}"
+}
+
+fn table_of<T>(columns: Html, items: [T], cells: fn(T) -> Html) -> Html {
   var rows = List<Html>()
   for item in items.first_items(max_rows) { rows.push("<tr>{cells(item)}</tr>") }
   left_out = items.size - rows.size
@@ -146,7 +162,7 @@ fn section<T>(heading: Str, columns: Html, items: [T], cells: fn(T) -> Html) -> 
     ""
   }
 
-  "<h2>{heading}</h2>{note}<table><tr>{columns}</tr>{rows}</table>"
+  "{note}<table><tr>{columns}</tr>{rows}</table>"
 }
 
 fn range_cells(range: RangeChange) -> Html {

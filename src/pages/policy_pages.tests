@@ -1,7 +1,8 @@
 import server/scenarios { Reply, TestClient }
 import ../scenes {
   add_policy, all_tunneled, draft_office, joined, office_revision_2, office_version_1, published,
-  race, save_draft, signed_in, with_server,
+  lab_zoom_tunneled, office_with, payroll_tunneled, teams_direct, zoom_direct, race, save_draft,
+  signed_in, with_server,
 }
 
 with scenarios
@@ -88,6 +89,80 @@ test "before the first version, what will go straight out comes first" {
       "Overrides that change",
       "None.",
     ]
+  })
+}
+
+// What the page has between its first heading and its second.
+fn risks_on(page: Reply) -> List<Text> {
+  lines = lines_of(page)
+  [_, risks, ..] = lines.split_where(line => line.starts_with("Traffic that"))
+    else panic("the page has no such heading")
+  copy risks
+}
+
+test "the page counts the overrides that may take traffic out, in place of None" {
+  with_server(() => {
+    admin = signed_in("admin")
+    _ = scenes.publish_overrides(admin)
+    _ = save_draft(admin, 1, 1, office_with([zoom_direct, lab_zoom_tunneled, teams_direct]))
+    expect lines_of(admin.get("/policies/1"))[2..5] == [
+      "Traffic that leaves the tunnel",
+      "2 overrides may take traffic out.",
+      "Traffic that enters the tunnel",
+    ]
+
+    _ = save_draft(admin, 1, 2, office_with([payroll_tunneled, lab_zoom_tunneled]))
+    page = admin.get("/policies/1")
+    expect risks_on(page) == ["None."] and lines_of(page).has("zoom.exe | direct | no override")
+  })
+}
+
+test "an override counts if it becomes direct, or if it was to the tunnel and is removed" {
+  with_server(() => {
+    admin = signed_in("admin")
+    counted: Str = "1 override may take traffic out."
+    cases: List<(Str, Str, Str)> = [
+      ("", "direct", counted),
+      ("tunnel", "direct", counted),
+      ("tunnel", "", counted),
+      ("", "tunnel", "None."),
+      ("direct", "tunnel", "None."),
+      ("direct", "", "None."),
+    ]
+    for at, (before, after, told) in cases {
+      policies = [before, after].map(path => {
+        if path == "" { return office_with([zoom_direct]) }
+        office_with([zoom_direct, teams_direct.replace("direct", path)])
+      })
+
+      id = published(admin, "Case {at}", policies[0])
+      _ = save_draft(admin, id, 1, policies[1])
+      expect risks_on(admin.get("/policies/{id}")) == [told]
+    }
+  })
+}
+
+test "the count stands above the ranges, and is also given before the first version" {
+  with_server(() => {
+    admin = signed_in("admin")
+    _ = add_policy(admin, "New", office_with([zoom_direct, payroll_tunneled]))
+    expect lines_of(admin.get("/policies/1"))[2..6] == [
+      "Traffic that won't use the tunnel",
+      "1 override may take traffic out.",
+      "Addresses | Before | After",
+      "0.0.0.0 to 9.255.255.255 | no answer | direct",
+    ]
+  })
+}
+
+test "the count includes the overrides that their list leaves out" {
+  with_server(() => {
+    admin = signed_in("admin")
+    _ = published(admin, "Office", office_with([]))
+    _ = save_draft(admin, 1, 1, office_with([
+      numbered(203, `{"application":"app#","path":"direct"}`),
+    ]))
+    expect risks_on(admin.get("/policies/1")) == ["203 overrides may take traffic out."]
   })
 }
 
