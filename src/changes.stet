@@ -196,6 +196,17 @@ pub fn changed_overrides(before: Policy?, after: Policy) -> List<OverrideChange>
   listed
 }
 
+// Returns the overrides that have no folder and don't change, once each, in the second policy's
+// order. If the first only matches whole names, these start to decide for more applications.
+pub fn widened_overrides(before: Policy, after: Policy) -> List<Override> {
+  (old_paths, new_paths) = (by_application(before.overrides), by_application(after.overrides))
+  Set.of(after.overrides.filter(override => {
+    not override.application.has_folder()
+      and old_paths.get(override.application) == override.path
+      and new_paths.get(override.application) == override.path
+  })).keys()
+}
+
 // An application's first override decides, as it does in a lookup.
 fn by_application(overrides: [Override]) -> Map<Application, TrafficPath> {
   claim every application: Application {

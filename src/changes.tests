@@ -116,6 +116,20 @@ test "an application's first override is the one that's compared, as it's the on
   expect overrides_in_words(overriding([("crm", :tunnel)]), clashing) == []
 }
 
+test "an override is widened if it has no folder and doesn't change" {
+  both: List<(Str, TrafficPath)> = [
+    ("zoom", :direct),
+    (`c:\zoom`, :direct),
+    ("crm/", :direct),
+    ("bank", :tunnel),
+    ("zoom", :direct),
+  ]
+  before = overriding(both + [("removed", :direct), ("changed", :direct)])
+  after = overriding(both + [("added", :direct), ("changed", :tunnel), ("changed", :direct)])
+  expect widened_overrides(before, after)
+    == overriding([("zoom", :direct), ("bank", :tunnel)]).overrides
+}
+
 // ## Against lookups
 // These prefixes lie in a few blocks of eight addresses, so that they often nest, meet and tie.
 

@@ -44,6 +44,8 @@ pub spec fn is_file_name(name: Application, whole: Application) -> Bool {
 
 fn is_slash(byte: u8) -> Bool { byte is '/' | '\\' }
 
+pub fn Application.has_folder(self) -> Bool { Text(self).bytes.any(is_slash) }
+
 // Returns what follows the last slash. That's none if it's empty or starts with a space, since no
 // override can have such a name.
 fn Application.file_name(self) -> Application? {

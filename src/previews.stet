@@ -10,7 +10,7 @@ import server/verbs { Verbs }
 import ./access { Member }
 import ./changes { OverrideChange, RangeChange }
 import ./lookups { Question }
-import ./policy { Matched, Policy, Rule, TrafficPath, current_matching }
+import ./policy { Matched, Matching, Override, Policy, Rule, TrafficPath, current_matching }
 import ./policy_rows
 
 pub fn add_routes(edit router: http.Router<Text>) {
@@ -61,7 +61,13 @@ fn show_changes(member: Member, request: Request, id: Int, sides: Sides) -> Resp
 }
 
 // A draft beside the current version.
-pub data Review { name: Text, revision: Int, comparison: Comparison, obstacle: Obstacle? }
+pub data Review {
+  name: Text,
+  revision: Int,
+  comparison: Comparison,
+  widened: List<Override>,  // These are unchanged, but will start to match in any folder.
+  obstacle: Obstacle?,
+}
 
 // Why the draft can't be published.
 pub type Obstacle = published_as(Int) | refused(Text)
@@ -73,8 +79,17 @@ pub fn review_draft(member: Member, request: Request, id: Int) -> Frozen<Review>
     name: stored.name,
     revision: stored.revision,
     comparison: compare(stored, current, none),
+    widened: widened_since(current, stored),
     obstacle: obstacle_to(stored),
   }))
+}
+
+fn widened_since(current: StoredVersion?, stored: StoredPolicy) -> List<Override> {
+  version = current else return []
+  match version.matching {
+    :whole_name => changes.widened_overrides(parse(version.content), parse(stored.draft))
+    :whole_or_file_name => []
+  }
 }
 
 fn obstacle_to(stored: StoredPolicy) -> Obstacle? {
@@ -107,11 +122,11 @@ fn read_policy(member: Member, id: Int) -> StoredPolicy {
     """))
 }
 
-data StoredVersion is Row { number: Int, content: Text }
+data StoredVersion is Row { number: Int, content: Text, matching: Matching }
 
 fn read_version(member: Member, id: Int, number: Int) -> StoredVersion {
   error.found(db.one<StoredVersion>("""
-    select number, content::text as content from {access.versions(member)}
+    select number, content::text as content, matching from {access.versions(member)}
     where policy_id = {id} and number = {number}
     """))
 }

@@ -6,7 +6,7 @@ import server/http { Request, Response }
 import server/verbs { Verbs }
 import ../access { Editor, Member }
 import ../changes { OverrideChange, RangeChange }
-import ../policy { Rule, TrafficPath }
+import ../policy { Override, Rule, TrafficPath }
 import ../policy_rows
 import ../previews { Comparison, Review }
 import ./layout
@@ -75,7 +75,7 @@ fn respond(status: u16, member: Member, id: Int, review: Review, notice: Html) -
   layout.respond(status, review.name, """
     {notice}
     {summary(review.revision, review.comparison)}
-    {differences(review.comparison)}
+    {differences(review.comparison, review.widened)}
     <hr>
     {button_or_reason(member, id, review)}
     <p><a href="/policies">All policies</a></p>
@@ -85,6 +85,7 @@ fn respond(status: u16, member: Member, id: Int, review: Review, notice: Html) -
 // The form sends the revision that was compared, so it can't publish any other.
 fn button_or_reason(member: Member, id: Int, review: Review) -> Html {
   match review.obstacle {
+    some(:published_as(number)) if not review.widened.is_empty() => "<p>This draft is published, as version {number}. To match file names, save it again and publish that.</p>"
     some(:published_as(number)) => "<p>This draft is published, as version {number}.</p>"
     some(:refused(reason)) => layout.alert("This draft would be refused: {reason}.")
     none if access.may_edit(member) => """
@@ -107,7 +108,7 @@ fn summary(revision: Int, comparison: Comparison) -> Html {
   "<p>{compared} The policy is followed by {comparison.laptops.with_noun("laptop")}.</p>"
 }
 
-fn differences(comparison: Comparison) -> Html {
+fn differences(comparison: Comparison, widened: [Override]) -> Html {
   // Before the first version, there's no traffic in the tunnel to leave it.
   (risk_heading, others_heading) = if comparison.from is none {
     ("Traffic that won't use the tunnel", "Traffic that will use the tunnel")
@@ -117,13 +118,16 @@ fn differences(comparison: Comparison) -> Html {
 
   others = comparison.addresses.filter(range => range.after != :direct)
   override_columns: Html = "<th>Application</th><th>Before</th><th>After</th>"
-  paths: Html = if comparison.addresses.is_empty() and comparison.applications.is_empty() {
+  is_same =
+    comparison.addresses.is_empty() and comparison.applications.is_empty() and widened.is_empty()
+  paths: Html = if is_same {
     "<p role='status'>No path changes.</p>"
   } else {
     """
-      <h2>{risk_heading}</h2>{risks(comparison)}
+      <h2>{risk_heading}</h2>{risks(comparison, widened)}
       {section(others_heading, range_columns, others, range_cells)}
       {section("Overrides that change", override_columns, comparison.applications, override_cells)}
+      {widened_section(widened)}
       """
   }
 
@@ -133,16 +137,33 @@ fn differences(comparison: Comparison) -> Html {
 
 const range_columns: Html = "<th>Addresses</th><th>Before</th><th>After</th>"
 
-fn risks(comparison: Comparison) -> Html {
+fn risks(comparison: Comparison, widened: [Override]) -> Html {
   var parts = List<Html>()
   changed = comparison.applications.count(change => change.may_take_traffic_out())
   if changed > 0 {
     parts.push("<p><strong>{changed.with_noun("override")} may take traffic out.</strong></p>")
   }
 
+  unchanged = widened.count(override => override.path == :direct)
+  if unchanged > 0 {
+    counted = unchanged.with_noun("unchanged override")
+    parts.push(
+      "<p><strong>{counted} will start to match in any folder, which may take traffic out.</strong></p>"
+    )
+  }
+
   ranges = comparison.addresses.filter(range => range.after == :direct)
   if not ranges.is_empty() { parts.push(table_of(range_columns, ranges, range_cells)) }
   if parts.is_empty() { "<p>None.</p>" } else { "{parts}" }
+}
+
+fn widened_section(widened: [Override]) -> Html {
+  if widened.is_empty() { return "" }
+  """
+    <h2>Overrides that start to match in any folder</h2>
+    <p>The current version only matches an application's whole name. The next will match its file name too.</p>
+    {table_of("<th>Application</th><th>Path</th>", widened, widened_cells)}
+    """
 }
 
 const max_rows = 200
@@ -172,6 +193,10 @@ fn range_cells(range: RangeChange) -> Html {
 
 fn override_cells(change: OverrideChange) -> Html {
   "<td>{change.application}</td><td>{in_words(change.before)}</td><td>{in_words(change.after)}</td>"
+}
+
+fn widened_cells(override: Override) -> Html {
+  "<td>{override.application}</td><td>{override.path.name}</td>"
 }
 
 fn in_words(override: TrafficPath?) -> Str { override?.name else "no override" }

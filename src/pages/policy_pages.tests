@@ -302,6 +302,64 @@ test "a draft that would be refused is compared, with the reason in place of the
   })
 }
 
+// Publishes every draft as an earlier build does, which doesn't say how the version matches.
+fn publish_as_earlier_build() {
+  expect scenes.outcome_of([
+    """
+      insert into policy_version (policy_id, number, revision, content, published_by)
+      select policy.id, 1, revision, draft, st_member.id from policy, st_member
+      """,
+  ]) == "saved"
+}
+
+test "beside a version that only matches whole names, the page shows what starts to match" {
+  with_server(() => {
+    admin = signed_in("admin")
+    policy = office_with([zoom_direct, payroll_tunneled, lab_zoom_tunneled])
+    _ = add_policy(admin, "Office", policy)
+    publish_as_earlier_build()
+    expect lines_of(admin.get("/policies/1"))[2..] == [
+      "Traffic that leaves the tunnel",
+      "1 unchanged override will start to match in any folder, which may take traffic out.",
+      "Traffic that enters the tunnel",
+      "None.",
+      "Overrides that change",
+      "None.",
+      "Overrides that start to match in any folder",
+      "The current version only matches an application's whole name. The next will match its file name too.",
+      "Application | Path",
+      "zoom.exe | direct",
+      "payroll.exe | tunnel",
+      "Unused rules",
+      "None.",
+      "This draft is published, as version 1. To match file names, save it again and publish that.",
+      "All policies",
+    ]
+
+    _ = save_draft(admin, 1, 1, policy)
+    done = lines_of(press_publish(admin, admin.get("/policies/1")))
+    expect done.has("No path changes.") and done.has("This draft is published, as version 2.")
+  })
+}
+
+test "beside such a version, only an unchanged direct override with no folder adds a warning" {
+  with_server(() => {
+    admin = signed_in("admin")
+    _ = add_policy(admin, "Folders", office_with([lab_zoom_tunneled]))
+    _ = add_policy(admin, "Office", office_with([zoom_direct, payroll_tunneled]))
+    publish_as_earlier_build()
+    expect lines_of(admin.get("/policies/1")).has("No path changes.")
+
+    _ = save_draft(admin, 2, 1, office_with([payroll_tunneled]))
+    expect risks_on(admin.get("/policies/2")) == ["None."]
+    _ = save_draft(admin, 2, 2, office_with([zoom_direct, teams_direct]))
+    expect risks_on(admin.get("/policies/2")) == [
+      "2 overrides may take traffic out.",
+      "1 unchanged override will start to match in any folder, which may take traffic out.",
+    ]
+  })
+}
+
 test "while a colleague saves, a page's button publishes what that page showed, or nothing" {
   with_server(() => {
     admin = signed_in("admin")
