@@ -1,7 +1,9 @@
 // What differs between two policies. The first is none if nothing has been published.
 import json { Json }
 import ./ip { Address, Prefix }
-import ./policy { Application, Matching, Override, Policy, Rule, TrafficPath, strongest }
+import ./policy {
+  Application, Matching, Override, Policy, Rule, TrafficPath, current_matching, strongest,
+}
 import ./spans { Span }
 
 pub data RangeChange { first: Address, last: Address, before: TrafficPath?, after: TrafficPath }
@@ -199,12 +201,37 @@ pub fn changed_overrides(before: Policy?, after: Policy) -> List<OverrideChange>
 // Returns the overrides that have no folder and don't change, once each, in the second policy's
 // order. If the first only matches whole names, these start to decide for more applications.
 pub fn widened_overrides(before: Policy, after: Policy) -> List<Override> {
+  claim every override: Override {
+    result.has(override)
+      == (not override.application.has_folder()
+        and first_path(before.overrides, override.application) == override.path
+        and first_path(after.overrides, override.application) == override.path)
+  }
+
   (old_paths, new_paths) = (by_application(before.overrides), by_application(after.overrides))
   Set.of(after.overrides.filter(override => {
     not override.application.has_folder()
       and old_paths.get(override.application) == override.path
       and new_paths.get(override.application) == override.path
   })).keys()
+}
+
+// The harm: no traffic leaves the tunnel unless the page has a range or an override to warn of.
+pub proof fn nothing_leaves_unannounced(
+  before: Policy,
+  after: Policy,
+  address: Address,
+  application: Application,
+  old_matching: Matching,
+) {
+  require before.decide(address, application, old_matching).path == :tunnel
+  require after.decide(address, application, current_matching).path == :direct
+  claim (any range in changed_ranges(before, after) {
+    range.has(address) and range.after == :direct
+  })
+    or (any change in changed_overrides(before, after) { change.may_take_traffic_out() })
+    or (old_matching == :whole_name
+      and any override in widened_overrides(before, after) { override.path == :direct })
 }
 
 // An application's first override decides, as it does in a lookup.

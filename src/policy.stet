@@ -176,6 +176,21 @@ pub fn Policy.decide(
     result.path == :tunnel
   }
 
+  // The harm: an application doesn't slip past its override by being in some folder.
+  claim if matching == :whole_or_file_name and not @names_whole(application) {
+    every override in @overrides {
+      if is_file_name(override.application, application) {
+        result.matched is :override(found) and found.application == override.application
+      }
+    }
+  }
+
+  // The harm: an override never takes another application's traffic, and a version that was
+  // published to match whole names never matches anything else.
+  claim if result.matched is :override(found) and found.application != application {
+    matching != :whole_name and is_file_name(found.application, application)
+  }
+
   if @override_for(application, matching) is some(override) {
     return Decision { path: override.path, matched: :override(override) }
   }
