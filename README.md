@@ -5,9 +5,10 @@ straight out. Editors write policies and publish them as numbered versions, each
 with its own key, and a help-desk page shows the rule that matched. Any member can see what a draft will
 change before it's published.
 
-An override for the application decides first. Otherwise any `exclude` prefix that covers the address
-sends it straight out. Otherwise the longest `include` (tunnel) or `direct` prefix decides, and then the
-policy's default. NOTES.md has the finer rules.
+An override for the application's whole name decides first, and then one for its file name, which follows
+its last `\` or `/`. Otherwise any `exclude` prefix that covers the address sends it straight out. Otherwise
+the longest `include` (tunnel) or `direct` prefix decides, and then the policy's default. NOTES.md has the
+finer rules.
 
 ## Running it
 `stet release` builds out/main. It needs Postgres 14 or later, and any number of copies can share one
@@ -52,9 +53,19 @@ The help-desk page is at http://127.0.0.1:8080/help-desk. A link can fill in its
 `application`, as in `/help-desk?laptop=ann`, and one with all three shows the answer.
 
 /policies lists the policies. Each one's page, such as /policies/1, compares its current version with its draft,
-and starts with the traffic that would leave the tunnel. It shows up to 200 lines of each list, and the API gives
-them all. Editors and admins can publish from there, and do the rest of their work through the API. Someone who
-opens one of these links while signed out returns to it after signing in.
+and starts with the traffic that would leave the tunnel: how many changed overrides may take some out, and which
+ranges do. It shows up to 200 lines of each list, and the API gives them all. Editors and admins can publish from
+there, and do the rest of their work through the API. Someone who opens one of these links while signed out
+returns to it after signing in.
+
+### Versions that only match whole names
+A published version's answers never change, so one that was published before the portal matched file names still
+matches whole names only. To upgrade:
+1. Stop every copy of the earlier build before anyone publishes, since it would match a new version by whole names
+   too. Once the new build has started on a database, the earlier one refuses to.
+2. For each policy, save the draft again, even unchanged, and publish it. Its page lists the overrides that will
+   start to match in any folder, and warns of the `direct` ones. The API's comparison leaves those out, since the
+   overrides themselves don't change.
 
 ### Policies in memory
 Each server keeps up to 1,000 versions in memory, with up to 500,000 rules and overrides in all, which is
@@ -135,6 +146,10 @@ threads than laptops' lookups.
   that policy's that decides it. Of several exclusions, that's the longest. An address that only
   `include` rules cover is tunneled, unless an override says otherwise. Finding the right version to
   ask, and showing its answer, are only tested.
+- An override with no folder decides for that file name in any folder, unless another names the whole of what was
+  sent. An override never decides for a name of which it's neither the whole nor the file name, and where only
+  whole names are matched, it decides for no other. That each version is asked with the matching that it was
+  published with is only tested.
 - Every prefix that the program holds has all the bits past its length at zero. It matches just the
   addresses of its own family that start with its bits, so an IPv4 prefix never matches an IPv6 address.
 - A prefix that's read from text has the length that was written, and covers the address that was written.
@@ -147,13 +162,16 @@ threads than laptops' lookups.
 - A policy that passes the check for unseen characters has none in any override, by the library's test
   that a laptop's name also gets. That rule is checked on every save and publication. Which characters
   the test finds, which names stay accepted, and the number in the reply are only tested.
-- Given two policies, and an application with no override in either, a comparison lists an address just when
-  its path changes, with the paths that lookups give. That holds for an ambiguous draft too, and with nothing
+- Given two policies, and an application that no override in either matches, a comparison lists an address just
+  when its path changes, with the paths that lookups give. That holds for an ambiguous draft too, and with nothing
   published, when every address is listed. The ranges ascend, each stays in its family, and no two could be joined.
 - An application is listed just when its override differs, once, and in byte order. A rule is listed as unused
   just when it's an `include` or `direct` rule that exclusions and longer prefixes cover all of. The order of
   those rules, and that each comes once, are only tested. So are reading the right two policies for a
   comparison, counting the laptops, and showing it all in JSON or on the page.
+- If a draft sends straight out any traffic that a version tunnels, then there's a range or an override of the
+  kinds that the page warns of. That holds for a version that only matches whole names too. The page's counts,
+  and that it says "None." only if there's nothing to warn of, are only tested.
 - The place that's chosen to return to after a sign-in starts with /help-desk or /policies, so it's on this site.
   That the form's reply leads there, and that it's the link that was opened, are only tested.
 
@@ -180,7 +198,7 @@ These are triggers, so they don't bind someone who turns triggers off or restore
   `ipaddress` on a policy of about 40,000 rules, and asks again after a restart.
 - Finding and caching the right version for a lookup, which is compared with a plain model, and showing
   the answer in JSON or on the page.
-- How application names are matched, and which spellings of a prefix are accepted.
+- That an application's case and outer spaces are ignored, and which spellings of a prefix are accepted.
 - Which names of laptops and policies are accepted, and which count as the same.
 - That a password link works at most once, and that revoking a laptop cuts off that one alone. Both are
   tried with crashes and lost replies.
