@@ -141,45 +141,53 @@ Two of the largest policies take 0.2 to 0.6 s to compare, and the reply can be a
 threads than laptops' lookups.
 
 ## What's proved, and what isn't
-**Proved,** for every policy, address and application:
-- Given a policy, the path follows the order above, and the override or rule that's reported is one of
-  that policy's that decides it. Of several exclusions, that's the longest. An address that only
-  `include` rules cover is tunneled, unless an override says otherwise. Finding the right version to
-  ask, and showing its answer, are only tested.
+The proofs are about what's worked out from a policy, and hold for every policy, address and application. The
+steps before and after that are only tested: reading the right version or draft, knowing whether it matches file
+names, and showing the result in JSON or on a page.
+
+**Proved of lookups:**
+- The path follows the order at the top of this page, and the override or rule that's reported is one that
+  decides it. Of several exclusions, that's the longest.
+- An address that only `include` rules cover is tunneled, unless an override says otherwise.
 - An override with no folder decides for that file name in any folder, unless another names the whole of what was
-  sent. An override never decides for a name of which it's neither the whole nor the file name, and where only
-  whole names are matched, it decides for no other. That each version is asked with the matching that it was
-  published with is only tested.
-- Every prefix that the program holds has all the bits past its length at zero. It matches just the
-  addresses of its own family that start with its bits, so an IPv4 prefix never matches an IPv6 address.
+  sent. The exception is a version from before file names were matched, where it decides only for the whole name.
+- An override never decides for a name of which it's neither the whole nor the file name.
+- A prefix has every bit past its length at zero. It matches just the addresses of its own family that start with
+  its bits, so an IPv4 prefix never matches an IPv6 address.
+
+**Proved of saving a policy:**
 - A prefix that's read from text has the length that was written, and covers the address that was written.
-- A policy that's written as JSON reads back as the same policy, with every prefix and name. That's
-  about one build's own JSON. The trip through Postgres, and what earlier builds stored, are only tested.
-- The check for an ambiguous policy refuses just those that are. In a policy that passes it, the order
-  of the rules and overrides never changes a path.
-- A policy that passes the check for size is written as JSON that leaves room for its revision in a
-  2 MB request. That rule is checked on every save and publication. Sending it back is only tested.
-- A policy that passes the check for unseen characters has none in any override, by the library's test
-  that a laptop's name also gets. That rule is checked on every save and publication. Which characters
-  the test finds, which names stay accepted, and the number in the reply are only tested.
-- Given two policies, and an application that no override in either matches, a comparison lists an address just
-  when its path changes, with the paths that lookups give. That holds for an ambiguous draft too, and with nothing
-  published, when every address is listed. The ranges ascend, each stays in its family, and no two could be joined.
-- An application is listed just when its override differs, once, and in byte order. A rule is listed as unused
-  just when it's an `include` or `direct` rule that exclusions and longer prefixes cover all of. The order of
-  those rules, and that each comes once, are only tested. So are reading the right two policies for a
-  comparison, counting the laptops, and showing it all in JSON or on the page.
-- If a draft sends straight out any traffic that a version tunnels, then there's a range or an override of the
-  kinds that the page warns of. That holds for a version that only matches whole names too. The page's counts,
-  and that it says "None." only if there's nothing to warn of, are only tested.
-- The place that's chosen to return to after a sign-in starts with /help-desk or /policies, so it's on this site.
-  That the form's reply leads there, and that it's the link that was opened, are only tested.
+- The JSON that's written for a policy holds all of it, with every prefix and name. That the server gets the same
+  policy back is only tested, since the proof leaves out Postgres and earlier builds, and uses a stricter JSON
+  reader than lookups and comparisons do.
+- The check for an ambiguous policy refuses just those that are. In a policy that passes it, the order of the
+  rules and overrides never changes a path.
+
+**Proved of comparisons,** even with an ambiguous draft:
+- For an application that no override in either policy matches, an address is listed just when its path changes,
+  with the paths that lookups give. With nothing published, every address is listed.
+- The ranges ascend, each stays in its family, and no two could be joined.
+- An application is listed just when its override differs, once, and in byte order.
+- A rule is listed as unused just when it's an `include` or `direct` rule that exclusions and longer prefixes cover
+  all of. Their order, and that each comes once, are only tested.
+- If a draft sends straight out any traffic that a version tunnels, the policy's page has something to warn of:
+  a range with that address, or at least one override. That it counts the right overrides, and says "None." only
+  if there's nothing to warn of, is only tested. The API's comparison can be empty even so, beside a version from
+  before file names were matched.
+
+**Proved of signing in:** the place that's chosen to return to starts with /help-desk or /policies, so it's on this
+site. That the form leads there, and that it's the link that was opened, are only tested.
+
+**Checked on every save and publication,** with a proof that no policy passes the check wrongly:
+- The policy is small enough to send back, with its revision, in a 2 MB request. Sending it back is only tested.
+- No override has an unseen character, by the same test that a laptop's name gets. Which characters that test
+  finds, which names stay accepted, and the number in the reply are only tested.
 
 **Checked by the compiler:** a route can only write a draft or a version through src/policy_rows.stet, and
-can only hand it a policy that has passed those three checks. Its own three writes are only tested. A handler
-that takes an agent is only given its own policy's versions. Neither binds src/access.stet, which hands out
-the tables, or a migration. Each statement that a route or a job sends is checked against the schema when the tests run, but
-for the three in src/library_tables.stet, which name the library's tables and are only tested.
+can only hand it a policy that has passed the checks for ambiguity, size and unseen characters. That file's own
+three writes are only tested. A handler for a laptop is only given that laptop's policy's versions. Neither rule
+binds a migration, or src/access.stet, which hands out the tables. Each statement that a route or a job sends is
+checked against the schema when the tests run, except for the three in src/library_tables.stet, which are only tested.
 
 **Checked by the database, at every commit,** whichever program sends it:
 - A published version can't be updated or deleted, and a new one has to name its draft's latest revision.
@@ -206,6 +214,7 @@ These are triggers, so they don't bind someone who turns triggers off or restore
   they haven't seen.
 - That the Publish button only publishes the revision that its page compared, that a comparison describes one
   moment while a colleague saves and publishes, and that a draft never answers a laptop.
+- A comparison's count of laptops.
 - That comparing the largest policies takes under two seconds, and doesn't hold up lookups. A script times that
   on the built server, and checks every range and unused rule against a model in Python.
 - Who may disable or demote whom, and that a withdrawn invitation's link lets nobody in.
