@@ -86,8 +86,11 @@ pub fn code_mailed_to(name: Str, step: fn()) -> Text {
   step()
   mail_to = "MAIL {email_of(name)}"
   expect becomes_true(20s, () => not since.outgoing_calls(mail_to).is_empty())
-  body = last_as_reply(since.outgoing_calls(mail_to)).body
-  (_, rest) = body.cut_text("https://portal.example/choose-password#")
+  code_in(last_as_reply(since.outgoing_calls(mail_to)).body)
+}
+
+pub fn code_in(mail: Str) -> Text {
+  (_, rest) = mail.cut_text("https://portal.example/choose-password#")
   (rest else panic("the mail has no link")).words().first() else panic("the link has no code")
 }
 
