@@ -30,6 +30,8 @@
 15. An override with no folder decides for that file name in any folder, unless another names the whole of
     what was sent.
 16. An override never decides for a name of which it's neither the whole nor the file name.
+17. After a restore as README.md describes, no earlier invitation or password link lets anyone in, whether or
+    not it had been mailed.
 
 ## Other rules
 - Excluded traffic isn't blocked. `exclude` and `direct` both go straight out, and differ only in that a
@@ -54,8 +56,9 @@
   socket should ask about `10.0.0.1`.
 - Editors and admins manage laptops. Any member may use the help-desk page, and the `help_desk` role can
   look and change nothing.
-- A server keeps a limited number of policies in memory, and the portal does nothing of its own about a
-  restored backup. README.md gives the limit, and what to redo after a restore.
+- A server keeps a limited number of policies in memory. README.md gives the limit.
+- After a restore, an invited colleague is still listed as invited, but is mailed nothing until an admin invites
+  them again, even if someone asks for a link in their name. README.md says what else to redo.
 - A prefix needs its length. One written with bits past that is accepted and cleared, so `10.1.2.3/8` is
   stored as `10.0.0.0/8`.
 - A policy has to state its default. It's sent whole, in up to 2 MB, which is about 40,000 rules. It has
@@ -86,8 +89,8 @@
 - A password link lasts an hour, and an invitation a week. A newer link ends the last, and using one signs
   the member out everywhere. Asking again within ten minutes of an unused link sends nothing.
 - A link that's opened in a tab that's already at /choose-password replaces any code that's in the form.
-- An invitation can be renewed until it's withdrawn or expires. Anyone can do that, for a week at a time, by
-  asking for a link in the invited colleague's name. The link only goes to that address.
+- An invitation can be renewed until it's withdrawn, expires or is ended by a restore. Anyone can do that, for a
+  week at a time, by asking for a link in the invited colleague's name. The link only goes to that address.
 - While whoever last sent an invitation is disabled or isn't an admin, its link gets 409, and another admin
   can send it again. Those sent before senders were recorded aren't checked, so review them by hand.
 - Any admin can withdraw any waiting invitation, by disabling the invited member. If an ordinary admin does

@@ -75,8 +75,9 @@ take about 35 ms in place of 2. The limit is in src/version_cache.stet.
 ### After restoring a backup
 A restore undoes all that happened since the backup, so keep a record of revocations and of who has left
 outside the database. Before starting a server, run `update st_origin set is_copy = true`. That has the next
-start end every session, password link and invitation, including those that had been used or withdrawn. Then,
-before letting people back in:
+start end every session, password link and invitation, including those that had been used or withdrawn, and those
+still waiting to be mailed. Make that start with this build, since an earlier one would send the waiting mail.
+Then, before letting people back in:
 1. Revoke again each laptop that was revoked since, because its key works again.
 2. Disable again whoever was disabled or had their invitation withdrawn, and repeat any change of role. If
    the first admin has changed, start with the current `ADMIN_EMAIL`, which takes over again.
@@ -218,6 +219,8 @@ These are triggers, so they don't bind someone who turns triggers off or restore
 - That comparing the largest policies takes under two seconds, and doesn't hold up lookups. A script times that
   on the built server, and checks every range and unused rule against a model in Python.
 - Who may disable or demote whom, and that a withdrawn invitation's link lets nobody in.
+- That after a restore no earlier link works or is mailed, whatever the relay had done with it, and that an
+  ordinary restart still sends what's waiting. The tests mark a database as a copy, and don't run `pg_restore`.
 - That just a new `ADMIN_EMAIL` takes over, and that two servers which start together leave one first admin.
 - Races on one link, one withdrawal, one revocation and one draft. Each runs in a sample of orders from ten
   starting positions, and a script repeats them on two real servers.

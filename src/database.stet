@@ -175,5 +175,8 @@ pub Migrations is db.Schema {
       "add_version_matching",
       "alter table policy_version add column matching text not null default 'whole_name'",
     ).block_rollback(),
+    // After a restore, the library only deletes the codes that exist, and a mail that's waiting makes
+    // its code as it's sent.
+    db.clear_in_copies("delete from st_call where queue = 'st_password_reset/'"),
   ]
 }
