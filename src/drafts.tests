@@ -1,4 +1,5 @@
 // Drafts that were mistyped in the database.
+import json
 import server/scenarios { TestClient }
 import ./scenes {
   agent_of, all_tunneled, enroll_laptop, publish_draft, published, save_draft, signed_in,
@@ -55,5 +56,88 @@ test "a mistyped draft isn't published, everyone is told where it's wrong, and i
       == `{"policy_id":1,"version":1,"path":"direct","matched":{"kind":"default"}}`
     expect save_draft(admin, 1, 2, all_tunneled).int_at("revision") == 3
     expect publish_draft(admin, 1, 3).int_at("number") == 2
+  })
+}
+
+// Each field of a policy, and of the last line in each of its lists: the path to the object that
+// has it, the place that an editor knows that by, and its name.
+fn fields_of(policy: json.Doc) -> List<(List<Text>, Text, Text)> {
+  var fields = List<(List<Text>, Text, Text)>()
+  for field in policy.root().entries() {
+    fields.push(([], "policy", field.name))
+    lines = (field.value.as_list() else continue).list()
+    last = lines.size - 1
+    for inner in lines[last].entries() {
+      fields.push(([field.name, "{last}"], "policy.{field.name}[{last}]", inner.name))
+    }
+  }
+
+  fields
+}
+
+type Slip = misspelled | capitalized | repeated_wrongly | made_null | made_number | made_empty
+
+// Returns the name of the field that's then wrong.
+fn make_slip(edit object: json.Tree, name: Str, slip: Slip) -> Text {
+  value = object.remove(name) else panic("it has no such field")
+  (wrong_name, wrong_value): (Text, json.Tree) = match slip {
+    :misspelled => (name[1..], value)
+    :capitalized => (name.upper_ascii(), value)
+    :repeated_wrongly => {
+      _ = object.put(name, value)
+      ("{name}2", value)
+    }
+    :made_null => (name, :null)
+    :made_number => (name, json.parse("7").tree())
+    :made_empty => (name, :text(""))
+  }
+
+  _ = object.put(wrong_name, wrong_value)
+  wrong_name
+}
+
+// This finds each route by itself, including any that are added later.
+fn expect_no_route_fails(member: TestClient) {
+  for (method, pattern) in scenarios.served_routes() {
+    if method != "GET" { continue }
+    for path in scenarios.fill_in_path(pattern, ["1"]) {
+      expect member.get("{path}?address=10.0.0.1&application=ssh").status() < 500
+    }
+  }
+}
+
+test "whatever slip is made in whichever field, nothing is published and the place is named" {
+  (policy, slip) = (json.parse(scenes.office_policy), each(Slip.all))
+  fields = fields_of(policy)
+  expect fields.size == 7
+  with_server(() => {
+    admin = signed_in("admin")
+    _ = enroll_laptop(admin, "ann", published(admin, "Office", all_tunneled))
+    for at, (path, place, name) in fields {
+      var draft = policy.tree()
+      wrong = draft.edit_at(
+        path.map(step => step[..]),
+        object => make_slip(edit object, name, slip),
+      ) else panic("it has no such object")
+      write_by_hand(draft.json())
+      expect_unreadable(admin, at + 2, "{place}.{wrong}")
+      expect_no_route_fails(admin)
+    }
+
+    // With no slip, the version holds all that the draft said.
+    write_by_hand(scenes.office_policy)
+    expect publish_draft(admin, 1, fields.size + 2).int_at("number") == 2
+    expect admin.get("/api/policies/1/versions/2").json_at("policy") == scenes.office_policy
+  })
+}
+
+test "a draft that isn't an object is refused as a whole" {
+  with_server(() => {
+    admin = signed_in("admin")
+    _ = published(admin, "Office", all_tunneled)
+    for at, draft in ["null", "[]", json.quote(all_tunneled)[..]] {
+      write_by_hand(draft)
+      expect_unreadable(admin, at + 2, "policy")
+    }
   })
 }
