@@ -32,6 +32,7 @@
 16. An override never decides for a name of which it's neither the whole nor the file name.
 17. After a restore as README.md describes, no earlier invitation or password link lets anyone in, whether or
     not it had been mailed.
+18. A new version holds all that its draft said, or nothing is published.
 
 ## Other rules
 - Excluded traffic isn't blocked. `exclude` and `direct` both go straight out, and differ only in that a
@@ -85,6 +86,9 @@
 - To revoke a laptop in the database, set its `revoked_at` and delete its row of `st_key` in one
   transaction. An upgrade revokes any laptop for which only one of those had been done.
 - A draft that's edited in the database needs a higher `revision`, and is checked when it's published.
+  Postgres keeps only the last of two fields with one name, so the portal never sees that slip.
+- A draft can't be read if it has `null` for a list, or an ASCII control character inside an application's name.
+  Its first fault is named, even if an earlier build published that revision without the faulty part.
 - A laptop's key works until it's revoked, whatever happens to the editor who enrolled it.
 - A password link lasts an hour, and an invitation a week. A newer link ends the last, and using one signs
   the member out everywhere. Asking again within ten minutes of an unused link sends nothing.

@@ -126,9 +126,16 @@ application whose real name has one can't be given a new override, though a look
 Older drafts and versions that have such an override can be read, and the versions answer as before. To
 publish that draft, or go back to that version, first mend or remove the override.
 
+### A draft that can't be read
+A draft that's edited in the database is read as strictly as a request is, so a misspelled field is never skipped.
+If it can't be read in full as a policy, its page says why and has no button, and publishing it gets 400. Reading,
+asking or comparing it gets 409, with the `revision` at which to save over it:
+
+    {"error":"the draft, at revision 2, can't be read: policy.default: is needed","code":"unreadable_draft","field":"policy.default","revision":2}
+
 ### Comparing
 In `/policies/:id/changes`, `?from=N` puts version N in place of the current one, and `?to=N` in place of the
-draft. A draft that couldn't be published can still be asked and compared.
+draft. A draft that's only ambiguous, too large or has an unseen character can still be read, asked and compared.
 
 | Field | What it holds |
 |-|-|
@@ -159,8 +166,8 @@ names, and showing the result in JSON or on a page.
 **Proved of saving a policy:**
 - A prefix that's read from text has the length that was written, and covers the address that was written.
 - The JSON that's written for a policy holds all of it, with every prefix and name. That the server gets the same
-  policy back is only tested, since the proof leaves out Postgres and earlier builds, and uses a stricter JSON
-  reader than lookups and comparisons do.
+  policy back is only tested, since the proof leaves out Postgres and earlier builds, and uses another JSON
+  reader than the server does.
 - The check for an ambiguous policy refuses just those that are. In a policy that passes it, the order of the
   rules and overrides never changes a path.
 
@@ -215,6 +222,8 @@ These are triggers, so they don't bind someone who turns triggers off or restore
   they haven't seen.
 - That the Publish button only publishes the revision that its page compared, that a comparison describes one
   moment while a colleague saves and publishes, and that a draft never answers a laptop.
+- That a draft which can't be read in full is never published, and that every route says where it's wrong. Six
+  kinds of slip are tried in each field.
 - A comparison's count of laptops.
 - That comparing the largest policies takes under two seconds, and doesn't hold up lookups. A script times that
   on the built server, and checks every range and unused rule against a model in Python.

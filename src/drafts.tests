@@ -141,3 +141,22 @@ test "a draft that isn't an object is refused as a whole" {
     }
   })
 }
+
+test "a draft that's only ambiguous, too large or has an unseen character is read, asked and compared" {
+  long_override = `{"application":"` + "a".repeat(255) + `","path":"direct"}`
+  (draft, code) = each(
+    (scenes.unpublishable.replace(`\u00a0`, " "), "ambiguous"),
+    (scenes.office_with(List.filled(7_000, long_override[..])), "too_large"),
+    (Text(scenes.unpublishable), "unseen_character"),
+  )
+  with_server(() => {
+    admin = signed_in("admin")
+    _ = published(admin, "Office", all_tunneled)
+    write_by_hand(draft)
+    expect publish_draft(admin, 1, 2).text_at("code") == code
+    for path in ["draft", "draft/{question}", "changes"] {
+      reply = admin.get("/api/policies/1/{path}")
+      expect reply.status() == 200 and reply.int_at("revision") == 2
+    }
+  })
+}

@@ -3,10 +3,11 @@ import error
 import json { Json }
 import sql { Row }
 import server/db { Page, Tx }
-import server/http { Created }
+import server/http { Created, Response }
 import server/owned
 import server/verbs { Verbs }
 import ./access { Editor, Member }
+import ./drafts
 import ./names { Name }
 import ./policy { Policy }
 import ./policy_rows { Saved }
@@ -29,11 +30,10 @@ fn list(member: Member, paging: owned.Wanted<100>) -> Page<Summary> {
 
 // Each save raises the revision. An editor sends back the one that they last saw.
 data Draft is Json { revision: Int, policy: Policy }
-data StoredDraft is Row { id: Int, revision: Int, draft: json.AsText<Policy> }
 
-fn show_draft(member: Member, id: Int) -> Draft {
-  stored = error.found(db.find<StoredDraft>(access.policies(member), id))
-  Draft { revision: stored.revision, policy: stored.draft.value }
+fn show_draft(member: Member, id: Int) -> Response {
+  stored = drafts.find(member, id)
+  stored.respond(policy => Draft { revision: stored.revision, policy })
 }
 
 data NewPolicy is Json { name: Name, policy: Policy }

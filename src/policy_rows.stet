@@ -8,6 +8,7 @@ import server/account
 import server/db { Tx }
 import server/row
 import ./access { Editor }
+import ./drafts { StoredDraft }
 import ./names { Name }
 import ./policy { Conflict, Policy, Unambiguous, current_matching }
 
@@ -108,11 +109,11 @@ pub fn publish(editor: Editor, edit tx: Tx, id: Int, seen: Int) -> Published {
 
   // A version can never be mended, so it isn't taken on trust that this program wrote the draft.
   draft = row.required(
-    tx.one<json.AsText<Policy>>(
-      "select draft from {access.policies(editor.caller)} where id = {id}"
+    tx.one<StoredDraft>(
+      "select {drafts.columns} from {access.policies(editor.caller)} where id = {id}"
     )
   )
-  content = check(draft.value)
+  content = check(draft.read())
   versions = access.versions_to_publish(editor)
   tx.execute_one<Published>("""
     insert into {versions} (policy_id, number, revision, content, matching, published_by)

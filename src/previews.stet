@@ -9,6 +9,7 @@ import server/http { Request, Response }
 import server/verbs { Verbs }
 import ./access { Member }
 import ./changes { OverrideChange, RangeChange }
+import ./drafts { StoredDraft }
 import ./lookups { Question }
 import ./policy { Matched, Matching, Override, Policy, Rule, TrafficPath, current_matching }
 import ./policy_rows
@@ -18,24 +19,19 @@ pub fn add_routes(edit router: http.Router<Text>) {
   router.read("GET /api/policies/:id/changes", show_changes)
 }
 
-data Draft is Row { revision: Int, content: Text }
 data DraftAnswer is Json { policy_id: Int, revision: Int, path: TrafficPath, matched: Matched }
 
-fn ask_draft(member: Member, request: Request, id: Int, question: Question) -> DraftAnswer {
-  draft = error.found(
-    db.one<Draft>(
-      "select revision, draft::text as content from {access.policies(member)} where id = {id}"
-    )
-  )
-  decision = request.compute(
-    () => parse(draft.content).decide(question.address, question.application, current_matching)
-  )
-  DraftAnswer {
-    policy_id: id,
-    revision: draft.revision,
-    path: decision.path,
-    matched: decision.matched,
-  }
+fn ask_draft(member: Member, request: Request, id: Int, question: Question) -> Response {
+  draft = drafts.find(member, id)
+  request.compute(() => draft.respond(policy => {
+    decision = policy.decide(question.address, question.application, current_matching)
+    DraftAnswer {
+      policy_id: id,
+      revision: draft.revision,
+      path: decision.path,
+      matched: decision.matched,
+    }
+  }))
 }
 
 pub data Comparison {
@@ -57,15 +53,19 @@ fn show_changes(member: Member, request: Request, id: Int, sides: Sides) -> Resp
   stored = read_policy(member, id)
   from = (sides.from else stored.current_version).map(number => read_version(member, id, number))
   to = sides.to.map(number => read_version(member, id, number))
-  request.compute(() => http.json(200, json.encode(compare(stored, from, to))))
+  request.compute(() => {
+    version = to else return stored.draft.respond(draft => compare(stored, from, none, draft))
+    http.json(200, json.encode(compare(stored, from, version.number, version.read())))
+  })
 }
 
 // A draft beside the current version.
 pub data Review {
   name: Text,
   revision: Int,
-  comparison: Comparison,
-  widened: List<Override>,  // These are unchanged, but will start to match in any folder.
+  current_version: Int?,
+  comparison: Comparison? = none,  // It's none if the draft can't be read.
+  widened: List<Override> = [],    // These are unchanged, but will start to match in any folder.
   obstacle: Obstacle?,
 }
 
@@ -75,34 +75,42 @@ pub type Obstacle = published_as(Int) | refused(Text)
 pub fn review_draft(member: Member, request: Request, id: Int) -> Frozen<Review> {
   stored = read_policy(member, id)
   current = stored.current_version.map(number => read_version(member, id, number))
-  request.compute(() => Frozen.of(Review {
-    name: stored.name,
-    revision: stored.revision,
-    comparison: compare(stored, current, none),
-    widened: widened_since(current, stored),
-    obstacle: obstacle_to(stored),
-  }))
+  request.compute(() => Frozen.of(review(stored, current)))
 }
 
-fn widened_since(current: StoredVersion?, stored: StoredPolicy) -> List<Override> {
+fn review(stored: StoredPolicy, current: StoredVersion?) -> Review {
+  (name, revision, current_version) = (stored.name, stored.draft.revision, stored.current_version)
+  draft = stored.draft.read() catch e {
+    return Review { name, revision, current_version, obstacle: :refused(e.public_message()) }
+  }
+
+  Review {
+    name,
+    revision,
+    current_version,
+    comparison: compare(stored, current, none, draft),
+    widened: widened_since(current, draft),
+    obstacle: obstacle_to(stored, draft),
+  }
+}
+
+fn widened_since(current: StoredVersion?, draft: Policy) -> List<Override> {
   version = current else return []
   match version.matching {
-    :whole_name => changes.widened_overrides(parse(version.content), parse(stored.draft))
+    :whole_name => changes.widened_overrides(version.read(), draft)
     :whole_or_file_name => []
   }
 }
 
-fn obstacle_to(stored: StoredPolicy) -> Obstacle? {
+fn obstacle_to(stored: StoredPolicy, take draft: Policy) -> Obstacle? {
   if stored.published_as is some(number) { return :published_as(number) }
-  draft = parse(stored.draft)
   _ = policy_rows.check(draft) catch e { return :refused(e.public_message()) }
   none
 }
 
 data StoredPolicy is Row {
   name: Text,
-  revision: Int,
-  draft: Text,
+  draft: StoredDraft,
   current_version: Int?,
   published_as: Int?,
   laptops: Int,
@@ -112,7 +120,7 @@ data StoredPolicy is Row {
 // Versions never change, so they can be read afterward.
 fn read_policy(member: Member, id: Int) -> StoredPolicy {
   error.found(db.one<StoredPolicy>("""
-    select name, revision, draft::text as draft,
+    select name, {drafts.columns},
       (select max(number) from {access.versions(member)} where policy_id = {id}) as current_version,
       (select number from {access.versions(member)}
         where policy_id = {id} and policy_version.revision = policy.revision) as published_as,
@@ -131,14 +139,13 @@ fn read_version(member: Member, id: Int, number: Int) -> StoredVersion {
     """))
 }
 
-// With no `to`, the second policy is the draft.
-fn compare(stored: StoredPolicy, from: StoredVersion?, to: StoredVersion?) -> Comparison {
-  before = from.map(version => parse(version.content))
-  after = parse(to?.content else stored.draft)
+// `after` is version `to`, or with no `to`, the draft.
+fn compare(stored: StoredPolicy, from: StoredVersion?, to: Int?, after: Policy) -> Comparison {
+  before = from.map(version => version.read())
   Comparison {
     from: from?.number,
-    to: to?.number,
-    revision: if to is none { stored.revision } else { none },
+    to,
+    revision: if to is none { stored.draft.revision } else { none },
     laptops: stored.laptops,
     addresses: changes.changed_ranges(before, after),
     applications: changes.changed_overrides(before, after),
@@ -147,6 +154,6 @@ fn compare(stored: StoredPolicy, from: StoredVersion?, to: StoredVersion?) -> Co
 }
 
 // Like a json.AsText column, which is what lookups read, this skips fields that it doesn't know.
-fn parse(stored: Str) -> Policy {
-  json.decode<Policy>(stored) catch e { fail error.other("a stored policy is damaged: {e}") }
+fn StoredVersion.read(self) -> Policy {
+  json.decode<Policy>(@content) catch e { fail error.other("a stored policy is damaged: {e}") }
 }

@@ -102,7 +102,7 @@ test "a draft that another program wrote is checked before it's published for go
     )
     expect publish_draft(admin, id, 2).text_at("code") == "ambiguous"
     write_by_hand(`{"default":"direct","rules":[{"prefix":"10.0.0.0/33","action":"include"}]}`)
-    expect publish_draft(admin, id, 3).status() == 500
+    expect publish_draft(admin, id, 3).status() == 400
 
     write_by_hand(`{"default":"direct","rules":[{"prefix":"10.1.2.3/8","action":"include"}]}`)
     expect publish_draft(admin, id, 4).int_at("number") == 1

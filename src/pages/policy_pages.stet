@@ -42,7 +42,7 @@ data Arrival is http.Query { published: Int? }
 fn show(member: Member, request: Request, id: Int, arrival: Arrival) -> Response {
   review = previews.review_draft(member, request, id)
   var notice: Html = ""
-  if arrival.published is some(number) and 1 <= number <= (review.comparison.from else 0) {
+  if arrival.published is some(number) and 1 <= number <= (review.current_version else 0) {
     notice = "<p role='status'>Version {number} has been published.</p>"
   }
 
@@ -72,10 +72,15 @@ fn publish(editor: Editor, request: Request, id: Int, reviewed: Reviewed) -> Res
 }
 
 fn respond(status: u16, member: Member, id: Int, review: Review, notice: Html) -> Response {
+  compared: Html = match review.comparison {
+    some(comparison) =>
+      "{summary(review.revision, comparison)}{differences(comparison, review.widened)}"
+    none => "<p>The draft, at revision {review.revision}, can't be read, so there's nothing to compare.</p>"
+  }
+
   layout.respond(status, review.name, """
     {notice}
-    {summary(review.revision, review.comparison)}
-    {differences(review.comparison, review.widened)}
+    {compared}
     <hr>
     {button_or_reason(member, id, review)}
     <p><a href="/policies">All policies</a></p>

@@ -302,6 +302,28 @@ test "a draft that would be refused is compared, with the reason in place of the
   })
 }
 
+test "a draft that can't be read isn't compared, even if an earlier build published part of it" {
+  with_server(() => {
+    admin = signed_in("admin")
+    _ = add_policy(admin, "Office", all_tunneled)
+    scenes.write_by_hand(`{"default":"direct","<i>":[]}`)
+    if each(false, true) {
+      publish_as_earlier_build()
+      expect admin.get("/api/policies/1/changes?from=1&to=1").status() == 200
+      expect admin.get("/api/policies/1/versions/1/lookup?address=::1&application=ssh")
+          .text_at("path")
+        == "direct"
+    }
+
+    expect lines_of(admin.get("/policies/1")) == [
+      "Office",
+      "The draft, at revision 2, can't be read, so there's nothing to compare.",
+      "This draft would be refused: policy.&lt;i&gt;: line 1: the name at column 2 isn't allowed here.",
+      "All policies",
+    ]
+  })
+}
+
 // Publishes every draft as an earlier build does, which doesn't say how the version matches.
 fn publish_as_earlier_build() {
   expect scenes.outcome_of([
