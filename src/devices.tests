@@ -63,6 +63,23 @@ test "a laptop can be given another policy until it's revoked, which frees its n
   })
 }
 
+test "a laptop can be enrolled on a policy that has no version, and can't be moved to one" {
+  with_server(() => {
+    admin = signed_in("admin")
+    ann = agent_of(enroll_laptop(admin, "ann", published(admin, "Office", all_tunneled)))
+    _ = add_policy(admin, "Travel", `{"default":"direct"}`)
+    lookup = "/api/lookup?address=10.0.0.1&application=curl"
+    refusal = admin.put("/api/devices/1/policy", `{"policy_id":2}`)
+    expect refusal.status() == 409 and refusal.text_at("code") == "not_published"
+    expect ann.get(lookup).text_at("path") == "tunnel"
+    expect enroll_laptop(admin, "cy", 2).status() == 201
+
+    expect scenes.publish_draft(admin, 2, 1).status() == 201
+    expect admin.put("/api/devices/1/policy", `{"policy_id":2}`).status() == 204
+    expect ann.get(lookup).text_at("path") == "direct"
+  })
+}
+
 fn key_for(device_id: Int, lasts: Duration? = none) -> sql.Statement {
   """
     insert into st_key (id, sum, holder, maker, scopes, name, made, until, kind)
