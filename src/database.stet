@@ -175,6 +175,15 @@ pub Migrations is db.Schema {
       "add_version_matching",
       "alter table policy_version add column matching text not null default 'whole_name'",
     ).block_rollback(),
+    // A laptop may be enrolled on a policy that has no version, since it has no path to lose.
+    db_rules.on_update(
+      "device_moves_to_a_published_policy",
+      "device",
+      """
+        new.policy_id = old.policy_id
+          or exists (select 1 from policy_version where policy_id = new.policy_id)
+        """,
+    ).ignorable(),
     // After a restore, the library only deletes the codes that exist, and a mail that's waiting makes
     // its code as it's sent.
     db.clear_in_copies("delete from st_call where queue = 'st_password_reset/'"),

@@ -80,6 +80,19 @@ test "a laptop can be enrolled on a policy that has no version, and can't be mov
   })
 }
 
+test "the database itself refuses any move to a policy that has no version" {
+  with_server(() => {
+    admin = signed_in("admin")
+    _ = enroll_laptop(admin, "ann", published(admin, "Office", all_tunneled))
+    _ = enroll_laptop(admin, "cy", add_policy(admin, "Travel", all_tunneled).int_at("id"))
+    expect_refused_by("device_moves_to_a_published_policy", ["update device set policy_id = 2"])
+
+    // A laptop that was enrolled there can't be sent there again, but it can still be revoked.
+    expect admin.put("/api/devices/2/policy", `{"policy_id":2}`).text_at("code") == "not_published"
+    expect admin.post("/api/devices/2/revoke", "").status() == 204
+  })
+}
+
 fn key_for(device_id: Int, lasts: Duration? = none) -> sql.Statement {
   """
     insert into st_key (id, sum, holder, maker, scopes, name, made, until, kind)

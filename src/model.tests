@@ -6,7 +6,8 @@ import ./scenes {
 
 with scenarios
 
-type PolicyId = Int where 1 <= it <= 2
+// The third starts with no version.
+type PolicyId = Int where 1 <= it <= 3
 type Slot = Int where 0 <= it <= 2
 
 type Step =
@@ -55,8 +56,14 @@ fn Model.take_step(edit self, admin: TestClient, step: Step) {
     :assign(slot, policy_id) => {
       edit laptop = @laptops[slot % @laptops.size]
       reply = admin.put("/api/devices/{laptop.id}/policy", "\{\"policy_id\":{policy_id}}")
-      expect reply.status() == if laptop.is_revoked { 409 } else { 204 }
-      if not laptop.is_revoked { laptop.policy_id = policy_id }
+      if laptop.is_revoked {
+        expect reply.status() == 409 and reply.text_at("code") == "revoked"
+      } else if @policies[policy_id - 1].versions.is_empty() {
+        expect reply.status() == 409 and reply.text_at("code") == "not_published"
+      } else {
+        expect reply.status() == 204
+        laptop.policy_id = policy_id
+      }
     }
     :revoke(slot) => {
       edit laptop = @laptops[slot % @laptops.size]
@@ -70,8 +77,9 @@ fn Model.take_step(edit self, admin: TestClient, step: Step) {
   }
 }
 
+const question: Str = "lookup?address=0.0.0.0&application=curl"
+
 fn Model.expect_same_answers(self, admin: TestClient) {
-  question = "lookup?address=0.0.0.0&application=curl"
   for at, policy in @policies {
     for earlier, prefix in policy.versions {
       reply = admin.get("/api/policies/{at + 1}/versions/{earlier + 1}/{question}")
@@ -84,11 +92,21 @@ fn Model.expect_same_answers(self, admin: TestClient) {
     to_help_desk = admin.get("/api/devices/{laptop.id}/{question}")
     if laptop.is_revoked {
       expect to_agent.status() == 401 and to_help_desk.text_at("code") == "revoked"
-    } else {
-      expect @policies[laptop.policy_id - 1].versions.last() == to_agent.text_at("matched.prefix")
-      expect to_help_desk.body == to_agent.body
+      continue
+    }
+
+    expect to_help_desk.body == to_agent.body
+    match @policies[laptop.policy_id - 1].versions.last() {
+      some(prefix) => expect to_agent.text_at("matched.prefix") == prefix
+      none => expect to_agent.status() == 409 and to_agent.text_at("code") == "not_published"
     }
   }
+}
+
+fn Model.laptops_with_a_path(self) -> List<Int> {
+  @laptops
+    .filter(laptop => laptop.agent.get("/api/{question}").status() == 200)
+    .map(laptop => laptop.id)
 }
 
 fn compare_after(steps: [Step]) {
@@ -102,9 +120,20 @@ fn compare_after(steps: [Step]) {
       model.take_step(admin, :enroll(PolicyId(id)))
     }
 
+    prefix = model.new_prefix()
+    expect scenes.add_policy(admin, "New", including(prefix)).status() == 201
+    model.policies.push(ModelPolicy { draft: prefix, versions: [] })
+
     model.expect_same_answers(admin)
     for step in steps {
+      before = model.laptops_with_a_path()
       model.take_step(admin, step)
+
+      // The harm: nothing but a revocation takes a laptop's path away.
+      if step is not :revoke(_) {
+        expect Set.of(model.laptops_with_a_path()).has_all(Set.of(before))
+      }
+
       model.expect_same_answers(admin)
     }
   })
@@ -129,6 +158,11 @@ test "the plain model agrees after each kind of step" {
     :save(2),
     :publish(2),
     :publish(1),
+    :enroll(3),
+    :assign(0, 3),
+    :assign(1, 3),
+    :publish(3),
+    :assign(1, 3),
     :restart,
   ])
 }
