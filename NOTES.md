@@ -79,7 +79,8 @@
   Latin and a Cyrillic a, make different names. An older name with an unseen character is kept.
 - Policies and versions are never deleted. To go back, save an old version's policy as the draft, and
   publish that. Each revision of a draft can be published once.
-- A laptop whose policy has no published version gets 409 `not_published`, and never a guessed path.
+- A laptop whose policy has no published version gets 409 `not_published`, and never a guessed path. It may be
+  enrolled on such a policy, but a move to one gets that 409 too, even if the laptop is already on it.
 - A help-desk link that leaves out a field gets the form, with no error and no answer. A field that's there
   but empty counts as given, so a link with all three and one of them empty gets an error.
 - Revoking frees the laptop's name. To replace a key, revoke the laptop and enroll it again.

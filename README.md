@@ -113,7 +113,7 @@ come 100 at a time, so pass a reply's `next` as `?after=`.
 | | `PUT /policies/:id/draft` | `revision`, `policy` | Replaces the draft, if it's still at that revision |
 | | `POST /policies/:id/versions` | `revision` | Publishes the draft, if it's still at that revision |
 | | `POST /devices` | `name`, `policy_id`, your `password` | Enrolls a laptop, and shows its `key` once |
-| | `PUT /devices/:id/policy` | `policy_id` | Gives it another policy |
+| | `PUT /devices/:id/policy` | `policy_id` | Gives it another policy, which has to have a version |
 | | `POST /devices/:id/revoke` | | Cuts it off |
 | Admin | `GET /members` | | Lists colleagues |
 | | `POST /members` | `email`, `role` | Adds one, and mails them a link |
@@ -203,6 +203,7 @@ checked against the schema when the tests run, except for the three in src/libra
 - A draft can't change unless its revision rises, and a policy can't be deleted.
 - A laptop has one key until it's revoked, and none after. That key can't be swapped, moved to another
   laptop or given an expiry. A revocation can't be undone, and a laptop's row can't be deleted.
+- A laptop can't be moved to a policy that has no version.
 - An invited colleague can't set a first password while their invitation's recorded sender is disabled or
   isn't an admin. Recording the sender is only tested.
 

@@ -90,6 +90,13 @@ fn assign(editor: Editor, edit tx: Tx, id: Int, to: Assignment) {
   }
 
   policies.check_exists(editor.caller, edit tx, to.policy_id)
+  version = tx.one<Int>(
+    "select number from {access.versions(editor.caller)} where policy_id = {to.policy_id} limit 1"
+  )
+  if version is none {
+    fail error.conflict("that policy has no published version", code: "not_published")
+  }
+
   tx.must_change("update {devices} set policy_id = {to.policy_id} where id = {id}")
 }
 

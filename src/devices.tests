@@ -49,7 +49,7 @@ test "a laptop can be given another policy until it's revoked, which frees its n
   with_server(() => {
     admin = signed_in("admin")
     _ = add_policy(admin, "Office", office_policy)
-    _ = add_policy(admin, "Travel", all_tunneled)
+    _ = published(admin, "Travel", all_tunneled)
     path = "/api/devices/{enroll_laptop(admin, "ann", 1).int_at("id")}"
     expect admin.put("{path}/policy", `{"policy_id":3}`).status() == 404
     expect admin.put("{path}/policy", `{"policy_id":2}`).status() == 204
