@@ -167,3 +167,13 @@ test "an accent is the same whether it's sent as one character or two" {
     }
   })
 }
+
+test "case is ignored where only the small letter has a form with its accent built in" {
+  with_server(() => {
+    admin = signed_in("admin")
+    id = add_policy(admin, "Office", office_policy).int_at("id")
+    expect enroll_laptop(admin, "J\u{30c}x", id).status() == 201
+    refusal = enroll_laptop(admin, "j\u{30c}x", id)
+    expect refusal.status() == 409 and refusal.text_at("code") == "name_taken"
+  })
+}

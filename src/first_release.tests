@@ -158,6 +158,58 @@ test "laptops are still found under the names that the first release allowed" {
   })
 }
 
+test "a name that an earlier release stored with a separate accent is taken" {
+  renames: Sql = `
+    update policy set name = U&'Cafe\0301';
+    update device set name = U&'Jose\0301' where id = 1
+    `
+  with_old_database([stored_rows, renames], () => {
+    admin = signed_in("admin")
+    for refusal in [
+      scenes.add_policy(admin, "Cafe\u{301}", scenes.all_tunneled),
+      scenes.add_policy(admin, "Caf\u{e9}", scenes.all_tunneled),
+      scenes.enroll_laptop(admin, "Jose\u{301}", 1),
+      scenes.enroll_laptop(admin, "jos\u{e9}", 1),
+    ] {
+      expect refusal.status() == 409 and refusal.text_at("code") == "name_taken"
+    }
+
+    expect admin.post("/api/devices/1/revoke", "").status() == 204
+    expect scenes.enroll_laptop(admin, "Jose\u{301}", 1).status() == 201
+  })
+}
+
+test "laptops and policies that already share a name are kept, and the help desk doesn't guess" {
+  twins: Sql = `
+    update policy set name = U&'Cafe\0301';
+    insert into policy (name, draft) values (U&'Caf\00E9', '{"default": "direct"}');
+    insert into policy_version (policy_id, number, revision, published_by, content)
+    select id, 1, 1, 'm1', draft from policy where id = 2;
+    update device set name = (array[U&'Jose\0301', U&'Jos\00E9'])[id], policy_id = id
+    `
+  with_old_database([stored_rows, twins], () => {
+    admin = signed_in("admin")
+    expect admin.get("/api/policies").int_at("items.size") == 2
+    expect ask_with(ann_key).text_at("path") == "tunnel"
+    expect ask_with(bo_key).text_at("path") == "direct"
+
+    links = ["Jos%C3%A9", "jose%CC%81"].map(
+      typed => "/help-desk?laptop={typed}&address=10.0.0.1&application=curl"
+    )
+    for link in links {
+      page = admin.get(link)
+      expect page.status() == 409 and page.body.contains("more than one laptop has that name")
+      expect not page.body.contains("role='status'")
+    }
+
+    // The name stays taken while either of them has it.
+    (revoked, verdict) = each((2, "Through the tunnel"), (1, "Straight out"))
+    expect admin.post("/api/devices/{revoked}/revoke", "").status() == 204
+    for link in links { expect admin.get(link).body.contains(verdict) }
+    expect scenes.enroll_laptop(admin, "Jos\u{e9}", 1).text_at("code") == "name_taken"
+  })
+}
+
 test "an old override with an unseen character answers as it did, and can't be published again" {
   pasted: Sql = `
     insert into policy (name, draft)
