@@ -33,6 +33,7 @@
 17. After a restore as README.md describes, no earlier invitation or password link lets anyone in, whether or
     not it had been mailed.
 18. A new version holds all that its draft said, or nothing is published.
+19. No laptop or policy is given a name that's taken, whichever release stored it.
 
 ## Other rules
 - Excluded traffic isn't blocked. `exclude` and `direct` both go straight out, and differ only in that a
@@ -77,6 +78,8 @@
 - A policy's or a laptop's name has 1 to 100 visible characters. It's unique whatever its case, as the
   database's locale has that, and however its accents were sent. Letters that only look alike, such as a
   Latin and a Cyrillic a, make different names. An older name with an unseen character is kept.
+- Laptops and policies that already share a name keep it. The help desk gets 409 and no path for a name that two
+  laptops in use share, even if their paths agree. The name is free again once both are revoked.
 - Policies and versions are never deleted. To go back, save an old version's policy as the draft, and
   publish that. Each revision of a draft can be published once.
 - A laptop whose policy has no published version gets 409 `not_published`, and never a guessed path. It may be

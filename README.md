@@ -11,8 +11,8 @@ the longest `include` (tunnel) or `direct` prefix decides, and then the policy's
 finer rules.
 
 ## Running it
-`stet release` builds out/main. It needs Postgres 14 or later, and any number of copies can share one
-database.
+`stet release` builds out/main. It needs Postgres 14 or later, with the encoding UTF8, and any number of copies
+can share one database.
 
 | Setting | Meaning |
 |-|-|
@@ -50,7 +50,9 @@ The last prints:
     {"policy_id":1,"version":1,"path":"tunnel","matched":{"kind":"rule","prefix":"10.0.0.0/8","action":"include"}}
 
 The help-desk page is at http://127.0.0.1:8080/help-desk. A link can fill in its `laptop`, `address` or
-`application`, as in `/help-desk?laptop=ann`, and one with all three shows the answer.
+`application`, as in `/help-desk?laptop=ann`, and one with all three shows the answer. Earlier releases could give
+two laptops one name. While both are in use the page says so, and gives no path. `/api/devices?name=…` lists them,
+so revoke one and enroll it under another name.
 
 /policies lists the policies. Each one's page, such as /policies/1, compares its current version with its draft,
 and starts with the traffic that would leave the tunnel: how many changed overrides may take some out, and which
@@ -216,7 +218,8 @@ These are triggers, so they don't bind someone who turns triggers off or restore
 - Finding and caching the right version for a lookup, which is compared with a plain model, and showing
   the answer in JSON or on the page.
 - That an application's case and outer spaces are ignored, and which spellings of a prefix are accepted.
-- Which names of laptops and policies are accepted, and which count as the same.
+- Which names of laptops and policies are accepted, and which count as the same, however they were stored.
+  The routes look for a taken name, so that doesn't bind plain SQL, or an earlier build that's still running.
 - That a password link works at most once, and that revoking a laptop cuts off that one alone. Both are
   tried with crashes and lost replies.
 - What each role and each laptop's key may do, and that editors can't overwrite or publish an edit that
@@ -232,8 +235,8 @@ These are triggers, so they don't bind someone who turns triggers off or restore
 - That after a restore no earlier link works or is mailed, whatever the relay had done with it, and that an
   ordinary restart still sends what's waiting. The tests mark a database as a copy, and don't run `pg_restore`.
 - That just a new `ADMIN_EMAIL` takes over, and that two servers which start together leave one first admin.
-- Races on one link, one withdrawal, one revocation and one draft. Each runs in a sample of orders from ten
-  starting positions, and a script repeats them on two real servers.
+- Races on one link, one withdrawal, one revocation, one name and one draft. Each runs in a sample of orders from
+  ten starting positions, and a script repeats them on two real servers.
 - That a key or a stranger learns nothing of drafts or of other policies and laptops, and that the
   replies to a sign-in or a request for a link don't show who has an account. Timing isn't compared.
 

@@ -184,6 +184,21 @@ pub Migrations is db.Schema {
           or exists (select 1 from policy_version where policy_id = new.policy_id)
         """,
     ).ignorable(),
+    // These are for names.is_same_as.
+    db.step(
+      "index_policy_by_any_spelling",
+      """
+        create index policy_by_composed_name on policy (normalize(lower(normalize(name, nfc)), nfc));
+        create index policy_by_decomposed_name on policy (lower(normalize(name, nfd)))
+        """,
+    ).ignorable(),
+    db.step(
+      "index_device_by_any_spelling",
+      """
+        create index device_by_composed_name on device (normalize(lower(normalize(name, nfc)), nfc));
+        create index device_by_decomposed_name on device (lower(normalize(name, nfd)))
+        """,
+    ).ignorable(),
     // After a restore, the library only deletes the codes that exist, and a mail that's waiting makes
     // its code as it's sent.
     db.clear_in_copies("delete from st_call where queue = 'st_password_reset/'"),

@@ -2,7 +2,6 @@
 import error
 import json { Json }
 import sql { Row }
-import unicode
 import server/account { Password }
 import server/auth
 import server/db { Page, Tx }
@@ -43,11 +42,8 @@ fn list(member: Member, filter: Filter, paging: owned.Wanted<100>) -> Page<Devic
   db.page<Device>(rows, "id", paging.page())
 }
 
-// New names are stored in NFC, and an earlier release stored them as they came.
-pub fn named(member: Member, name: Sought) -> sql.Rows<Devices> {
-  (composed, decomposed) = (unicode.nfc(name), unicode.nfd(name))
-  access.devices(member)
-    .where("lower(name) in (lower({name}), lower({composed}), lower({decomposed}))")
+pub fn named(member: Member, name: Str) -> sql.Rows<Devices> {
+  access.devices(member).where("{names.is_same_as(name)}")
 }
 
 data Enrollment is Json { name: Name, policy_id: Int, password: Password }
@@ -68,12 +64,16 @@ fn confirm_password(
 // Only the key's hash is stored, so this reply is the one place where it's shown.
 fn enroll(editor: Editor, edit tx: Tx, new: NewDevice) -> Response {
   policies.check_exists(editor.caller, edit tx, new.policy_id)
+  taken = error.conflict("another laptop has that name", code: "name_taken")
+  namesakes = named(editor.caller, Text(new.name)).where("revoked_at is null")
+  if tx.one<Int>("select id from {namesakes} limit 1") is not none { fail taken }
+
   device = tx.execute_one<Enrolled>("""
     insert into {access.devices_to_manage(editor)} (name, policy_id, enrolled_by)
     values ({new.name}, {new.policy_id}, {editor.caller.id})
     on conflict do nothing returning id
     """)
-    else fail error.conflict("another laptop has that name", code: "name_taken")
+    else fail taken
 
   key = auth.new_prefixed_token("device_")
   access.add_device_key(editor, edit tx, device.id, key)

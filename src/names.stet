@@ -1,5 +1,6 @@
 // The name of a policy or a laptop. People type these to find one, so a name can't have anything
 // that they wouldn't see, and its accents are stored one way.
+import sql
 import unicode
 import server/account
 
@@ -41,6 +42,19 @@ pub type Sought = Text
 
 fn is_sought(text: Str) -> Bool {
   text == text.trim() and not text.char_list().any(char => char.is_unsafe_to_print())
+}
+
+// Whether a row's name is this one, whatever the case of either and however their accents are
+// spelled. Lowercasing doesn't keep a normal form, so each is tried. Only the composed one takes İ
+// for i, as most locales do, and only the other takes it for an i with a dot added.
+//
+// No unique index can say this, since older rows may share a name. So look in the transaction that
+// adds the name. src/database.stet has an index for each side of the `or`.
+pub fn is_same_as(name: Str) -> sql.Fragment<Name> {
+  """
+    (normalize(lower(normalize(name, nfc)), nfc) = normalize(lower({unicode.nfc(name)}), nfc)
+      or lower(normalize(name, nfd)) = lower({unicode.nfd(name)}))
+    """
 }
 
 expect Name.of("Ann's laptop") is not none

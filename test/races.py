@@ -62,6 +62,16 @@ def race_on_a_revocation(admin):
             call(port, "GET", f"/api/devices/{device_id}/{QUESTION}", admin, status=409)
 
 
+def race_on_a_name(admin):
+    """Two editors add a policy and two enroll a laptop, under spellings that no unique index takes for one."""
+    for n in range(30):
+        names = [f"J\u030c{n}", f"j\u030c{n}"]
+        requests = [("POST", "/api/policies", admin, {"name": name, "policy": policy_by(0, 0)}) for name in names]
+        requests += [("POST", "/api/devices", admin, {"name": name, "policy_id": 1, "password": PASSWORD}) for name in names]
+        statuses = race(lambda i: requests[i])
+        assert sorted(statuses[:2]) == sorted(statuses[2:]) == [201, 409], statuses
+
+
 def mailed_codes():
     logs = "".join(pathlib.Path(f"{port}.log").read_text() for port in PORTS)
     return set(re.findall(r'/choose-password#(\w+)"', logs))
@@ -121,6 +131,7 @@ with two_servers():
     admin = sign_in(PORTS[0])
     race_on_a_draft(admin)
     race_on_a_revocation(admin)
+    race_on_a_name(admin)
     race_on_a_link(admin)
     race_on_a_withdrawal(admin)
 race_to_take_over()

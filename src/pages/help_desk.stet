@@ -51,7 +51,7 @@ fn show(member: Member, query: http.Later<Given>) -> Response {
   respond(200, typed, outcome)
 }
 
-data Laptop is Row { id: Int }
+data Laptop is Row { id: Int, revoked_at: Moment? }
 data PolicyName is Row { id: Int, name: Text }
 
 fn look_up(member: Member, typed: Typed) -> Html {
@@ -69,14 +69,19 @@ fn look_up(member: Member, typed: Typed) -> Html {
   explain(answer, followed.name)
 }
 
-// Revoked laptops may share a name with one that's in use, which comes first. Of older laptops
-// whose names differ only in how an accent was sent, it's the one that's spelled as it was typed.
+// Revoked laptops may share a name with one that's in use, which comes first. Earlier releases let
+// two that are in use share one, and either one's path could be wrong for the other.
 fn find_laptop(member: Member, typed: Str) -> Laptop? {
   name = try Sought.of(typed)
-  db.one<Laptop>("""
-    select id from {devices.named(member, name)}
-    order by revoked_at desc nulls first, lower(name) <> lower({name}) limit 1
+  found = db.all<Laptop>("""
+    select id, revoked_at from {devices.named(member, name)}
+    order by revoked_at desc nulls first limit 2
     """)
+  if found.count(laptop => laptop.revoked_at is none) > 1 {
+    fail error.conflict("more than one laptop has that name, so no path is given")
+  }
+
+  found.first()
 }
 
 fn explain(answer: Answer, policy_name: Str) -> Html {
