@@ -9,7 +9,11 @@ with scenarios
 
 // The page's headings, paragraphs and rows as they're read, with a bar between cells.
 fn lines_of(page: Reply) -> List<Text> {
-  var html = Text(page.body.cut_text("<main>").1 else panic("it isn't a page"))
+  lines_in(page.body.cut_text("<main>").1 else panic("it isn't a page"))
+}
+
+fn lines_in(part: Str) -> List<Text> {
+  var html = Text(part)
   for tag in ["h1", "h2", "p", "li", "tr", "button"] { html = html.replace("</{tag}>", "\n") }
   html = html.replace("</td><td>", " | ").replace("</th><th>", " | ").replace("&#39;", "'")
   text = html.split('<').map(piece => piece.cut('>').1 else piece).join("")
@@ -92,6 +96,12 @@ test "before the first version, what will go straight out comes first" {
   })
 }
 
+// What the page has between this heading and the next.
+fn lines_under(page: Reply, heading: Str) -> List<Text> {
+  section = (page.body.cut_text("<h2>{heading}</h2>").1 else return []).cut_text("<h2>").0
+  lines_in(section)
+}
+
 // What the page has between its first heading and its second.
 fn risks_on(page: Reply) -> List<Text> {
   lines = lines_of(page)
@@ -163,6 +173,32 @@ test "the count includes the overrides that their list leaves out" {
       numbered(203, `{"application":"app#","path":"direct"}`),
     ]))
     expect risks_on(admin.get("/policies/1")) == ["203 overrides may take traffic out."]
+  })
+}
+
+test "an override that's warned of comes first, and those to the tunnel are counted too" {
+  with_server(() => {
+    admin = signed_in("admin")
+    _ = published(admin, "Office", office_with([payroll_tunneled]))
+    added = numbered(200, `{"application":"a#","path":"tunnel"}`)
+    _ = save_draft(admin, 1, 1, office_with([added]))
+    page = admin.get("/policies/1")
+    expect risks_on(page) == ["1 override may take traffic out."]
+    expect lines_under(page, "Traffic that enters the tunnel")
+      == ["200 overrides may bring traffic in."]
+    expect lines_under(page, "Overrides that change")[..4] == [
+      "This list leaves out 1 more.",
+      "Application | Before | After",
+      "payroll.exe | tunnel | no override",
+      "a0 | no override | tunnel",
+    ]
+
+    changes = admin.get("/api/policies/1/changes")
+    expect changes.int_at("applications.size") == 201
+    expect changes.text_at("applications.200.application") == "payroll.exe"
+
+    _ = save_draft(admin, 1, 2, office_with([]))
+    expect lines_under(admin.get("/policies/1"), "Traffic that enters the tunnel") == ["None."]
   })
 }
 
