@@ -1,4 +1,5 @@
 import server/scenarios { Reply, TestClient }
+import ../policy { TrafficPath }
 import ../scenes {
   add_policy, all_tunneled, draft_office, joined, office_revision_2, office_version_1, published,
   lab_zoom_tunneled, office_with, payroll_tunneled, teams_direct, zoom_direct, race, save_draft,
@@ -98,8 +99,8 @@ test "before the first version, what will go straight out comes first" {
 
 // What the page has between this heading and the next.
 fn lines_under(page: Reply, heading: Str) -> List<Text> {
-  section = (page.body.cut_text("<h2>{heading}</h2>").1 else return []).cut_text("<h2>").0
-  lines_in(section)
+  html = page.body.replace("&#39;", "'")
+  lines_in((html.cut_text("<h2>{heading}</h2>").1 else return []).cut_text("<h2>").0)
 }
 
 // What the page has between its first heading and its second.
@@ -441,4 +442,144 @@ test "while a colleague saves, a page's button publishes what that page showed, 
       expect status == 409 and saw_revision_2 and version_count(admin) == 1
     }
   })
+}
+
+// ## A plain model of what the page says of overrides
+
+// Some applications whose overrides change alike. Two large groups overflow a list.
+data Group {
+  before: TrafficPath?,
+  after: TrafficPath?,
+  has_folder: Bool = false,
+  is_large: Bool = false,
+}
+
+type Groups = List<Group> where it.size <= 6
+type Current = no_version | whole_names | file_names
+data Line { name: Text, before: TrafficPath?, after: TrafficPath?, has_folder: Bool }
+
+// They're in byte order.
+fn lines_for(groups: [Group], current: Current) -> List<Line> {
+  var lines = List<Line>()
+  for group in groups {
+    for _ in 0..if group.is_large { 150 } else { 1 } {
+      lines.push(Line {
+        name: "{lines.size.zero_pad(4)}{if group.has_folder { "/app" } else { "" }}",
+        before: if current == :no_version { none } else { group.before },
+        after: group.after,
+        has_folder: group.has_folder,
+      })
+    }
+  }
+
+  lines
+}
+
+fn policy_of(default: TrafficPath, lines: [Line], side: fn(Line) -> TrafficPath?) -> Text {
+  overrides = lines.filter_map(
+    line => side(line).map(path => "\{\"application\":\"{line.name}\",\"path\":\"{path.name}\"}")
+  )
+  "\{\"default\":\"{default.name}\",\"overrides\":[{overrides.join(",")}]}"
+}
+
+fn expect_counts(shown: [Text], changed: Int, widened: Int, has_ranges: Bool, effect: Str) {
+  var expected = List<Text>()
+  if changed > 0 {
+    expected.push("{changed.with_noun("override")} may {effect}.")
+  }
+
+  if widened > 0 {
+    counted = widened.with_noun("unchanged override")
+    expected.push("{counted} will start to match in any folder, which may {effect}.")
+  }
+
+  if has_ranges { expected.push("Addresses | Before | After") }
+  if expected.is_empty() { expected.push("None.") }
+  expect shown.filter(line => not line.starts_with("0.0.0.0 to") and not line.starts_with(":: to"))
+    == expected
+}
+
+fn expect_listed(shown: [Text], lines: [Line], is_warned_of: fn(Line) -> Bool) {
+  in_order = lines.sorted_by(line => not is_warned_of(line)).map(line => copy line.name)
+  expect shown.filter(row => row.starts_with("0")).map(row => Text(row.cut(' ').0))
+    == in_order.first_items(200)
+  expect shown.has("This list leaves out {lines.size - 200} more.") == (lines.size > 200)
+}
+
+fn Line.goes_out(self) -> Bool {
+  (@before, @after) is (_, some(:direct)) | (some(:tunnel), none)
+}
+
+fn Line.comes_in(self) -> Bool {
+  (@before, @after) is (_, some(:tunnel)) | (some(:direct), none)
+}
+
+fn compare_with_model(groups: [Group], current: Current, defaults: [TrafficPath; 2]) {
+  lines = lines_for(groups, current)
+  changed = lines.filter(line => line.before != line.after)
+  widened = lines.filter(line => {
+    current == :whole_names
+      and line.before == line.after
+      and line.after is not none
+      and not line.has_folder
+  })
+
+  new_default: TrafficPath? = if current == :no_version or defaults[0] != defaults[1] {
+    defaults[1]
+  } else {
+    none
+  }
+
+  with_server(() => {
+    admin = signed_in("admin")
+    _ = add_policy(admin, "Office", policy_of(defaults[0], lines, line => line.before))
+    match current {
+      :no_version => {}
+      :whole_names => publish_as_earlier_build()
+      :file_names => _ = scenes.publish_draft(admin, 1, 1)
+    }
+
+    _ = save_draft(admin, 1, 1, policy_of(defaults[1], lines, line => line.after))
+    page = admin.get("/policies/1")
+    is_same = changed.is_empty() and widened.is_empty() and new_default is none
+    expect lines_of(page).has("No path changes.") == is_same
+    if is_same { return }
+
+    headings = lines_of(page).filter(line => line.starts_with("Traffic that"))
+    expect_counts(
+      lines_under(page, headings[0]),
+      changed.count(Line.goes_out),
+      widened.count(Line.goes_out),
+      new_default == :direct,
+      "take traffic out",
+    )
+    expect_counts(
+      lines_under(page, headings[1]),
+      changed.count(Line.comes_in),
+      widened.count(Line.comes_in),
+      new_default == :tunnel,
+      "bring traffic in",
+    )
+    expect_listed(lines_under(page, "Overrides that change"), changed, Line.goes_out)
+    expect_listed(
+      lines_under(page, "Overrides that start to match in any folder"),
+      widened,
+      Line.goes_out,
+    )
+  })
+}
+
+test "the page counts and orders overrides as a plain model does" (
+  groups: Groups,
+  current: Current,
+  defaults: [TrafficPath; 2],
+) {
+  compare_with_model(groups, current, defaults)
+}
+
+// A quick run's few generated lists may never overflow.
+test "the plain model agrees on every kind of override at once" {
+  paths: List<TrafficPath?> = [:tunnel, none, :direct]
+  groups = paths.flat_map(after => paths.map(before => Group { before, after, is_large: true }))
+  compare_with_model(groups, each(Current.all), [:direct, each(TrafficPath.all)])
 }
