@@ -1,9 +1,7 @@
 # Notes
 
 ## Open questions
-- Should versions that were published before file names were matched start to match them? That would change
-  their answers, against rule 3, so for now they match whole names only. Their laptops get the new matching once
-  an editor saves the draft again, even unchanged, and publishes it.
+None.
 
 ## Rules that must always hold
 1. My traffic takes the path that the policy says: the override for my application's whole name first, then
@@ -48,9 +46,14 @@
 - Under its first heading, the page counts the changed overrides that may take traffic out: each that becomes
   `direct`, and each to the tunnel that's removed. It leaves out a count of 0, and says "None." only if there's
   no such override and no range. Before the first version, what will go straight out comes first.
+- The second heading mirrors the first. It counts the overrides that may bring traffic in: each that becomes
+  `tunnel`, and each `direct` one that's removed.
+- In each list of overrides on the page, those that the first heading counts come first. Otherwise the changed ones
+  are in byte order, as in the API, and the unchanged ones are in the draft's order.
 - If the current version matches whole names only, the page also lists the unchanged overrides that will start
-  to match in any folder, and counts the `direct` ones under its first heading. It then doesn't say that no path
-  changes, or "None." above such a count. The API's comparison doesn't list them.
+  to match in any folder, and counts them on a line of their own: the `direct` ones under its first heading, and
+  the others under its second. It then doesn't say that no path changes, or "None." above such a count. The API's
+  comparison doesn't list them.
 - Signing in returns only to the help-desk page, the list of policies or a policy's page. Someone whose
   session ended before they pressed Publish returns to the comparison, with nothing published.
 - Each laptop is assigned one policy, and follows its highest-numbered version.

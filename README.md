@@ -56,9 +56,10 @@ so revoke one and enroll it under another name.
 
 /policies lists the policies. Each one's page, such as /policies/1, compares its current version with its draft,
 and starts with the traffic that would leave the tunnel: how many changed overrides may take some out, and which
-ranges do. It shows up to 200 lines of each list, and the API gives them all. Editors and admins can publish from
-there, and do the rest of their work through the API. Someone who opens one of these links while signed out
-returns to it after signing in.
+ranges do. The same follows for traffic that would enter it. It shows up to 200 lines of each list, starting with
+the overrides that may take traffic out, and the API gives them all. Editors and admins can publish from there,
+and do the rest of their work through the API. Someone who opens one of these links while signed out returns to
+it after signing in.
 
 ### Versions that only match whole names
 A published version's answers never change, so one that was published before the portal matched file names still
@@ -181,9 +182,10 @@ names, and showing the result in JSON or on a page.
 - A rule is listed as unused just when it's an `include` or `direct` rule that exclusions and longer prefixes cover
   all of. Their order, and that each comes once, are only tested.
 - If a draft sends straight out any traffic that a version tunnels, the policy's page has something to warn of:
-  a range with that address, or at least one override. That it counts the right overrides, and says "None." only
-  if there's nothing to warn of, is only tested. The API's comparison can be empty even so, beside a version from
-  before file names were matched.
+  a range with that address, or at least one override. The same goes for traffic that enters the tunnel. That the
+  page counts the right overrides, lists first those that it warns of, and says "None." only if there's nothing to
+  tell, is only tested. The API's comparison can be empty even so, beside a version from before file names were
+  matched.
 
 **Proved of signing in:** the place that's chosen to return to starts with /help-desk or /policies, so it's on this
 site. That the form leads there, and that it's the link that was opened, are only tested.

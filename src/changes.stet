@@ -144,8 +144,8 @@ pub data OverrideChange { application: Application, before: TrafficPath?, after:
 pub OverrideChange is Json { writes_null = true }
 
 // A removed override leaves its application to the other lines, which may send it either way.
-pub fn OverrideChange.may_take_traffic_out(self) -> Bool {
-  @after == :direct or (@before == :tunnel and @after is none)
+pub fn OverrideChange.may_move_traffic_to(self, path: TrafficPath) -> Bool {
+  @after == path or (@before != path and @after is none)
 }
 
 spec fn first_path(overrides: [Override], application: Application) -> TrafficPath? {
@@ -216,22 +216,22 @@ pub fn widened_overrides(before: Policy, after: Policy) -> List<Override> {
   })).keys()
 }
 
-// The harm: no traffic leaves the tunnel unless the page has a range or an override to warn of.
-pub proof fn nothing_leaves_unannounced(
+// The harm: no traffic leaves or enters the tunnel unless the page has a range or an override to
+// tell of under that heading.
+pub proof fn nothing_moves_unannounced(
   before: Policy,
   after: Policy,
   address: Address,
   application: Application,
   old_matching: Matching,
+  path: TrafficPath,
 ) {
-  require before.decide(address, application, old_matching).path == :tunnel
-  require after.decide(address, application, current_matching).path == :direct
-  claim (any range in changed_ranges(before, after) {
-    range.has(address) and range.after == :direct
-  })
-    or (any change in changed_overrides(before, after) { change.may_take_traffic_out() })
+  require before.decide(address, application, old_matching).path != path
+  require after.decide(address, application, current_matching).path == path
+  claim (any range in changed_ranges(before, after) { range.has(address) and range.after == path })
+    or (any change in changed_overrides(before, after) { change.may_move_traffic_to(path) })
     or (old_matching == :whole_name
-      and any override in widened_overrides(before, after) { override.path == :direct })
+      and any override in widened_overrides(before, after) { override.path == path })
 }
 
 // An application's first override decides, as it does in a lookup.

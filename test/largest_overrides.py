@@ -1,6 +1,6 @@
 #!/usr/bin/env python3
 """Publishes as many overrides as fit in a request, with and without folders, on the built server. Checks
-lookups of names in folders, and the count on the policy's page, against a plain model."""
+lookups of names in folders, and the counts and the list on the policy's page, against a plain model."""
 import random
 import re
 import time
@@ -58,7 +58,10 @@ with two_servers() as (writer, reader):
             assert (answer["path"], answer["matched"]) == (matched.get("path", "tunnel"), matched), (sent, answer)
         print(f"{count} lookups of {route} in {len(paths)} overrides took {time.monotonic() - began:.2f} s")
 
-    become_direct = sum(path == "direct" and before.get(name) != "direct" for name, path in after.items())
-    removed = sum(path == "tunnel" and name not in after for name, path in before.items())
     page = call(reader, "GET", "/policies/1", admin)[1]
-    assert f">{become_direct + removed:,} overrides may take traffic out." in page, page[:2000]
+    counted = {}
+    for to, effect in [("direct", "take traffic out"), ("tunnel", "bring traffic in")]:
+        counted[to] = [name for name, path in after.items() if path == to and before.get(name) != to]
+        counted[to] += [name for name, path in before.items() if path != to and name not in after]
+        assert f">{len(counted[to]):,} overrides may {effect}." in page, page[:2000]
+    assert re.findall(r"<tr><td>(.*?)</td>", page) == sorted(counted["direct"])[:200]

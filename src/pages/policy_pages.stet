@@ -121,7 +121,8 @@ fn differences(comparison: Comparison, widened: [Override]) -> Html {
     ("Traffic that leaves the tunnel", "Traffic that enters the tunnel")
   }
 
-  others = comparison.addresses.filter(range => range.after != :direct)
+  // A list may be cut short, so the overrides that the first heading counts come first.
+  changed = comparison.applications.sorted_by(change => not change.may_move_traffic_to(:direct))
   override_columns: Html = "<th>Application</th><th>Before</th><th>After</th>"
   is_same =
     comparison.addresses.is_empty() and comparison.applications.is_empty() and widened.is_empty()
@@ -129,10 +130,10 @@ fn differences(comparison: Comparison, widened: [Override]) -> Html {
     "<p role='status'>No path changes.</p>"
   } else {
     """
-      <h2>{risk_heading}</h2>{risks(comparison, widened)}
-      {section(others_heading, range_columns, others, range_cells)}
-      {section("Overrides that change", override_columns, comparison.applications, override_cells)}
-      {widened_section(widened)}
+      <h2>{risk_heading}</h2>{moves_to(:direct, comparison, widened)}
+      <h2>{others_heading}</h2>{moves_to(:tunnel, comparison, widened)}
+      {section("Overrides that change", override_columns, changed, override_cells)}
+      {widened_section(widened.sorted_by(override => override.path != :direct))}
       """
   }
 
@@ -142,22 +143,27 @@ fn differences(comparison: Comparison, widened: [Override]) -> Html {
 
 const range_columns: Html = "<th>Addresses</th><th>Before</th><th>After</th>"
 
-fn risks(comparison: Comparison, widened: [Override]) -> Html {
-  var parts = List<Html>()
-  changed = comparison.applications.count(change => change.may_take_traffic_out())
-  if changed > 0 {
-    parts.push("<p><strong>{changed.with_noun("override")} may take traffic out.</strong></p>")
+fn moves_to(path: TrafficPath, comparison: Comparison, widened: [Override]) -> Html {
+  effect = match path {
+    :direct => "may take traffic out"
+    :tunnel => "may bring traffic in"
   }
 
-  unchanged = widened.count(override => override.path == :direct)
+  var parts = List<Html>()
+  changed = comparison.applications.count(change => change.may_move_traffic_to(path))
+  if changed > 0 {
+    parts.push("<p><strong>{changed.with_noun("override")} {effect}.</strong></p>")
+  }
+
+  unchanged = widened.count(override => override.path == path)
   if unchanged > 0 {
     counted = unchanged.with_noun("unchanged override")
     parts.push(
-      "<p><strong>{counted} will start to match in any folder, which may take traffic out.</strong></p>"
+      "<p><strong>{counted} will start to match in any folder, which {effect}.</strong></p>"
     )
   }
 
-  ranges = comparison.addresses.filter(range => range.after == :direct)
+  ranges = comparison.addresses.filter(range => range.after == path)
   if not ranges.is_empty() { parts.push(table_of(range_columns, ranges, range_cells)) }
   if parts.is_empty() { "<p>None.</p>" } else { "{parts}" }
 }

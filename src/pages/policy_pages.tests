@@ -45,6 +45,7 @@ test "a policy's page puts what leaves the tunnel first, and always compares the
       "Addresses | Before | After",
       "10.8.0.0 to 10.8.255.255 | tunnel | direct",
       "Traffic that enters the tunnel",
+      "2 overrides may bring traffic in.",
       "Addresses | Before | After",
       "2001:db8:: to 2001:db8:ffff:ffff:ffff:ffff:ffff:ffff | direct | tunnel",
       "Overrides that change",
@@ -381,7 +382,7 @@ test "beside a version that only matches whole names, the page shows what starts
       "Traffic that leaves the tunnel",
       "1 unchanged override will start to match in any folder, which may take traffic out.",
       "Traffic that enters the tunnel",
-      "None.",
+      "1 unchanged override will start to match in any folder, which may bring traffic in.",
       "Overrides that change",
       "None.",
       "Overrides that start to match in any folder",
@@ -501,7 +502,7 @@ fn expect_counts(shown: [Text], changed: Int, widened: Int, has_ranges: Bool, ef
 
 fn expect_listed(shown: [Text], lines: [Line], is_warned_of: fn(Line) -> Bool) {
   in_order = lines.sorted_by(line => not is_warned_of(line)).map(line => copy line.name)
-  expect shown.filter(row => row.starts_with("0")).map(row => Text(row.cut(' ').0))
+  expect shown.filter(row => row[0].is_digit()).map(row => Text(row.cut(' ').0))
     == in_order.first_items(200)
   expect shown.has("This list leaves out {lines.size - 200} more.") == (lines.size > 200)
 }
