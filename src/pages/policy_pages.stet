@@ -64,7 +64,7 @@ fn publish(editor: Editor, request: Request, id: Int, reviewed: Reviewed) -> Res
       e.public_message()
     }
 
-    notice = layout.alert("Nothing was published: {reason}.")
+    notice = layout.alert("Nothing was published: {with_stop(reason)}")
     return respond(e.status, editor.caller, id, review, notice)
   }
 
@@ -92,7 +92,7 @@ fn button_or_reason(member: Member, id: Int, review: Review) -> Html {
   match review.obstacle {
     some(:published_as(number)) if not review.widened.is_empty() => "<p>This draft is published, as version {number}. To match file names, save it again and publish that.</p>"
     some(:published_as(number)) => "<p>This draft is published, as version {number}.</p>"
-    some(:refused(reason)) => layout.alert("This draft would be refused: {reason}.")
+    some(:refused(reason)) => layout.alert("This draft would be refused: {with_stop(reason)}")
     none if access.may_edit(member) => """
       <form method="post" action="/policies/{id}">
         <input type="hidden" name="revision" value="{review.revision}">
@@ -101,6 +101,11 @@ fn button_or_reason(member: Member, id: Int, review: Review) -> Html {
       """
     none => ""
   }
+}
+
+// A reason may end with a question, as when it suggests a field's name.
+fn with_stop(reason: Str) -> Text {
+  if reason.ends_with("?") { reason } else { "{reason}." }
 }
 
 fn summary(revision: Int, comparison: Comparison) -> Html {

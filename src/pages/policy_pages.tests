@@ -362,6 +362,16 @@ test "a draft that can't be read isn't compared, even if an earlier build publis
   })
 }
 
+test "the page suggests the field that was meant" {
+  with_server(() => {
+    admin = signed_in("admin")
+    _ = add_policy(admin, "Office", all_tunneled)
+    scenes.write_by_hand(`{"default":"direct","overides":[]}`)
+    lines = lines_of(admin.post("/policies/1", "revision=2", :form))
+    expect lines.count(line => line.ends_with("Did you mean overrides?")) == 2
+  })
+}
+
 // Publishes every draft as an earlier build does, which doesn't say how the version matches.
 fn publish_as_earlier_build() {
   expect scenes.outcome_of([
