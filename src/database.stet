@@ -199,8 +199,8 @@ pub Migrations is db.Schema {
         create index device_by_decomposed_name on device (lower(normalize(name, nfd)))
         """,
     ).ignorable(),
-    // After a restore, the library only deletes the codes that exist, and a mail that's waiting makes
-    // its code as it's sent.
+    // After a restore, the library only deletes the codes that exist, and a mail that's waiting
+    // makes its code as it's sent.
     db.clear_in_copies("delete from st_call where queue = 'st_password_reset/'"),
   ]
 }
