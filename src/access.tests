@@ -1,10 +1,8 @@
 import server/access_test { Customer }
 import server/scenarios { TestClient }
 import server/test_db
-import ./scenes {
-  agent_of, all_tunneled, enroll_laptop, joined, office_policy, published, save_draft, signed_in,
-  with_server,
-}
+import ./samples { all_tunneled, full_office }
+import ./scenes { agent_of, enroll_laptop, joined, published, save_draft, signed_in, with_server }
 
 with scenarios
 
@@ -13,7 +11,7 @@ fn set_up_team(name: Str) -> Customer {
   (editor, help_desk) = (joined("{name}.editor", "editor"), joined("{name}.help", "help_desk"))
 
   // A page would escape an apostrophe, and a leak of this name there wouldn't be recognized.
-  policy_id = published(editor, "{name} policy", office_policy)
+  policy_id = published(editor, "{name} policy", full_office)
   _ = save_draft(editor, policy_id, 1, all_tunneled)
   enrollment = enroll_laptop(editor, name, policy_id)
   agent = agent_of(enrollment)
@@ -75,7 +73,7 @@ fn all_that_is_shown(client: TestClient) -> List<(Text, Int, Text)> {
 test "a laptop's key and a stranger learn nothing of drafts, other policies or other laptops" {
   with_server(() => {
     admin = signed_in("admin")
-    agent = agent_of(enroll_laptop(admin, "ann", published(admin, "Office", office_policy)))
+    agent = agent_of(enroll_laptop(admin, "ann", published(admin, "Office", full_office)))
     clients = [agent, scenarios.anonymous(), admin]
     before = clients.map(client => all_that_is_shown(client))
     expect before[0].any(((path, status, _)) => path.starts_with("/api/lookup") and status == 200)

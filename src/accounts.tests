@@ -1,6 +1,6 @@
 import server/scenarios { checkpoint, consistently, kill, move_clock, start, wait_for }
 import ./scenes {
-  use_code, code_mailed_to, password_of, ask_for_link, race, signed_in, try_sign_in, with_server,
+  ask_for_link, code_mailed_to, password_of, race, signed_in, try_sign_in, use_code, with_server,
 }
 
 with scenarios

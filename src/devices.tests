@@ -1,8 +1,9 @@
 import server/scenarios { checkpoint, count_writes_containing }
 import server/test_db
+import ./samples { all_tunneled, office }
 import ./scenes {
-  add_policy, agent_of, all_tunneled, enroll_laptop, expect_refused_by, joined, office_policy,
-  outcome_of, published, race, signed_in, with_server,
+  add_policy, agent_of, enroll_laptop, expect_refused_by, joined, outcome_of, published, race,
+  signed_in, with_server,
 }
 
 with scenarios
@@ -10,7 +11,7 @@ with scenarios
 test "an editor enrolls a laptop, whose key is shown once and never stored" {
   with_server(() => {
     (ed, since) = (joined("ed", "editor"), checkpoint())
-    policy_id = add_policy(ed, "Office", office_policy).int_at("id")
+    policy_id = add_policy(ed, "Office", office).int_at("id")
     key = enroll_laptop(ed, "Ann's laptop", policy_id).text_at("key")
     _ = enroll_laptop(ed, "Bo's laptop", policy_id)
     expect key.starts_with("device_") and since.places_reached(key).is_empty()
@@ -25,7 +26,7 @@ test "an editor enrolls a laptop, whose key is shown once and never stored" {
 test "enrolling takes an editor, their password and a policy that exists" {
   with_server(() => {
     (admin, hal) = (signed_in("admin"), joined("hal", "help_desk"))
-    policy_id = add_policy(admin, "Office", office_policy).int_at("id")
+    policy_id = add_policy(admin, "Office", office).int_at("id")
     guess =
       json.object().put("name", "x").put("policy_id", policy_id).put("password", "a guess").finish()
     expect admin.post("/api/devices", guess).text_at("code") == "bad_password"
@@ -38,7 +39,7 @@ test "enrolling takes an editor, their password and a policy that exists" {
 test "of two laptops enrolled under one name at once, only one gets a key" {
   with_server(() => {
     (admin, spellings) = (signed_in("admin"), ["ann", "ANN"])
-    policy_id = add_policy(admin, "Office", office_policy).int_at("id")
+    policy_id = add_policy(admin, "Office", office).int_at("id")
     statuses = race(2, i => enroll_laptop(admin, spellings[i], policy_id).status())
     expect statuses.sorted() == [201, 409]
     expect test_db.rows("select id from st_key").size == 1
@@ -48,7 +49,7 @@ test "of two laptops enrolled under one name at once, only one gets a key" {
 test "a laptop can be given another policy until it's revoked, which frees its name" {
   with_server(() => {
     admin = signed_in("admin")
-    _ = add_policy(admin, "Office", office_policy)
+    _ = add_policy(admin, "Office", office)
     _ = published(admin, "Travel", all_tunneled)
     path = "/api/devices/{enroll_laptop(admin, "ann", 1).int_at("id")}"
     expect admin.put("{path}/policy", `{"policy_id":3}`).status() == 404
@@ -104,7 +105,7 @@ fn key_for(device_id: Int, lasts: Duration? = none) -> sql.Statement {
 test "the database itself keeps a laptop's row and its key together, and a revocation final" {
   with_server(() => {
     admin = signed_in("admin")
-    id = published(admin, "Office", office_policy)
+    id = published(admin, "Office", office)
     (kept, lost) =
       (agent_of(enroll_laptop(admin, "kept", id)), agent_of(enroll_laptop(admin, "lost", id)))
     expect admin.post("/api/devices/2/revoke", "").status() == 204
@@ -149,7 +150,7 @@ test "the database itself keeps a laptop's row and its key together, and a revoc
 test "a name that's pasted with a hidden character can't pass for another laptop's" {
   with_server(() => {
     admin = signed_in("admin")
-    id = add_policy(admin, "Office", office_policy).int_at("id")
+    id = add_policy(admin, "Office", office).int_at("id")
     expect enroll_laptop(admin, "ann", id).status() == 201
     expect enroll_laptop(admin, "ann\u{a0}", id).status() == 400
     expect enroll_laptop(admin, "ann\u{200b}", id).status() == 400
@@ -159,7 +160,7 @@ test "a name that's pasted with a hidden character can't pass for another laptop
 test "an accent is the same whether it's sent as one character or two" {
   with_server(() => {
     admin = signed_in("admin")
-    id = add_policy(admin, "Office", office_policy).int_at("id")
+    id = add_policy(admin, "Office", office).int_at("id")
     expect enroll_laptop(admin, "Jose\u{301}", id).status() == 201
     for typed in ["Jos\u{e9}", "Jose\u{301}"] {
       expect admin.get("/api/devices?name={typed.percent_encode()}").int_at("items.size") == 1
@@ -171,7 +172,7 @@ test "an accent is the same whether it's sent as one character or two" {
 test "case is ignored where only the small letter has a form with its accent built in" {
   with_server(() => {
     admin = signed_in("admin")
-    id = add_policy(admin, "Office", office_policy).int_at("id")
+    id = add_policy(admin, "Office", office).int_at("id")
     expect enroll_laptop(admin, "J\u{30c}x", id).status() == 201
     refusal = enroll_laptop(admin, "j\u{30c}x", id)
     expect refusal.status() == 409 and refusal.text_at("code") == "name_taken"

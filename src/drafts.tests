@@ -1,9 +1,10 @@
 // Drafts that were mistyped in the database.
 import json
 import server/scenarios { TestClient }
+import ./samples { all_tunneled, full_office, office_with, unpublishable }
 import ./scenes {
-  agent_of, all_tunneled, enroll_laptop, publish_draft, published, save_draft, signed_in,
-  with_server, write_by_hand,
+  agent_of, enroll_laptop, publish_draft, published, save_draft, signed_in, with_server,
+  write_by_hand,
 }
 
 with scenarios
@@ -107,7 +108,7 @@ fn expect_no_route_fails(member: TestClient) {
 }
 
 test "whatever slip is made in whichever field, nothing is published and the place is named" {
-  (policy, slip) = (json.parse(scenes.office_policy), each(Slip.all))
+  (policy, slip) = (json.parse(full_office), each(Slip.all))
   fields = fields_of(policy)
   expect fields.size == 7
   with_server(() => {
@@ -125,9 +126,9 @@ test "whatever slip is made in whichever field, nothing is published and the pla
     }
 
     // With no slip, the version holds all that the draft said.
-    write_by_hand(scenes.office_policy)
+    write_by_hand(full_office)
     expect publish_draft(admin, 1, fields.size + 2).int_at("number") == 2
-    expect admin.get("/api/policies/1/versions/2").json_at("policy") == scenes.office_policy
+    expect admin.get("/api/policies/1/versions/2").json_at("policy") == full_office
   })
 }
 
@@ -143,11 +144,11 @@ test "a draft that isn't an object is refused as a whole" {
 }
 
 test "a draft that's only ambiguous, too large or has an unseen character is read, asked and compared" {
-  long_override = `{"application":"` + "a".repeat(255) + `","path":"direct"}`
+  long_override = "direct {"a".repeat(255)}"
   (draft, code) = each(
-    (scenes.unpublishable.replace(`\u00a0`, " "), "ambiguous"),
-    (scenes.office_with(List.filled(7_000, long_override[..])), "too_large"),
-    (Text(scenes.unpublishable), "unseen_character"),
+    (unpublishable.replace(`\u00a0`, " "), "ambiguous"),
+    (office_with(List.filled(7_000, long_override)), "too_large"),
+    (Text(unpublishable), "unseen_character"),
   )
   with_server(() => {
     admin = signed_in("admin")

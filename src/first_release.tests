@@ -7,6 +7,7 @@ import server/scenarios { Reply, anonymous }
 import server/test_db
 import ./database
 import ./main
+import ./samples { all_tunneled, full_office }
 import ./scenes { signed_in }
 
 with scenarios
@@ -90,7 +91,7 @@ test "versions that the first release stored give the answers that they gave the
           == "\{\"policy_id\":1,\"version\":{number},\"path\":\"{path}\",\"matched\":{matched}}"
       }
 
-      expect scenes.save_draft(admin, 1, revision, scenes.office_policy).status() == 200
+      expect scenes.save_draft(admin, 1, revision, full_office).status() == 200
       expect scenes.publish_draft(admin, 1, revision + 1).int_at("number") == revision + 1
     }
   })
@@ -166,8 +167,8 @@ test "a name that an earlier release stored with a separate accent is taken" {
   with_old_database([stored_rows, renames], () => {
     admin = signed_in("admin")
     for refusal in [
-      scenes.add_policy(admin, "Cafe\u{301}", scenes.all_tunneled),
-      scenes.add_policy(admin, "Caf\u{e9}", scenes.all_tunneled),
+      scenes.add_policy(admin, "Cafe\u{301}", all_tunneled),
+      scenes.add_policy(admin, "Caf\u{e9}", all_tunneled),
       scenes.enroll_laptop(admin, "Jose\u{301}", 1),
       scenes.enroll_laptop(admin, "jos\u{e9}", 1),
     ] {

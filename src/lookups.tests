@@ -1,7 +1,8 @@
 import server/scenarios { Reply, TestClient, anonymous, kill, set_peer, start, wait_for }
+import ./samples { all_tunneled, full_office, office }
 import ./scenes {
-  add_policy, agent_of, all_tunneled, enroll_laptop, joined, office_policy, password_of,
-  publish_draft, published, race, save_draft, signed_in, try_sign_in, with_server,
+  add_policy, agent_of, enroll_laptop, joined, password_of, publish_draft, published, race,
+  save_draft, signed_in, try_sign_in, with_server,
 }
 
 with scenarios
@@ -13,7 +14,7 @@ fn ask(agent: TestClient, address: Str = "10.0.0.1", application: Str = "curl") 
 test "an agent is told the path and what decided it, and a member is told the same" {
   with_server(() => {
     admin = signed_in("admin")
-    agent = agent_of(enroll_laptop(admin, "ann", published(admin, "Office", office_policy)))
+    agent = agent_of(enroll_laptop(admin, "ann", published(admin, "Office", full_office)))
     cases: List<(Str, Str, Str, Str)> = [
       ("10.0.0.1", "curl", "tunnel", `{"kind":"rule","prefix":"10.0.0.0/8","action":"include"}`),
       ("10.9.9.9", "curl", "direct", `{"kind":"rule","prefix":"10.9.0.0/16","action":"exclude"}`),
@@ -89,7 +90,7 @@ test "an override decides for its file name in any folder, unless another names 
 test "an agent follows the newest version of its policy, and old versions answer as they did" {
   with_server(() => {
     admin = signed_in("admin")
-    id = add_policy(admin, "Office", office_policy).int_at("id")
+    id = add_policy(admin, "Office", full_office).int_at("id")
     agent = agent_of(enroll_laptop(admin, "ann", id))
     travel = published(admin, "Travel", `{"default":"direct"}`)
     expect ask(agent).text_at("code") == "not_published"
@@ -139,7 +140,7 @@ test "a laptop that's reassigned while it asks gets one policy's answer or the o
 test "revoking a laptop cuts off that one alone, while all of them keep asking" {
   with_server(() => {
     admin = signed_in("admin")
-    id = published(admin, "Office", office_policy)
+    id = published(admin, "Office", office)
     agents = ["ann", "bo", "cy"].map(name => agent_of(enroll_laptop(admin, name, id)))
     statuses = race(3, i => {
       if i == 1 {
@@ -161,7 +162,7 @@ test "revoking a laptop cuts off that one alone, while all of them keep asking" 
 test "a laptop that's revoked twice while it's reassigned and asks for the first time stays cut off" {
   with_server(() => {
     admin = signed_in("admin")
-    agent = agent_of(enroll_laptop(admin, "ann", published(admin, "Office", office_policy)))
+    agent = agent_of(enroll_laptop(admin, "ann", published(admin, "Office", office)))
     _ = published(admin, "Travel", all_tunneled)
 
     // A key's first use writes to its row, which the revocations delete.
@@ -183,7 +184,7 @@ test "a laptop that's revoked twice while it's reassigned and asks for the first
 test "whatever fails during a revocation, the laptop and the help desk are told the same" {
   with_server(() => {
     admin = signed_in("admin")
-    id = published(admin, "Office", office_policy)
+    id = published(admin, "Office", office)
     (lost, kept) =
       (agent_of(enroll_laptop(admin, "lost", id)), agent_of(enroll_laptop(admin, "kept", id)))
     reply = simulate(() => admin.post("/api/devices/1/revoke", ""))
@@ -199,7 +200,7 @@ test "whatever fails during a revocation, the laptop and the help desk are told 
 test "a laptop keeps working after the editor who enrolled it resets their password, or leaves" {
   with_server(() => {
     ed = joined("ed", "editor")
-    agent = agent_of(enroll_laptop(ed, "ann", published(ed, "Office", office_policy)))
+    agent = agent_of(enroll_laptop(ed, "ann", published(ed, "Office", office)))
     ed_id = try_sign_in("ed", password_of("ed")).text_at("id")
     code = scenes.code_mailed_to("ed", () => { _ = scenes.ask_for_link("ed") })
     expect scenes.use_code(code, "a new password").status() == 204 and ask(agent).status() == 200
@@ -211,7 +212,7 @@ test "a laptop keeps working after the editor who enrolled it resets their passw
 test "only a laptop's key gets an agent's answer, and it gets nothing else" {
   with_server(() => {
     admin = signed_in("admin")
-    agent = agent_of(enroll_laptop(admin, "ann", published(admin, "Office", office_policy)))
+    agent = agent_of(enroll_laptop(admin, "ann", published(admin, "Office", office)))
     forged = anonymous().with_header("authorization", "Bearer device_{"a".repeat(32)}")
     for client in [admin, forged, anonymous()] { expect ask(client).status() == 401 }
     expect agent.get("/api/policies/1/versions/1").status() == 401
@@ -222,7 +223,7 @@ test "only a laptop's key gets an agent's answer, and it gets nothing else" {
 test "while the database is down, an agent is told to try later, and not that it's revoked" {
   with_server(() => {
     admin = signed_in("admin")
-    agent = agent_of(enroll_laptop(admin, "ann", published(admin, "Office", office_policy)))
+    agent = agent_of(enroll_laptop(admin, "ann", published(admin, "Office", office)))
     expect ask(agent).status() == 200
     set_peer("sql", :down)
     expect ask(agent).status() == 503

@@ -1,10 +1,8 @@
 import json
 import server/scenarios { Reply }
 import server/test_db
-import ./scenes {
-  add_policy, all_tunneled, expect_refused_by, joined, office_policy, race, save_draft, signed_in,
-  with_server,
-}
+import ./samples { all_tunneled, full_office, office }
+import ./scenes { add_policy, expect_refused_by, joined, race, save_draft, signed_in, with_server }
 
 with scenarios
 
@@ -12,10 +10,10 @@ test "an editor writes a draft, which the help desk can read and can't change" {
   with_server(() => {
     (ed, hal) = (joined("ed", "editor"), joined("hal", "help_desk"))
     id = add_policy(ed, "Office", all_tunneled).int_at("id")
-    expect save_draft(ed, id, 1, office_policy).int_at("revision") == 2
+    expect save_draft(ed, id, 1, full_office).int_at("revision") == 2
     expect save_draft(hal, id, 2, all_tunneled).status() == 403
     expect add_policy(hal, "Mine", all_tunneled).status() == 403
-    expect hal.get("/api/policies/{id}/draft").json_at("policy") == office_policy
+    expect hal.get("/api/policies/{id}/draft").json_at("policy") == full_office
     expect hal.get("/api/policies").text_at("items.0.name") == "Office"
 
     expect add_policy(ed, "OFFICE", all_tunneled).text_at("code") == "name_taken"
@@ -35,7 +33,7 @@ test "a prefix is stored with the bits past its length cleared" {
 test "a policy that's malformed or ambiguous is refused, with the place of the fault" {
   with_server(() => {
     admin = signed_in("admin")
-    id = add_policy(admin, "Office", office_policy).int_at("id")
+    id = add_policy(admin, "Office", full_office).int_at("id")
     faults: List<(Str, Str)> = [
       ("policy.default", `{"rules":[]}`),
       ("policy.rule", `{"default":"direct","rule":[]}`),
@@ -66,13 +64,13 @@ test "a policy that's malformed or ambiguous is refused, with the place of the f
       }
     }
 
-    expect admin.get("/api/policies/{id}/draft").json_at("policy") == office_policy
+    expect admin.get("/api/policies/{id}/draft").json_at("policy") == full_office
   })
 }
 
 test "when two editors save over one revision, one is saved and the other is told" {
   with_server(() => {
-    (admin, policies) = (signed_in("admin"), [office_policy, all_tunneled])
+    (admin, policies) = (signed_in("admin"), [full_office, all_tunneled])
     id = add_policy(admin, "Office", `{"default":"direct"}`).int_at("id")
     statuses = race(2, i => save_draft(admin, id, 1, policies[i]).status())
     expect statuses.sorted() == [200, 409]
@@ -85,7 +83,7 @@ test "the database itself refuses an edit that an editor couldn't notice" {
   with_server(() => {
     admin = signed_in("admin")
     id = add_policy(admin, "Office", all_tunneled).int_at("id")
-    _ = save_draft(admin, id, 1, office_policy)
+    _ = save_draft(admin, id, 1, full_office)
     expect_refused_by("each_edit_raises_the_revision", ["update policy set draft = '\{}'"])
     expect_refused_by("each_edit_raises_the_revision", ["update policy set revision = 1"])
     expect_refused_by("each_edit_raises_the_revision", ["update policy set id = 2"])
@@ -117,7 +115,7 @@ fn expect_unseen(reply: Reply, number: Str) {
 test "an override whose application has an unseen character is refused, with its number" {
   with_server(() => {
     admin = signed_in("admin")
-    id = add_policy(admin, "Office", office_policy).int_at("id")
+    id = add_policy(admin, "Office", full_office).int_at("id")
     before = admin.get("/api/policies/{id}/draft").body
     faults: List<(Str, Str)> = [
       ("crm.exe\u{a0}", "U+00A0"),

@@ -1,7 +1,11 @@
 import server/scenarios { TestClient }
+import ./samples {
+  all_tunneled, edited_office, lab_zoom_tunneled, office, office_with, teams_direct, unpublishable,
+  zoom_direct,
+}
 import ./scenes {
-  add_policy, all_tunneled, office_version_1, publish_draft, race, save_draft, agent_of,
-  draft_office, enroll_laptop, joined, office_revision_2, signed_in, with_server, write_by_hand,
+  add_policy, draft_office, enroll_laptop, joined, publish_draft, race, save_draft, signed_in,
+  with_server, write_by_hand,
 }
 
 with scenarios
@@ -9,7 +13,7 @@ with scenarios
 test "a draft answers any member as a version does, while laptops still get the version" {
   with_server(() => {
     (admin, hal) = (signed_in("admin"), joined("hal", "help_desk"))
-    agent = draft_office(admin, office_revision_2)
+    agent = draft_office(admin, edited_office)
     question = "lookup?address=10.8.1.1&application=ssh"
     expect hal.get("/api/policies/1/draft/{question}").body
       == `{"policy_id":1,"revision":2,"path":"direct","matched":{"kind":"rule","prefix":"10.8.0.0/16","action":"direct"}}`
@@ -29,7 +33,7 @@ test "a draft answers any member as a version does, while laptops still get the 
 test "a draft matches an application that's sent with its folder" {
   with_server(() => {
     admin = signed_in("admin")
-    _ = draft_office(admin, office_revision_2)
+    _ = draft_office(admin, edited_office)
     expect admin.get("/api/policies/1/draft/lookup?address=::1&application=C:%5CApps%5CCrm.exe")
         .json_at("matched")
       == `{"kind":"override","application":"crm.exe","path":"tunnel"}`
@@ -40,7 +44,7 @@ test "a draft's new override matches in any folder, and a laptop doesn't get it"
   with_server(() => {
     admin = signed_in("admin")
     agent = scenes.publish_overrides(admin)
-    draft = scenes.office_with([scenes.zoom_direct, scenes.lab_zoom_tunneled, scenes.teams_direct])
+    draft = office_with([zoom_direct, lab_zoom_tunneled, teams_direct])
     _ = save_draft(admin, 1, 1, draft)
     question = "lookup?address=10.1.1.1&application=" + `C:\Apps\Teams.exe`.percent_encode()
     expect admin.get("/api/policies/1/draft/{question}").body
@@ -59,8 +63,8 @@ test "a draft's new override matches in any folder, and a laptop doesn't get it"
 test "a draft that couldn't be published can be asked, and the first of two clashing lines decides" {
   with_server(() => {
     admin = signed_in("admin")
-    _ = draft_office(admin, office_revision_2)
-    write_by_hand(scenes.unpublishable)
+    _ = draft_office(admin, edited_office)
+    write_by_hand(unpublishable)
     lookup = "/api/policies/1/draft/lookup?address=10.0.0.1"
     expect admin.get("{lookup}&application=ssh").text_at("path") == "direct"
     expect admin.get("{lookup}&application=my%C2%A0crm").text_at("path") == "tunnel"
@@ -70,7 +74,7 @@ test "a draft that couldn't be published can be asked, and the first of two clas
 test "a draft is asked just when it can be read" {
   with_server(() => {
     admin = signed_in("admin")
-    _ = draft_office(admin, office_revision_2)
+    _ = draft_office(admin, edited_office)
     for draft in [`{}`, `{"default":"direct"}`, `{"default":"direct","note":"by hand"}`] {
       write_by_hand(draft)
       expect admin.get("/api/policies/1/draft/lookup?address=::1&application=ssh").status()
@@ -82,7 +86,7 @@ test "a draft is asked just when it can be read" {
 test "any member can compare the draft with the current version, and a laptop's key can't" {
   with_server(() => {
     (admin, hal) = (signed_in("admin"), joined("hal", "help_desk"))
-    agent = draft_office(admin, office_revision_2)
+    agent = draft_office(admin, edited_office)
     _ = enroll_laptop(admin, "elsewhere", scenes.published(admin, "Lab", all_tunneled))
     expect hal.get("/api/policies/1/changes").body
       == `{"from":1,"to":null,"revision":2,"laptops":2,"addresses":[`
@@ -127,7 +131,7 @@ test "a missing policy or version gets 404, and what isn't a number gets 400" {
 test "any two versions can be compared, in either order" {
   with_server(() => {
     admin = signed_in("admin")
-    _ = draft_office(admin, office_revision_2)
+    _ = draft_office(admin, edited_office)
     forward = admin.get("/api/policies/1/changes").body
     _ = publish_draft(admin, 1, 2)
     backward = `{"from":2,"to":1,"revision":null,"laptops":2,"addresses":[`
@@ -146,8 +150,8 @@ test "any two versions can be compared, in either order" {
 test "a draft that couldn't be published is compared as it answers" {
   with_server(() => {
     admin = signed_in("admin")
-    _ = draft_office(admin, office_revision_2)
-    write_by_hand(scenes.unpublishable)
+    _ = draft_office(admin, edited_office)
+    write_by_hand(unpublishable)
     changes = admin.get("/api/policies/1/changes")
     expect changes.json_at("addresses")
       == `[{"first":"10.0.0.0","last":"10.8.255.255","before":"tunnel","after":"direct"},`
@@ -160,7 +164,7 @@ test "a draft that couldn't be published is compared as it answers" {
 test "a comparison describes one moment, while a colleague saves and publishes" {
   with_server(() => {
     admin = signed_in("admin")
-    _ = scenes.published(admin, "Office", office_version_1)
+    _ = scenes.published(admin, "Office", office)
     unchanged = `"laptops":0,"addresses":[],"applications":[],"unused":[]}`
     replies = race(2, i => {
       if i == 0 { return admin.get("/api/policies/1/changes").body }

@@ -10,6 +10,7 @@ import server/scenarios {
 import server/test_db
 import ./database
 import ./main
+import ./samples { lab_zoom_tunneled, office, office_with, payroll_tunneled, zoom_direct }
 
 pub fn settings() -> List<Text> {
   [
@@ -114,9 +115,6 @@ pub fn joined(name: Str, role: Str) -> TestClient {
   signed_in(name)
 }
 
-pub const office_policy: Str = `{"default":"direct","rules":[{"prefix":"10.0.0.0/8","action":"include"},{"prefix":"10.9.0.0/16","action":"exclude"},{"prefix":"10.9.9.0/24","action":"include"},{"prefix":"2001:db8::/32","action":"include"},{"prefix":"2001:db8:1::/48","action":"direct"}],"overrides":[{"application":"bank","path":"tunnel"}]}`
-pub const all_tunneled: Str = `{"default":"tunnel","rules":[],"overrides":[]}`
-
 pub fn add_policy(editor: TestClient, name: Str, policy: Str) -> Reply {
   editor.post("/api/policies", `{"name":` + json.quote(name) + `,"policy":` + policy + "}")
 }
@@ -149,35 +147,16 @@ pub fn agent_of(enrollment: Reply) -> TestClient {
     .with_header("authorization", "Bearer {enrollment.text_at("key")}")
 }
 
-// ## A draft that's waiting to be published
-
-pub const office_version_1: Str = `{"default":"direct","rules":[{"prefix":"10.0.0.0/8","action":"include"},{"prefix":"10.9.0.0/16","action":"exclude"}],"overrides":[{"application":"zoom.exe","path":"direct"}]}`
-pub const office_revision_2: Str = `{"default":"direct","rules":[{"prefix":"10.0.0.0/8","action":"include"},{"prefix":"10.9.0.0/16","action":"exclude"},{"prefix":"10.9.4.0/24","action":"include"},{"prefix":"10.8.0.0/16","action":"direct"},{"prefix":"2001:db8::/32","action":"include"}],"overrides":[{"application":"CRM.exe","path":"tunnel"}]}`
-
-// Both its rules and its overrides clash, and the application's name has a no-break space.
-pub const unpublishable: Str = `{"default":"direct","rules":[{"prefix":"10.0.0.0/8","action":"direct"},{"prefix":"10.0.0.0/8","action":"include"}],"overrides":[{"application":"my\u00a0crm","path":"tunnel"},{"application":"my\u00a0crm","path":"direct"}]}`
+// ## Starting points
 
 // Publishes Office, with three laptops of which one is revoked, and saves the draft as revision 2.
 // Returns one laptop's agent.
 pub fn draft_office(editor: TestClient, draft: Str) -> TestClient {
-  id = published(editor, "Office", office_version_1)
+  id = published(editor, "Office", office)
   laptops = ["ann", "bo", "lost"].map(name => enroll_laptop(editor, name, id))
   expect editor.post("/api/devices/{laptops[2].int_at("id")}/revoke", "").status() == 204
   expect save_draft(editor, id, 1, draft).int_at("revision") == 2
   agent_of(laptops[0])
-}
-
-// ## Applications that are sent with their folders
-
-pub const zoom_direct: Str = `{"application":"zoom.exe","path":"direct"}`
-pub const payroll_tunneled: Str = `{"application":"payroll.exe","path":"tunnel"}`
-pub const lab_zoom_tunneled: Str = `{"application":"C:\\Lab\\zoom.exe","path":"tunnel"}`
-pub const teams_direct: Str = `{"application":"teams.exe","path":"direct"}`
-
-pub fn office_with(overrides: [Str]) -> Text {
-  `{"default":"direct","rules":[{"prefix":"10.0.0.0/8","action":"include"}],"overrides":[`
-    + overrides.join(",")
-    + "]}"
 }
 
 // Publishes Office with three overrides, and returns the agent of its laptop, ann.

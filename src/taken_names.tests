@@ -1,7 +1,8 @@
 // Which names of laptops and policies count as the same, in the database.
 import unicode
 import server/scenarios { Reply, TestClient }
-import ./scenes { add_policy, all_tunneled, enroll_laptop, published, signed_in, with_server }
+import ./samples { all_tunneled }
+import ./scenes { add_policy, enroll_laptop, published, signed_in, with_server }
 
 with scenarios
 

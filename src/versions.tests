@@ -2,9 +2,9 @@ import server/account
 import server/scenarios
 import server/test_db
 import ./policy { Unambiguous }
+import ./samples { all_tunneled, full_office }
 import ./scenes {
-  add_policy, all_tunneled, joined, office_policy, publish_draft, race, save_draft, signed_in,
-  with_server, write_by_hand,
+  add_policy, joined, publish_draft, race, save_draft, signed_in, with_server, write_by_hand,
 }
 
 with scenarios
@@ -12,7 +12,7 @@ with scenarios
 test "each policy's versions are numbered from 1, and keep what was published" {
   with_server(() => {
     ed = joined("ed", "editor")
-    id = add_policy(ed, "Office", office_policy).int_at("id")
+    id = add_policy(ed, "Office", full_office).int_at("id")
     other = add_policy(ed, "Lab", all_tunneled).int_at("id")
     expect publish_draft(ed, id, 1).int_at("number") == 1
     _ = save_draft(ed, id, 1, `{"default":"direct"}`)
@@ -20,7 +20,7 @@ test "each policy's versions are numbered from 1, and keep what was published" {
     expect publish_draft(ed, id, 3).int_at("number") == 2
     expect publish_draft(ed, other, 1).int_at("number") == 1
 
-    expect ed.get("/api/policies/{id}/versions/1").json_at("policy") == office_policy
+    expect ed.get("/api/policies/{id}/versions/1").json_at("policy") == full_office
     expect ed.get("/api/policies/{id}/versions/2").json_at("policy") == all_tunneled
     expect ed.get("/api/policies/{other}/versions/2").status() == 404
     expect ed.get("/api/policies/99/versions").status() == 404
@@ -32,7 +32,7 @@ test "each policy's versions are numbered from 1, and keep what was published" {
 test "only an editor who has seen the latest draft can publish it" {
   with_server(() => {
     (admin, hal) = (signed_in("admin"), joined("hal", "help_desk"))
-    id = add_policy(admin, "Office", office_policy).int_at("id")
+    id = add_policy(admin, "Office", full_office).int_at("id")
     _ = save_draft(admin, id, 1, all_tunneled)
     expect publish_draft(admin, id, 1).text_at("code") == "stale_revision"
     expect publish_draft(hal, id, 2).status() == 403
@@ -43,7 +43,7 @@ test "only an editor who has seen the latest draft can publish it" {
 test "when two editors publish while a third saves, at most the draft that they saw is published" {
   with_server(() => {
     admin = signed_in("admin")
-    id = add_policy(admin, "Office", office_policy).int_at("id")
+    id = add_policy(admin, "Office", full_office).int_at("id")
     statuses = race(3, i => {
       if i < 2 {
         publish_draft(admin, id, 1).status()
@@ -55,7 +55,7 @@ test "when two editors publish while a third saves, at most the draft that they 
     published = admin.get("/api/policies/{id}/versions").int_at("items.size")
     expect statuses.sorted() == if published == 1 { [200, 201, 409] } else { [200, 409, 409] }
     if published > 0 {
-      expect admin.get("/api/policies/{id}/versions/1").json_at("policy") == office_policy
+      expect admin.get("/api/policies/{id}/versions/1").json_at("policy") == full_office
     }
   })
 }
@@ -63,7 +63,7 @@ test "when two editors publish while a third saves, at most the draft that they 
 test "a retry doesn't publish twice, even if a reply is lost" {
   with_server(() => {
     admin = signed_in("admin")
-    id = add_policy(admin, "Office", office_policy).int_at("id")
+    id = add_policy(admin, "Office", full_office).int_at("id")
     retrying = admin.with_header("idempotency-key", "k")
     _ = simulate(only: [:lost_reply], () => publish_draft(retrying, id, 1))
     expect publish_draft(retrying, id, 1).int_at("number") == 1
@@ -74,7 +74,7 @@ test "a retry doesn't publish twice, even if a reply is lost" {
 test "the database itself refuses to change or delete a version" {
   with_server(() => {
     admin = signed_in("admin")
-    id = add_policy(admin, "Office", office_policy).int_at("id")
+    id = add_policy(admin, "Office", full_office).int_at("id")
     _ = publish_draft(admin, id, 1)
     with db.Pool = db.new_pool(), db.Db = test_db.of_scene() {
       expect db.execute("update policy set draft = '\{}', revision = 2") == 1
@@ -89,14 +89,14 @@ test "the database itself refuses to change or delete a version" {
       expect db.execute("truncate policy_version") fails error.Error { .. }
     }
 
-    expect admin.get("/api/policies/{id}/versions/1").json_at("policy") == office_policy
+    expect admin.get("/api/policies/{id}/versions/1").json_at("policy") == full_office
   })
 }
 
 test "a draft that another program wrote is checked before it's published for good" {
   with_server(() => {
     admin = signed_in("admin")
-    id = add_policy(admin, "Office", office_policy).int_at("id")
+    id = add_policy(admin, "Office", full_office).int_at("id")
     write_by_hand(
       `{"default":"direct","rules":[{"prefix":"10.0.0.0/8","action":"include"},{"prefix":"10.0.0.0/8","action":"direct"}]}`
     )

@@ -1,7 +1,6 @@
 import server/scenarios { Reply, TestClient, anonymous }
-import ../scenes {
-  add_policy, enroll_laptop, joined, office_policy, published, signed_in, with_server,
-}
+import ../samples { full_office, office }
+import ../scenes { add_policy, enroll_laptop, joined, published, signed_in, with_server }
 
 with scenarios
 
@@ -17,7 +16,7 @@ fn ask(
 test "the help desk is shown the path, the rule that matched and the version" {
   with_server(() => {
     (admin, hal) = (signed_in("admin"), joined("hal", "help_desk"))
-    _ = enroll_laptop(admin, "ann", published(admin, "Office", office_policy))
+    _ = enroll_laptop(admin, "ann", published(admin, "Office", full_office))
     cases: List<(Str, Str, Str, Str)> = [
       ("+10.0.0.1+", "curl", "Through the tunnel", "<code>include 10.0.0.0/8</code>"),
       ("10.9.9.9", "curl", "Straight out", "<code>exclude 10.9.0.0/16</code>"),
@@ -59,7 +58,7 @@ test "a stranger is sent to sign in, and then reaches the form" {
 test "a laptop's key and a colleague who has left get no answer from the page" {
   with_server(() => {
     (admin, hal) = (signed_in("admin"), joined("hal", "help_desk"))
-    agent = scenes.agent_of(enroll_laptop(admin, "ann", published(admin, "Office", office_policy)))
+    agent = scenes.agent_of(enroll_laptop(admin, "ann", published(admin, "Office", office)))
     expect ask(hal, "ann").status() == 200
     hal_id = admin.get("/api/members").text_at("items.1.id")
     expect admin.post("/api/members/{hal_id}/disable", "").status() == 204
@@ -79,9 +78,9 @@ test "a laptop's key and a colleague who has left get no answer from the page" {
 test "the page says why there's no answer, and keeps what was typed" {
   with_server(() => {
     admin = signed_in("admin")
-    office = published(admin, "Office", office_policy)
-    _ = enroll_laptop(admin, "lost", office)
-    _ = enroll_laptop(admin, "new", add_policy(admin, "Draft", office_policy).int_at("id"))
+    id = published(admin, "Office", office)
+    _ = enroll_laptop(admin, "lost", id)
+    _ = enroll_laptop(admin, "new", add_policy(admin, "Draft", office).int_at("id"))
     _ = admin.post("/api/devices/1/revoke", "")
 
     mistyped = ask(admin, "lost", "10.0.0")
@@ -90,7 +89,7 @@ test "the page says why there's no answer, and keeps what was typed" {
     expect ask(admin, "nobody").status() == 404 and ask(admin, "%00").status() == 404
     expect ask(admin, "new").contains("no published version")
     expect ask(admin, "lost").contains("was revoked")
-    _ = enroll_laptop(admin, "lost", office)
+    _ = enroll_laptop(admin, "lost", id)
     expect ask(admin, "lost").contains("Through the tunnel")
   })
 }
@@ -135,7 +134,7 @@ test "the form keeps whatever a link gives, and only all three fields get an ans
 
   with_server(() => {
     admin = signed_in("admin")
-    _ = enroll_laptop(admin, "ann", published(admin, "Office", office_policy))
+    _ = enroll_laptop(admin, "ann", published(admin, "Office", office))
     page = admin.get(link)
     has_answer = fields.all(field => field == :right)
     has_error = not has_answer and not fields.has(:left_out)

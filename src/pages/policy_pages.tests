@@ -1,9 +1,11 @@
 import server/scenarios { Reply, TestClient }
 import ../policy { TrafficPath }
+import ../samples {
+  all_tunneled, edited_office, lab_zoom_tunneled, office, office_with, payroll_tunneled,
+  teams_direct, unpublishable, zoom_direct,
+}
 import ../scenes {
-  add_policy, all_tunneled, draft_office, joined, office_revision_2, office_version_1, published,
-  lab_zoom_tunneled, office_with, payroll_tunneled, teams_direct, zoom_direct, race, save_draft,
-  signed_in, with_server,
+  add_policy, draft_office, joined, published, race, save_draft, signed_in, with_server,
 }
 
 with scenarios
@@ -37,7 +39,7 @@ test "the policies are listed, with links to their pages and to and from the hel
 
 test "a policy's page puts what leaves the tunnel first, and always compares the draft" {
   with_server(() => {
-    _ = draft_office(signed_in("admin"), office_revision_2)
+    _ = draft_office(signed_in("admin"), edited_office)
     expect lines_of(joined("hal", "help_desk").get("/policies/1" + each("", "?from=1&to=1"))) == [
       "Office",
       "This compares version 1 with the draft, at revision 2. The policy is followed by 2 laptops.",
@@ -63,15 +65,14 @@ test "a policy's page puts what leaves the tunnel first, and always compares the
 test "the page says when no path changes, and still shows an unused rule" {
   with_server(() => {
     admin = signed_in("admin")
-    halves =
-      `,{"prefix":"10.0.0.0/9","action":"include"},{"prefix":"10.128.0.0/9","action":"include"}],`
-    _ = draft_office(admin, office_version_1.replace("],", halves))
+    halves: List<Text> = ["include 10.0.0.0/9", "include 10.128.0.0/9"]
+    _ = draft_office(admin, office_with([zoom_direct], rules: halves))
     expect admin.get("/api/policies/1/changes").body
       == `{"from":1,"to":null,"revision":2,"laptops":2,"addresses":[],"applications":[],"unused":[{"prefix":"10.0.0.0/8","action":"include"}]}`
     lines = lines_of(admin.get("/policies/1"))
     expect lines.has("No path changes.") and lines.has("include 10.0.0.0/8")
 
-    _ = save_draft(admin, 1, 2, office_version_1.replace("zoom", "teams"))
+    _ = save_draft(admin, 1, 2, office_with([teams_direct]))
     expect not lines_of(admin.get("/policies/1")).has("No path changes.")
   })
 }
@@ -144,7 +145,7 @@ test "an override counts if it becomes direct, or if it was to the tunnel and is
     for at, (before, after, told) in cases {
       policies = [before, after].map(path => {
         if path == "" { return office_with([zoom_direct]) }
-        office_with([zoom_direct, teams_direct.replace("direct", path)])
+        office_with([zoom_direct, "{path} teams.exe"])
       })
 
       id = published(admin, "Case {at}", policies[0])
@@ -171,9 +172,7 @@ test "the count includes the overrides that their list leaves out" {
   with_server(() => {
     admin = signed_in("admin")
     _ = published(admin, "Office", office_with([]))
-    _ = save_draft(admin, 1, 1, office_with([
-      numbered(203, `{"application":"app#","path":"direct"}`),
-    ]))
+    _ = save_draft(admin, 1, 1, office_with(numbered(203, "direct app#")))
     expect risks_on(admin.get("/policies/1")) == ["203 overrides may take traffic out."]
   })
 }
@@ -182,8 +181,7 @@ test "an override that's warned of comes first, and those to the tunnel are coun
   with_server(() => {
     admin = signed_in("admin")
     _ = published(admin, "Office", office_with([payroll_tunneled]))
-    added = numbered(200, `{"application":"a#","path":"tunnel"}`)
-    _ = save_draft(admin, 1, 1, office_with([added]))
+    _ = save_draft(admin, 1, 1, office_with(numbered(200, "tunnel a#")))
     page = admin.get("/policies/1")
     expect risks_on(page) == ["1 override may take traffic out."]
     expect lines_under(page, "Traffic that enters the tunnel")
@@ -204,22 +202,20 @@ test "an override that's warned of comes first, and those to the tunnel are coun
   })
 }
 
-fn numbered(count: Int, template: Str) -> Text {
-  List.filled_by(count, n => template.replace("#", "{n}")).join(",")
+fn numbered(count: Int, template: Str) -> List<Text> {
+  List.filled_by(count, n => template.replace("#", "{n}"))
 }
 
 test "each list shows its first 200, and says how many it left out" {
   with_server(() => {
     admin = signed_in("admin")
-    id = published(admin, "Office", office_version_1)
-    rules = [
-      numbered(200, `{"prefix":"9.0.#.0/25","action":"include"}`),
-      numbered(201, `{"prefix":"10.1.#.0/25","action":"direct"}`),
-      numbered(203, `{"prefix":"10.9.#.0/25","action":"include"}`),
-    ].join(",")
-    overrides = numbered(202, `{"application":"app#","path":"tunnel"}`)
-    draft = office_version_1.replace("],", ",{rules}],").replace("]}", ",{overrides}]}")
-    expect save_draft(admin, id, 1, draft).status() == 200
+    id = published(admin, "Office", office)
+    rules = numbered(200, "include 9.0.#.0/25")
+      + numbered(201, "direct 10.1.#.0/25")
+      + numbered(203, "include 10.9.#.0/25")
+    var overrides = numbered(202, "tunnel app#")
+    overrides.insert(0, zoom_direct)
+    expect save_draft(admin, id, 1, office_with(overrides, rules)).status() == 200
 
     lines = lines_of(admin.get("/policies/1"))
     for start in ["10.1.", "9.0.", "app", "include 10.9."] {
@@ -274,10 +270,10 @@ fn version_count(member: TestClient) -> Int {
 test "the button only publishes the revision that its page compared" {
   with_server(() => {
     (admin, ed) = (signed_in("admin"), joined("ed", "editor"))
-    agent = draft_office(admin, office_revision_2)
+    agent = draft_office(admin, edited_office)
     page = ed.get("/policies/1")
     expect lines_of(page).has("Publish") and has_button(admin.get("/policies/1"))
-    _ = save_draft(admin, 1, 2, office_revision_2)
+    _ = save_draft(admin, 1, 2, edited_office)
 
     stale = press_publish(ed, page)
     expect stale.status() == 409 and version_count(ed) == 1
@@ -302,7 +298,7 @@ test "the button only publishes the revision that its page compared" {
 test "the help desk has no button, and neither it, a laptop nor another site can send the form" {
   with_server(() => {
     (admin, hal) = (signed_in("admin"), joined("hal", "help_desk"))
-    agent = draft_office(admin, office_revision_2)
+    agent = draft_office(admin, edited_office)
     page = admin.get("/policies/1")
     expect not has_button(hal.get("/policies/1"))
     refused = press_publish(hal, page)
@@ -320,15 +316,15 @@ test "the help desk has no button, and neither it, a laptop nor another site can
 
 test "a draft that would be refused is compared, with the reason in place of the button" {
   (draft, reason) = each(
-    (scenes.unpublishable, "policy.overrides[0].application: has the unseen character U+00A0."),
+    (unpublishable, "policy.overrides[0].application: has the unseen character U+00A0."),
     (
-      scenes.unpublishable.replace(`\u00a0`, " ")[..],
+      unpublishable.replace(`\u00a0`, " ")[..],
       "policy.rules[0]: its prefix is also marked include.",
     ),
   )
   with_server(() => {
     admin = signed_in("admin")
-    _ = draft_office(admin, office_revision_2)
+    _ = draft_office(admin, edited_office)
     scenes.write_by_hand(draft)
     page = admin.get("/policies/1")
     expect lines_of(page).has("This draft would be refused: {reason}") and not has_button(page)
@@ -433,8 +429,8 @@ test "beside such a version, only an unchanged direct override with no folder ad
 test "while a colleague saves, a page's button publishes what that page showed, or nothing" {
   with_server(() => {
     admin = signed_in("admin")
-    _ = published(admin, "Office", office_version_1)
-    _ = save_draft(admin, 1, 1, office_revision_2)
+    _ = published(admin, "Office", office)
+    _ = save_draft(admin, 1, 1, edited_office)
     outcomes = race(2, i => {
       if i == 1 {
         return (false, save_draft(admin, 1, 2, all_tunneled).status())
@@ -448,7 +444,7 @@ test "while a colleague saves, a page's button publishes what that page showed, 
     expect outcomes[1].1 == 200
     if status == 200 {
       expect admin.get("/api/policies/1/versions/2").json_at("policy")
-        == if saw_revision_2 { office_revision_2.replace("CRM", "crm") } else { all_tunneled }
+        == if saw_revision_2 { edited_office.replace("CRM", "crm") } else { all_tunneled }
     } else {
       expect status == 409 and saw_revision_2 and version_count(admin) == 1
     }

@@ -1,5 +1,6 @@
 import server/scenarios { Reply, anonymous }
-import ../scenes { draft_office, office_revision_2, signed_in, with_server }
+import ../samples { edited_office }
+import ../scenes { draft_office, signed_in, with_server }
 
 with scenarios
 
@@ -20,7 +21,7 @@ test "a link that's opened while signed out is returned to, even after a wrong p
     ("/policies", ">Office<"),
   )
   with_server(() => {
-    _ = draft_office(signed_in("admin"), office_revision_2)
+    _ = draft_office(signed_in("admin"), edited_office)
     var browser = anonymous().with_cookies()
     form = browser.get(link)
     again = browser.post("/sign-in", "email=admin@example.com&password=x&{hidden_field(form)}")
@@ -33,7 +34,7 @@ test "a link that's opened while signed out is returned to, even after a wrong p
 
 test "an editor whose session has ended returns to the comparison, with nothing published" {
   with_server(() => {
-    _ = draft_office(signed_in("admin"), office_revision_2)
+    _ = draft_office(signed_in("admin"), edited_office)
     var browser = anonymous().with_cookies()
     form = browser.post("/policies/1", "revision=2")
     arrived = browser.post("/sign-in", "{right_password}&{hidden_field(form)}")
