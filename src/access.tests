@@ -2,7 +2,10 @@ import server/access_test { Customer }
 import server/scenarios { TestClient }
 import server/test_db
 import ./samples { all_tunneled, full_office }
-import ./scenes { agent_of, enroll_laptop, joined, published, save_draft, signed_in, with_server }
+import ./scenes {
+  agent_of, enroll_laptop, invited_by, joined, path_of, published, save_draft, signed_in,
+  with_server,
+}
 
 with scenarios
 
@@ -25,7 +28,7 @@ fn set_up_team(name: Str) -> Customer {
   _ = editor.post("/policies/{policy_id}", "revision=1", :form)
   expect help_desk.get("/help-desk?laptop={name}&{question}").status() == 200
 
-  code = scenes.code_mailed_to(name, () => { _ = scenes.send_invitation(admin, name, "help_desk") })
+  code = invited_by(admin, name, "help_desk")
   _ = scenarios.anonymous().post("/choose-password", "code={code}&password=a+new+password", :form)
 
   Customer {
@@ -101,8 +104,7 @@ test "a stranger can't tell a member, an invited colleague or a disabled one fro
   with_server(() => {
     admin = signed_in("admin")
     _ = joined("left", "editor")
-    left_id = admin.get("/api/members").text_at("items.1.id")
-    expect admin.post("/api/members/{left_id}/disable", "").status() == 204
+    expect scenes.disable_member(admin, path_of("left")).status() == 204
     expect scenes.send_invitation(admin, "invited", "editor").status() == 201
 
     unknown = replies_about("nobody")

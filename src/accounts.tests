@@ -1,6 +1,6 @@
 import server/scenarios { checkpoint, consistently, kill, move_clock, start, wait_for }
 import ./scenes {
-  ask_for_link, code_mailed_to, password_of, race, signed_in, try_sign_in, use_code, with_server,
+  ask_for_link, new_link, password_of, race, signed_in, try_sign_in, use_code, with_server,
 }
 
 with scenarios
@@ -21,13 +21,9 @@ test "signing out ends the session" {
   })
 }
 
-fn forgot_password() -> Text {
-  code_mailed_to("admin", () => { expect ask_for_link("admin").status() == 202 })
-}
-
 test "a mailed link replaces a forgotten password, once, and ends the old sessions" {
   with_server(() => {
-    (old_session, code) = (signed_in("admin"), forgot_password())
+    (old_session, code) = (signed_in("admin"), new_link("admin"))
     expect use_code(code, "short").text_at("code") == "bad_password"
     expect use_code(code, "my new password").status() == 204
     expect old_session.delete("/api/session").status() == 401
@@ -43,7 +39,7 @@ test "a mailed link replaces a forgotten password, once, and ends the old sessio
 
 test "when three people use one link at once, only one sets the password" {
   with_server(() => {
-    code = forgot_password()
+    code = new_link("admin")
     statuses = race(3, i => use_code(code, "the password of racer {i}").status())
     expect statuses.sorted() == [204, 403, 403]
     for i, status in statuses {
@@ -54,7 +50,7 @@ test "when three people use one link at once, only one sets the password" {
 
 test "whatever fails while a link is used, it's spent just when it has set a password" {
   with_server(() => {
-    code = forgot_password()
+    code = new_link("admin")
     reply = simulate(() => use_code(code, "my new password"))
 
     wait_for(1m, () => try_sign_in("stranger", "any password").end is :status(401))
@@ -66,9 +62,9 @@ test "whatever fails while a link is used, it's spent just when it has set a pas
 
 test "a link ends after an hour, or when a newer one is sent" {
   with_server(() => {
-    first = forgot_password()
+    first = new_link("admin")
     move_clock(11m)
-    second = forgot_password()
+    second = new_link("admin")
     expect use_code(first, "my new password").status() == 403
     move_clock(61m)
     expect use_code(second, "my new password").status() == 403
@@ -79,7 +75,7 @@ test "a link is right when the site's address ends with a slash" {
   with_server(() => {
     kill()
     start(["SITE_URL=https://portal.example/"])
-    expect use_code(forgot_password(), "my new password").status() == 204
+    expect use_code(new_link("admin"), "my new password").status() == 204
   })
 }
 
@@ -87,7 +83,7 @@ test "a link goes only to its member, and a stranger's request gets the same rep
   with_server(() => {
     since = checkpoint()
     expect ask_for_link("stranger").status() == 202
-    code = forgot_password()
+    code = new_link("admin")
     expect use_code(code, "my new password").status() == 204
     expect consistently(20s, () => since.outgoing_calls("MAIL").size == 1)
     expect since.places_reached(code) == [:mail("admin@example.com")]

@@ -2,7 +2,8 @@
 import server/db
 import server/scenarios { TestClient, start }
 import ./scenes {
-  email_of, joined, password_of, path_of, send_invitation, signed_in, try_sign_in, with_server,
+  disable_member, email_of, enable_member, give_role, joined, password_of, path_of, send_invitation,
+  signed_in, try_sign_in, with_server,
 }
 
 with scenarios
@@ -20,18 +21,18 @@ test "a new first admin shuts out the old one, whose address doesn't bring them 
     (bea_path, cy_path) = (path_of("bea"), path_of("cy"))
 
     expect send_invitation(former, "ed", "editor").status() == 201
-    expect former.post("{bea_path}/disable", "").status() == 403
-    expect former.post("{new_path}/disable", "").status() == 403
-    expect new.post("{former_path}/disable", "").status() == 204
+    expect disable_member(former, bea_path).status() == 403
+    expect disable_member(former, new_path).status() == 403
+    expect disable_member(new, former_path).status() == 204
     expect former.get("/api/members").status() == 401
     expect try_sign_in("admin", password_of("admin")).status() == 403
 
     for name in ["admin", "bea"] {
       restart_with(name)
       expect try_sign_in("admin", password_of("admin")).status() == 403
-      expect bea.post("{cy_path}/disable", "").status() == 403
-      expect new.post("{cy_path}/disable", "").status() == 204
-      expect new.post("{cy_path}/enable", "").status() == 204
+      expect disable_member(bea, cy_path).status() == 403
+      expect disable_member(new, cy_path).status() == 204
+      expect enable_member(new, cy_path).status() == 204
     }
   })
 }
@@ -46,19 +47,19 @@ type Standing = editor | admin | first_admin
 
 // Gives each member the role that they're listed with, which changes nothing where it's allowed.
 fn expect_rights(team: Map<Text, Standing>) {
-  listed = team.map((name, standing) => (path_of(name), standing))
+  paths = team.map((name, standing) => (path_of(name), standing))
   for name, own in team {
     caller = signed_in(name)
-    for (path, other) in listed {
+    for (path, other) in paths {
       may_manage = match own {
         :editor => false
         :admin => other == :editor
         :first_admin => other != :first_admin
       }
 
-      role = if other == :editor { `{"role":"editor"}` } else { `{"role":"admin"}` }
-      expect caller.put("{path}/role", role).status() == if may_manage { 204 } else { 403 }
-      if not may_manage { expect caller.post("{path}/disable", "").status() == 403 }
+      role = if other == :editor { "editor" } else { "admin" }
+      expect give_role(caller, path, role).status() == if may_manage { 204 } else { 403 }
+      if not may_manage { expect disable_member(caller, path).status() == 403 }
     }
   }
 }

@@ -1,8 +1,8 @@
 import server/scenarios { Reply, TestClient, anonymous, kill, set_peer, start, wait_for }
 import ./samples { all_tunneled, full_office, office }
 import ./scenes {
-  add_policy, agent_of, enroll_laptop, joined, password_of, publish_draft, published, race,
-  save_draft, signed_in, try_sign_in, with_server,
+  add_policy, agent_of, disable_member, enroll_laptop, joined, new_link, path_of, publish_draft,
+  published, race, save_draft, signed_in, with_server,
 }
 
 with scenarios
@@ -201,10 +201,9 @@ test "a laptop keeps working after the editor who enrolled it resets their passw
   with_server(() => {
     ed = joined("ed", "editor")
     agent = agent_of(enroll_laptop(ed, "ann", published(ed, "Office", office)))
-    ed_id = try_sign_in("ed", password_of("ed")).text_at("id")
-    code = scenes.code_mailed_to("ed", () => { _ = scenes.ask_for_link("ed") })
+    code = new_link("ed")
     expect scenes.use_code(code, "a new password").status() == 204 and ask(agent).status() == 200
-    expect signed_in("admin").post("/api/members/{ed_id}/disable", "").status() == 204
+    expect disable_member(signed_in("admin"), path_of("ed")).status() == 204
     expect ask(agent).status() == 200
   })
 }

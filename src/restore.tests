@@ -1,7 +1,8 @@
 // What becomes of invitations and password links when a backup is restored, as README.md describes.
 import server/scenarios { checkpoint, consistently, kill, move_clock, set_peer, start }
 import ./scenes {
-  ask_for_link, code_mailed_to, password_of, send_invitation, signed_in, use_code, with_server,
+  ask_for_link, code_mailed_to, invited_by, password_of, send_invitation, signed_in, use_code,
+  with_server,
 }
 
 with scenarios
@@ -32,7 +33,7 @@ test "an invitation that was waiting in a backup isn't mailed, until an admin se
       move_clock(2h)
     }
 
-    code = code_mailed_to("dan", () => { _ = send_invitation(signed_in("admin"), "dan", "admin") })
+    code = invited_by(signed_in("admin"), "dan", "admin")
     expect use_code(code, password_of("dan")).status() == 204
     expect since.outgoing_calls("MAIL").size == 1
   })

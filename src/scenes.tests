@@ -1,5 +1,5 @@
 // Helpers for the tests that run the real server beside an empty database, on a simulated network
-// and clock.
+// and clock. The policies to send it are in samples.tests.
 import json
 import sql
 import tasks
@@ -11,6 +11,8 @@ import server/test_db
 import ./database
 import ./main
 import ./samples { lab_zoom_tunneled, office, office_with, payroll_tunneled, zoom_direct }
+
+// ## The server and its database
 
 pub fn settings() -> List<Text> {
   [
@@ -65,6 +67,9 @@ pub fn race<T: Copy + Owned>(callers: Int, call: concurrent fn(Int) -> T) -> Lis
   results
 }
 
+// ## Accounts
+// People go by a short name, such as "bea". The first admin is "admin".
+
 pub fn email_of(name: Str) -> Text { "{name}@example.com" }
 pub fn password_of(name: Str) -> Text { "the password of {name}" }
 
@@ -75,10 +80,6 @@ pub fn try_sign_in(name: Str, password: Str) -> Reply {
 
 pub fn signed_in(name: Str) -> TestClient {
   as_user(name).with_login(try_sign_in(name, password_of(name)))
-}
-
-pub fn path_of(name: Str) -> Text {
-  "/api/members/{try_sign_in(name, password_of(name)).text_at("id")}"
 }
 
 // Takes the step, and returns the code in the link that it causes to be mailed.
@@ -99,21 +100,56 @@ pub fn ask_for_link(name: Str) -> Reply {
   anonymous().post("/api/password-links", json.object().put("email", email_of(name)).finish())
 }
 
+// Asks for a link, and returns its code.
+pub fn new_link(name: Str) -> Text {
+  code_mailed_to(name, () => { expect ask_for_link(name).status() == 202 })
+}
+
 pub fn use_code(code: Str, password: Str) -> Reply {
   anonymous()
     .post("/api/password", json.object().put("code", code).put("password", password).finish())
 }
 
+// ## Colleagues
+
 pub fn send_invitation(admin: TestClient, name: Str, role: Str) -> Reply {
   admin.post("/api/members", json.object().put("email", email_of(name)).put("role", role).finish())
 }
 
+// Invites them, and returns the code in their link.
+pub fn invited_by(admin: TestClient, name: Str, role: Str) -> Text {
+  code_mailed_to(name, () => { expect send_invitation(admin, name, role).status() == 201 })
+}
+
 // Returns a new colleague, who has been invited, has chosen a password and has signed in.
 pub fn joined(name: Str, role: Str) -> TestClient {
-  code = code_mailed_to(name, () => { _ = send_invitation(signed_in("admin"), name, role) })
-  expect use_code(code, password_of(name)).status() == 204
+  expect use_code(invited_by(signed_in("admin"), name, role), password_of(name)).status() == 204
   signed_in(name)
 }
+
+// One field of this member's entry in the list, such as their status.
+pub fn listed(name: Str, field: Str) -> Text {
+  list = signed_in("admin").get("/api/members")
+  for at in 0..list.int_at("items.size") {
+    if list.text_at("items.{at}.email").equals_no_case_ascii(email_of(name)) {
+      return list.text_at("items.{at}.{field}")
+    }
+  }
+
+  panic("no member has that name")
+}
+
+// The next three take this path, so that a race can find it before it starts.
+pub fn path_of(name: Str) -> Text { "/api/members/{listed(name, "id")}" }
+
+pub fn disable_member(admin: TestClient, path: Str) -> Reply { admin.post("{path}/disable", "") }
+pub fn enable_member(admin: TestClient, path: Str) -> Reply { admin.post("{path}/enable", "") }
+
+pub fn give_role(admin: TestClient, path: Str, role: Str) -> Reply {
+  admin.put("{path}/role", json.object().put("role", role).finish())
+}
+
+// ## Policies
 
 pub fn add_policy(editor: TestClient, name: Str, policy: Str) -> Reply {
   editor.post("/api/policies", `{"name":` + json.quote(name) + `,"policy":` + policy + "}")

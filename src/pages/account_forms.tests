@@ -1,12 +1,13 @@
 import server/scenarios { anonymous }
-import ../scenes { code_mailed_to, send_invitation, signed_in, try_sign_in, with_server }
+import ../scenes {
+  code_mailed_to, disable_member, invited_by, path_of, signed_in, try_sign_in, with_server,
+}
 
 with scenarios
 
 test "an invited colleague opens their link, chooses a password, and can't do so twice" {
   with_server(() => {
-    code =
-      code_mailed_to("hal", () => { _ = send_invitation(signed_in("admin"), "hal", "help_desk") })
+    code = invited_by(signed_in("admin"), "hal", "help_desk")
     var browser = anonymous().with_cookies()
     expect browser.get("/choose-password").body.contains(`id="code"`)
     expect browser.get("/choose-password.js").body.contains("location.hash")
@@ -101,8 +102,7 @@ test "the forms ignore spaces around an address" {
 test "a colleague who has been shut out is told so in words" {
   with_server(() => {
     (admin, _) = (signed_in("admin"), scenes.joined("hal", "help_desk"))
-    hal_id = admin.get("/api/members").text_at("items.1.id")
-    expect admin.post("/api/members/{hal_id}/disable", "").status() == 204
+    expect disable_member(admin, path_of("hal")).status() == 204
     page = anonymous().post("/sign-in", "email=hal@example.com&password=the+password+of+hal", :form)
     expect page.status() == 403 and page.contains("has been disabled")
   })
@@ -111,7 +111,7 @@ test "a colleague who has been shut out is told so in words" {
 test "every form explains its refusals in words, even past its limit or with the database down" {
   with_server(() => {
     (admin, _) = (signed_in("admin"), scenes.joined("hal", "help_desk"))
-    _ = admin.post("/api/members/{admin.get("/api/members").text_at("items.1.id")}/disable", "")
+    _ = disable_member(admin, path_of("hal"))
     fields = "email=hal@example.com&password=the+password+of+hal&code=unknown"
 
     browser = anonymous()

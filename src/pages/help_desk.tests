@@ -1,6 +1,8 @@
 import server/scenarios { Reply, TestClient, anonymous }
 import ../samples { full_office, office }
-import ../scenes { add_policy, enroll_laptop, joined, published, signed_in, with_server }
+import ../scenes {
+  add_policy, disable_member, enroll_laptop, joined, path_of, published, signed_in, with_server,
+}
 
 with scenarios
 
@@ -60,8 +62,7 @@ test "a laptop's key and a colleague who has left get no answer from the page" {
     (admin, hal) = (signed_in("admin"), joined("hal", "help_desk"))
     agent = scenes.agent_of(enroll_laptop(admin, "ann", published(admin, "Office", office)))
     expect ask(hal, "ann").status() == 200
-    hal_id = admin.get("/api/members").text_at("items.1.id")
-    expect admin.post("/api/members/{hal_id}/disable", "").status() == 204
+    expect disable_member(admin, path_of("hal")).status() == 204
 
     for outsider in [agent, hal, anonymous()] {
       for laptop in ["ann", "nobody"] {
