@@ -3,8 +3,8 @@ import server/scenarios { TestClient }
 import server/test_db
 import ./samples { all_tunneled, full_office }
 import ./scenes {
-  agent_of, enroll_laptop, invited_by, joined, path_of, published, save_draft, signed_in,
-  with_server,
+  agent_of, ask, ask_about, ask_help_desk, enroll_laptop, invited_by, joined, path_of, published,
+  save_draft, signed_in, with_server,
 }
 
 with scenarios
@@ -18,15 +18,14 @@ fn set_up_team(name: Str) -> Customer {
   _ = save_draft(editor, policy_id, 1, all_tunneled)
   enrollment = enroll_laptop(editor, name, policy_id)
   agent = agent_of(enrollment)
-  question = "address=10.0.0.1&application=curl"
-  _ = agent.get("/api/lookup?{question}")
-  _ = editor.get("/api/devices/{enrollment.int_at("id")}/lookup?{question}")
-  _ = editor.get("/api/policies/{policy_id}/versions/1/lookup?{question}")
-  _ = editor.get("/api/policies/{policy_id}/draft/lookup?{question}")
+  _ = ask(agent)
+  _ = ask_about(editor, "devices/{enrollment.int_at("id")}")
+  _ = ask_about(editor, "policies/{policy_id}/versions/1")
+  _ = ask_about(editor, "policies/{policy_id}/draft")
   _ = editor.get("/api/policies/{policy_id}/changes")
   _ = help_desk.get("/policies/{policy_id}")
   _ = editor.post("/policies/{policy_id}", "revision=1", :form)
-  expect help_desk.get("/help-desk?laptop={name}&{question}").status() == 200
+  expect ask_help_desk(help_desk, name).status() == 200
 
   code = invited_by(admin, name, "help_desk")
   _ = scenarios.anonymous().post("/choose-password", "code={code}&password=a+new+password", :form)

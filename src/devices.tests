@@ -2,8 +2,8 @@ import server/scenarios { checkpoint, count_writes_containing }
 import server/test_db
 import ./samples { all_tunneled, office }
 import ./scenes {
-  add_policy, agent_of, enroll_laptop, expect_refused_by, joined, outcome_of, published, race,
-  signed_in, with_server,
+  add_policy, agent_of, ask, ask_about, enroll_laptop, expect_refused_by, joined, move_laptop,
+  outcome_of, published, race, revoke_laptop, signed_in, with_server,
 }
 
 with scenarios
@@ -51,14 +51,14 @@ test "a laptop can be given another policy until it's revoked, which frees its n
     admin = signed_in("admin")
     _ = add_policy(admin, "Office", office)
     _ = published(admin, "Travel", all_tunneled)
-    path = "/api/devices/{enroll_laptop(admin, "ann", 1).int_at("id")}"
-    expect admin.put("{path}/policy", `{"policy_id":3}`).status() == 404
-    expect admin.put("{path}/policy", `{"policy_id":2}`).status() == 204
+    id = enroll_laptop(admin, "ann", 1).int_at("id")
+    expect move_laptop(admin, id, policy_id: 3).status() == 404
+    expect move_laptop(admin, id, policy_id: 2).status() == 204
     expect admin.get("/api/devices").int_at("items.0.policy_id") == 2
 
-    for _ in 0..2 { expect admin.post("{path}/revoke", "").status() == 204 }
-    expect admin.post("/api/devices/99/revoke", "").status() == 404
-    expect admin.put("{path}/policy", `{"policy_id":1}`).text_at("code") == "revoked"
+    for _ in 0..2 { expect revoke_laptop(admin, id).status() == 204 }
+    expect revoke_laptop(admin, 99).status() == 404
+    expect move_laptop(admin, id, policy_id: 1).text_at("code") == "revoked"
     expect test_db.rows("select id from st_key").is_empty()
     expect enroll_laptop(admin, "ann", 1).status() == 201
   })
@@ -69,15 +69,14 @@ test "a laptop can be enrolled on a policy that has no version, and can't be mov
     admin = signed_in("admin")
     ann = agent_of(enroll_laptop(admin, "ann", published(admin, "Office", all_tunneled)))
     _ = add_policy(admin, "Travel", `{"default":"direct"}`)
-    lookup = "/api/lookup?address=10.0.0.1&application=curl"
-    refusal = admin.put("/api/devices/1/policy", `{"policy_id":2}`)
+    refusal = move_laptop(admin, 1, policy_id: 2)
     expect refusal.status() == 409 and refusal.text_at("code") == "not_published"
-    expect ann.get(lookup).text_at("path") == "tunnel"
+    expect ask(ann).text_at("path") == "tunnel"
     expect enroll_laptop(admin, "cy", 2).status() == 201
 
     expect scenes.publish_draft(admin, 2, 1).status() == 201
-    expect admin.put("/api/devices/1/policy", `{"policy_id":2}`).status() == 204
-    expect ann.get(lookup).text_at("path") == "direct"
+    expect move_laptop(admin, 1, policy_id: 2).status() == 204
+    expect ask(ann).text_at("path") == "direct"
   })
 }
 
@@ -89,8 +88,8 @@ test "the database itself refuses any move to a policy that has no version" {
     expect_refused_by("device_moves_to_a_published_policy", ["update device set policy_id = 2"])
 
     // A laptop that was enrolled there can't be sent there again, but it can still be revoked.
-    expect admin.put("/api/devices/2/policy", `{"policy_id":2}`).text_at("code") == "not_published"
-    expect admin.post("/api/devices/2/revoke", "").status() == 204
+    expect move_laptop(admin, 2, policy_id: 2).text_at("code") == "not_published"
+    expect revoke_laptop(admin, 2).status() == 204
   })
 }
 
@@ -108,7 +107,7 @@ test "the database itself keeps a laptop's row and its key together, and a revoc
     id = published(admin, "Office", office)
     (kept, lost) =
       (agent_of(enroll_laptop(admin, "kept", id)), agent_of(enroll_laptop(admin, "lost", id)))
-    expect admin.post("/api/devices/2/revoke", "").status() == 204
+    expect revoke_laptop(admin, 2).status() == 204
 
     // Half of a revocation, or half of an enrollment.
     mark_revoked: sql.Statement = "update device set revoked_at = now() where id = 1"
@@ -135,15 +134,14 @@ test "the database itself keeps a laptop's row and its key together, and a revoc
     expect_refused_by("key_stays_with_its_device", ["update st_key set sum = ''"])
     expect_refused_by("key_stays_with_its_device", ["update st_key set until = now()"])
 
-    question = "lookup?address=10.0.0.1&application=curl"
-    expect kept.get("/api/{question}").status() == 200
-    expect admin.get("/api/devices/1/{question}").status() == 200
-    expect lost.get("/api/{question}").status() == 401
-    expect admin.get("/api/devices/2/{question}").text_at("code") == "revoked"
+    expect ask(kept).status() == 200
+    expect ask_about(admin, "devices/1").status() == 200
+    expect ask(lost).status() == 401
+    expect ask_about(admin, "devices/2").text_at("code") == "revoked"
 
     // An operator can still revoke a laptop by hand, by doing both halves.
     expect outcome_of([mark_revoked, delete_key]) == "saved"
-    expect kept.get("/api/{question}").status() == 401
+    expect ask(kept).status() == 401
   })
 }
 

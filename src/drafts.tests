@@ -1,15 +1,22 @@
 // Drafts that were mistyped in the database.
 import json
-import server/scenarios { TestClient }
+import server/scenarios { Reply, TestClient }
 import ./samples { all_tunneled, full_office, office_with, unpublishable }
 import ./scenes {
-  agent_of, enroll_laptop, publish_draft, published, save_draft, signed_in, with_server,
-  write_by_hand,
+  agent_of, ask, ask_about, enroll_laptop, publish_draft, published, save_draft, signed_in,
+  with_server, write_by_hand,
 }
 
 with scenarios
 
-const question: Str = "lookup?address=10.0.0.1&application=payroll.exe"
+fn read_ask_and_compare(member: TestClient) -> List<Reply> {
+  [
+    member.get("/api/policies/1/draft"),
+    ask_about(member, "policies/1/draft", application: "payroll.exe"),
+    member.get("/api/policies/1/changes"),
+    member.get("/api/policies/1/changes?from=1"),
+  ]
+}
 
 // Policy 1 has one version, and a draft that's wrong at `place`.
 fn expect_unreadable(editor: TestClient, revision: Int, place: Str) {
@@ -23,8 +30,7 @@ fn expect_unreadable(editor: TestClient, revision: Int, place: Str) {
   expect forced.status() == 400 and forced.body.contains("Nothing was published: {place}: ")
   expect editor.get("/api/policies/1/versions").int_at("items.size") == 1
 
-  for path in ["draft", "draft/{question}", "changes", "changes?from=1"] {
-    reply = editor.get("/api/policies/1/{path}")
+  for reply in read_ask_and_compare(editor) {
     expect reply.status() == 409 and reply.text_at("code") == "unreadable_draft"
     expect reply.int_at("revision") == revision and reply.text_at("field") == place
     expect reply.text_at("error").contains(refusal.text_at("error"))
@@ -53,7 +59,7 @@ test "a mistyped draft isn't published, everyone is told where it's wrong, and i
       expect admin.get("/api/policies/1/changes?{sides}").status() == 200
     }
 
-    expect ann.get("/api/{question}").body
+    expect ask(ann, application: "payroll.exe").body
       == `{"policy_id":1,"version":1,"path":"direct","matched":{"kind":"default"}}`
     expect save_draft(admin, 1, 2, all_tunneled).int_at("revision") == 3
     expect publish_draft(admin, 1, 3).int_at("number") == 2
@@ -155,8 +161,7 @@ test "a draft that's only ambiguous, too large or has an unseen character is rea
     _ = published(admin, "Office", all_tunneled)
     write_by_hand(draft)
     expect publish_draft(admin, 1, 2).text_at("code") == code
-    for path in ["draft", "draft/{question}", "changes"] {
-      reply = admin.get("/api/policies/1/{path}")
+    for reply in read_ask_and_compare(admin) {
       expect reply.status() == 200 and reply.int_at("revision") == 2
     }
   })

@@ -3,31 +3,25 @@
 import json
 import sql
 import server/db { Schema }
-import server/scenarios { Reply, anonymous }
+import server/scenarios
 import server/test_db
 import ./database
 import ./main
 import ./samples { all_tunneled, full_office }
-import ./scenes { signed_in }
+import ./scenes { agent_with, ask, ask_about, ask_help_desk, revoke_laptop, signed_in }
 
 with scenarios
 
 const stored_rows: Sql = embed "first_release.sql"
 
-// The keys of that database's laptops, which are 1 and 2.
-const ann_key: Str = "device_3715795edd5527ec8977611073e34f3b"
-const bo_key: Str = "device_28743f1d31425f18aab1ec4c95579087"
+// The agents of that database's laptops.
+const old_ann = agent_with(1, "device_3715795edd5527ec8977611073e34f3b")
+const old_bo = agent_with(2, "device_28743f1d31425f18aab1ec4c95579087")
 
 // The server runs any later migrations itself, as it would in a deploy.
 fn with_old_database(inserts: [Sql], scene: fn()) {
   migrations = database.Migrations.steps[..12]
   test_db.run(main.main, migrations, settings: scenes.settings(), inserts: inserts, scene)
-}
-
-fn ask_with(key: Str) -> Reply {
-  anonymous()
-    .with_header("authorization", "Bearer {key}")
-    .get("/api/lookup?address=10.0.0.1&application=curl")
 }
 
 fn by_rule(action: Str, prefix: Str) -> Text {
@@ -86,8 +80,7 @@ test "versions that the first release stored give the answers that they gave the
     // The second time, the versions are in memory and a newer one has been published.
     for revision in [3, 4] {
       for (number, address, application, path, matched) in lasting_answers() {
-        question = "address={address}&application={application.percent_encode()}"
-        expect admin.get("/api/policies/1/versions/{number}/lookup?{question}").body
+        expect ask_about(admin, "policies/1/versions/{number}", address, application).body
           == "\{\"policy_id\":1,\"version\":{number},\"path\":\"{path}\",\"matched\":{matched}}"
       }
 
@@ -106,20 +99,19 @@ test "a laptop on an old version gets file names matched once that policy is pub
     update device set policy_id = 2
     `
   with_old_database([stored_rows, follow_bank], () => {
-    (admin, ann) =
-      (signed_in("admin"), anonymous().with_header("authorization", "Bearer {ann_key}"))
-    question = "lookup?address=8.8.8.8&application=/opt/bank.exe"
+    (admin, address, bank) = (signed_in("admin"), "8.8.8.8", "/opt/bank.exe")
     by_bank = by_override("bank.exe", "tunnel")
-    expect ann.get("/api/{question}").json_at("matched") == by_default
-    expect admin.get("/api/devices/1/{question}").json_at("matched") == by_default
-    expect admin.get("/api/policies/2/draft/{question}").json_at("matched") == by_bank
+    expect ask(old_ann, address, bank).json_at("matched") == by_default
+    expect ask_about(admin, "devices/1", address, bank).json_at("matched") == by_default
+    expect ask_about(admin, "policies/2/draft", address, bank).json_at("matched") == by_bank
 
     unchanged = admin.get("/api/policies/2/draft").body
     expect admin.put("/api/policies/2/draft", unchanged).status() == 200
     expect scenes.publish_draft(admin, 2, 3).int_at("number") == 2
     for _ in 0..2 {
-      expect ann.get("/api/{question}").json_at("matched") == by_bank
-      expect admin.get("/api/policies/2/versions/1/{question}").json_at("matched") == by_default
+      expect ask(old_ann, address, bank).json_at("matched") == by_bank
+      expect ask_about(admin, "policies/2/versions/1", address, bank).json_at("matched")
+        == by_default
       scenarios.kill()
       scenarios.start([])
     }
@@ -128,9 +120,9 @@ test "a laptop on an old version gets file names matched once that policy is pub
 
 test "keys that the first release made still work, until they're revoked" {
   with_old_database([stored_rows], () => {
-    expect ask_with(ann_key).int_at("version") == 3 and ask_with(bo_key).int_at("version") == 3
-    expect signed_in("admin").post("/api/devices/1/revoke", "").status() == 204
-    expect ask_with(ann_key).status() == 401 and ask_with(bo_key).status() == 200
+    expect ask(old_ann).int_at("version") == 3 and ask(old_bo).int_at("version") == 3
+    expect revoke_laptop(signed_in("admin"), 1).status() == 204
+    expect ask(old_ann).status() == 401 and ask(old_bo).status() == 200
   })
 }
 
@@ -140,11 +132,10 @@ test "a laptop that was left half revoked is revoked by the upgrade, and no othe
     "delete from st_key where holder = 'tenant:device:1'",
   ]
   with_old_database([stored_rows, halves[each(0, 1)]], () => {
-    (admin, question) = (signed_in("admin"), "lookup?address=10.0.0.1&application=curl")
-    expect ask_with(ann_key).status() == 401
-    expect admin.get("/api/devices/1/{question}").text_at("code") == "revoked"
-    expect ask_with(bo_key).status() == 200
-      and admin.get("/api/devices/2/{question}").status() == 200
+    admin = signed_in("admin")
+    expect ask(old_ann).status() == 401
+    expect ask_about(admin, "devices/1").text_at("code") == "revoked"
+    expect ask(old_bo).status() == 200 and ask_about(admin, "devices/2").status() == 200
   })
 }
 
@@ -152,9 +143,9 @@ test "laptops are still found under the names that the first release allowed" {
   renames: Sql = `update device set name = (array[U&'Jose\0301', U&'bo\00A0'])[id]`
   with_old_database([stored_rows, renames], () => {
     admin = signed_in("admin")
-    for (typed, id) in [("jos%C3%A9", 1), ("Jose%CC%81", 1), ("bo%C2%A0", 2)] {
-      expect admin.get("/api/devices?name={typed}").int_at("items.0.id") == id
-      expect admin.get("/help-desk?laptop={typed}&address=::1&application=curl").status() == 200
+    for (typed, id) in [("jos\u{e9}", 1), ("Jose\u{301}", 1), ("bo\u{a0}", 2)] {
+      expect admin.get("/api/devices?name={typed.percent_encode()}").int_at("items.0.id") == id
+      expect ask_help_desk(admin, typed, "::1").status() == 200
     }
   })
 }
@@ -175,7 +166,7 @@ test "a name that an earlier release stored with a separate accent is taken" {
       expect refusal.status() == 409 and refusal.text_at("code") == "name_taken"
     }
 
-    expect admin.post("/api/devices/1/revoke", "").status() == 204
+    expect revoke_laptop(admin, 1).status() == 204
     expect scenes.enroll_laptop(admin, "Jose\u{301}", 1).status() == 201
   })
 }
@@ -191,22 +182,20 @@ test "laptops and policies that already share a name are kept, and the help desk
   with_old_database([stored_rows, twins], () => {
     admin = signed_in("admin")
     expect admin.get("/api/policies").int_at("items.size") == 2
-    expect ask_with(ann_key).text_at("path") == "tunnel"
-    expect ask_with(bo_key).text_at("path") == "direct"
+    expect ask(old_ann).text_at("path") == "tunnel"
+    expect ask(old_bo).text_at("path") == "direct"
 
-    links = ["Jos%C3%A9", "jose%CC%81"].map(
-      typed => "/help-desk?laptop={typed}&address=10.0.0.1&application=curl"
-    )
-    for link in links {
-      page = admin.get(link)
+    spellings = ["Jos\u{e9}", "jose\u{301}"]
+    for typed in spellings {
+      page = ask_help_desk(admin, typed)
       expect page.status() == 409 and page.body.contains("more than one laptop has that name")
       expect not page.body.contains("role='status'")
     }
 
     // The name stays taken while either of them has it.
     (revoked, verdict) = each((2, "Through the tunnel"), (1, "Straight out"))
-    expect admin.post("/api/devices/{revoked}/revoke", "").status() == 204
-    for link in links { expect admin.get(link).body.contains(verdict) }
+    expect revoke_laptop(admin, revoked).status() == 204
+    for typed in spellings { expect ask_help_desk(admin, typed).body.contains(verdict) }
     expect scenes.enroll_laptop(admin, "Jos\u{e9}", 1).text_at("code") == "name_taken"
   })
 }
@@ -220,9 +209,9 @@ test "an old override with an unseen character answers as it did, and can't be p
     select id, 1, 1, 'm1', draft from policy where id = 2
     `
   with_old_database([stored_rows, pasted], () => {
-    (admin, lookup) = (signed_in("admin"), "/api/policies/2/versions/1/lookup?address=10.0.0.1")
-    expect admin.get("{lookup}&application=crm.exe%C2%A0").text_at("path") == "tunnel"
-    expect admin.get("{lookup}&application=crm.exe").text_at("path") == "direct"
+    (admin, version) = (signed_in("admin"), "policies/2/versions/1")
+    expect ask_about(admin, version, application: "crm.exe\u{a0}").text_at("path") == "tunnel"
+    expect ask_about(admin, version, application: "crm.exe").text_at("path") == "direct"
     for path in ["/api/policies/2/versions/1", "/api/policies/3/draft"] {
       expect admin.get(path).text_at("policy.overrides.0.application") == "crm.exe\u{a0}"
     }

@@ -1,15 +1,12 @@
-import server/scenarios { Reply, TestClient, anonymous, kill, set_peer, start, wait_for }
+import server/scenarios { anonymous, kill, set_peer, start, wait_for }
 import ./samples { all_tunneled, full_office, office }
 import ./scenes {
-  add_policy, agent_of, disable_member, enroll_laptop, joined, new_link, path_of, publish_draft,
-  published, race, save_draft, signed_in, with_server,
+  add_policy, agent_of, ask, ask_about, disable_member, enroll_laptop, joined, move_laptop,
+  new_link, path_of, publish_draft, published, race, revoke_laptop, save_draft, signed_in,
+  with_server,
 }
 
 with scenarios
-
-fn ask(agent: TestClient, address: Str = "10.0.0.1", application: Str = "curl") -> Reply {
-  agent.get("/api/lookup?address={address}&application={application}")
-}
 
 test "an agent is told the path and what decided it, and a member is told the same" {
   with_server(() => {
@@ -36,9 +33,8 @@ test "an agent is told the path and what decided it, and a member is told the sa
     for (address, application, path, matched) in cases {
       reply = ask(agent, address, application)
       expect reply.text_at("path") == path and reply.json_at("matched") == matched
-      for owner in ["devices/1", "policies/1/versions/1"] {
-        expect admin.get("/api/{owner}/lookup?address={address}&application={application}").body
-          == reply.body
+      for subject in ["devices/1", "policies/1/versions/1"] {
+        expect ask_about(admin, subject, address, application).body == reply.body
       }
     }
 
@@ -72,18 +68,17 @@ test "an override decides for its file name in any folder, unless another names 
       ("10.1.1.1", `C:\Zoom\zoom.exe\`, "tunnel", include),
       ("10.1.1.1", `C:\Zoom\ zoom.exe`, "tunnel", include),
     ]
-    for (address, name, path, matched) in cases {
-      application = name.percent_encode()
+    for (address, application, path, matched) in cases {
       reply = ask(agent, address, application)
       expect reply.text_at("path") == path and reply.json_at("matched") == matched
-      for owner in ["devices/1", "policies/1/versions/1", "policies/1/draft"] {
-        told = admin.get("/api/{owner}/lookup?address={address}&application={application}")
+      for subject in ["devices/1", "policies/1/versions/1", "policies/1/draft"] {
+        told = ask_about(admin, subject, address, application)
         expect told.text_at("path") == path and told.json_at("matched") == matched
       }
     }
 
     expect longest.size == 255
-    expect ask(agent, "10.1.1.1", "a{longest}".percent_encode()).status() == 400
+    expect ask(agent, "10.1.1.1", "a{longest}").status() == 400
   })
 }
 
@@ -103,14 +98,14 @@ test "an agent follows the newest version of its policy, and old versions answer
     expect ask(agent, "10.9.9.9").body
       == `{"policy_id":1,"version":2,"path":"tunnel","matched":{"kind":"default"}}`
 
-    old_question = "/api/policies/{id}/versions/1/lookup?address=10.9.9.9&application=curl"
-    expect admin.get(old_question).body == first
+    expect ask_about(admin, "policies/{id}/versions/1", "10.9.9.9").body == first
     kill()
     start([])
-    expect admin.get(old_question).body == first and ask(agent).int_at("version") == 2
-    expect admin.get(old_question.replace("versions/1", "versions/3")).status() == 404
+    expect ask_about(admin, "policies/{id}/versions/1", "10.9.9.9").body == first
+    expect ask(agent).int_at("version") == 2
+    expect ask_about(admin, "policies/{id}/versions/3", "10.9.9.9").status() == 404
 
-    _ = admin.put("/api/devices/1/policy", json.object().put("policy_id", travel).finish())
+    _ = move_laptop(admin, 1, travel)
     expect ask(agent).body
       == `{"policy_id":2,"version":1,"path":"direct","matched":{"kind":"default"}}`
   })
@@ -122,9 +117,7 @@ test "a laptop that's reassigned while it asks gets one policy's answer or the o
     agent = agent_of(enroll_laptop(admin, "ann", published(admin, "Home", `{"default":"direct"}`)))
     _ = published(admin, "Travel", all_tunneled)
     replies = race(4, i => {
-      if i == 0 {
-        expect admin.put("/api/devices/1/policy", `{"policy_id":2}`).status() == 204
-      }
+      if i == 0 { expect move_laptop(admin, 1, policy_id: 2).status() == 204 }
 
       ask(agent)
     })
@@ -143,16 +136,13 @@ test "revoking a laptop cuts off that one alone, while all of them keep asking" 
     id = published(admin, "Office", office)
     agents = ["ann", "bo", "cy"].map(name => agent_of(enroll_laptop(admin, name, id)))
     statuses = race(3, i => {
-      if i == 1 {
-        expect admin.post("/api/devices/2/revoke", "").status() == 204
-      }
+      if i == 1 { expect revoke_laptop(admin, 2).status() == 204 }
 
       ask(agents[i]).status()
     })
 
     expect statuses == [200, 401, 200]
-    expect admin.get("/api/devices/2/lookup?address=::1&application=curl").text_at("code")
-      == "revoked"
+    expect ask_about(admin, "devices/2", "::1").text_at("code") == "revoked"
     replacement = agent_of(enroll_laptop(admin, "bo", id))
     expect ask(replacement).status() == 200
     expect agents.map(agent => ask(agent).status()) == [200, 401, 200]
@@ -168,16 +158,15 @@ test "a laptop that's revoked twice while it's reassigned and asks for the first
     // A key's first use writes to its row, which the revocations delete.
     statuses = race(4, i => match i {
       0 => ask(agent).status()
-      1 => admin.put("/api/devices/1/policy", `{"policy_id":2}`).status()
-      else => admin.post("/api/devices/1/revoke", "").status()
+      1 => move_laptop(admin, 1, policy_id: 2).status()
+      else => revoke_laptop(admin, 1).status()
     })
 
     expect statuses[0] is 200 | 401 and statuses[2] == 204 and statuses[3] == 204
     policy_id = admin.get("/api/devices").int_at("items.0.policy_id")
     expect statuses[1] == if policy_id == 2 { 204 } else { 409 }
     expect ask(agent).status() == 401
-    expect admin.get("/api/devices/1/lookup?address=::1&application=curl").text_at("code")
-      == "revoked"
+    expect ask_about(admin, "devices/1", "::1").text_at("code") == "revoked"
   })
 }
 
@@ -187,13 +176,13 @@ test "whatever fails during a revocation, the laptop and the help desk are told 
     id = published(admin, "Office", office)
     (lost, kept) =
       (agent_of(enroll_laptop(admin, "lost", id)), agent_of(enroll_laptop(admin, "kept", id)))
-    reply = simulate(() => admin.post("/api/devices/1/revoke", ""))
+    reply = simulate(() => revoke_laptop(admin, 1))
 
     wait_for(1m, () => ask(kept).end is :status(200))
-    told = admin.get("/api/devices/1/lookup?address=::1&application=curl").status()
+    told = ask_about(admin, "devices/1", "::1").status()
     expect (told, ask(lost).status()) is (200, 200) | (409, 401)
     if reply.end is :status(204) { expect told == 409 }
-    expect admin.post("/api/devices/1/revoke", "").status() == 204 and ask(lost).status() == 401
+    expect revoke_laptop(admin, 1).status() == 204 and ask(lost).status() == 401
   })
 }
 
@@ -215,7 +204,7 @@ test "only a laptop's key gets an agent's answer, and it gets nothing else" {
     forged = anonymous().with_header("authorization", "Bearer device_{"a".repeat(32)}")
     for client in [admin, forged, anonymous()] { expect ask(client).status() == 401 }
     expect agent.get("/api/policies/1/versions/1").status() == 401
-    expect agent.post("/api/devices/1/revoke", "").status() == 401
+    expect revoke_laptop(agent, 1).status() == 401
   })
 }
 

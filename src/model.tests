@@ -1,7 +1,8 @@
 // Compares the server with a plain model, after each of a generated list of changes and restarts.
 import server/scenarios { TestClient, kill, start }
 import ./scenes {
-  agent_of, enroll_laptop, publish_draft, published, save_draft, signed_in, with_server,
+  agent_of, ask, ask_about, enroll_laptop, move_laptop, publish_draft, published, revoke_laptop,
+  save_draft, signed_in, with_server,
 }
 
 with scenarios
@@ -55,7 +56,7 @@ fn Model.take_step(edit self, admin: TestClient, step: Step) {
     }
     :assign(slot, policy_id) => {
       edit laptop = @laptops[slot % @laptops.size]
-      reply = admin.put("/api/devices/{laptop.id}/policy", "\{\"policy_id\":{policy_id}}")
+      reply = move_laptop(admin, laptop.id, policy_id)
       if laptop.is_revoked {
         expect reply.status() == 409 and reply.text_at("code") == "revoked"
       } else if @policies[policy_id - 1].versions.is_empty() {
@@ -67,7 +68,7 @@ fn Model.take_step(edit self, admin: TestClient, step: Step) {
     }
     :revoke(slot) => {
       edit laptop = @laptops[slot % @laptops.size]
-      expect admin.post("/api/devices/{laptop.id}/revoke", "").status() == 204
+      expect revoke_laptop(admin, laptop.id).status() == 204
       laptop.is_revoked = true
     }
     :restart => {
@@ -77,19 +78,20 @@ fn Model.take_step(edit self, admin: TestClient, step: Step) {
   }
 }
 
-const question: Str = "lookup?address=0.0.0.0&application=curl"
+// Every draft's prefix covers this.
+const address: Str = "0.0.0.0"
 
 fn Model.expect_same_answers(self, admin: TestClient) {
   for at, policy in @policies {
     for earlier, prefix in policy.versions {
-      reply = admin.get("/api/policies/{at + 1}/versions/{earlier + 1}/{question}")
+      reply = ask_about(admin, "policies/{at + 1}/versions/{earlier + 1}", address)
       expect reply.text_at("matched.prefix") == prefix
     }
   }
 
   for laptop in @laptops {
-    to_agent = laptop.agent.get("/api/{question}")
-    to_help_desk = admin.get("/api/devices/{laptop.id}/{question}")
+    to_agent = ask(laptop.agent, address)
+    to_help_desk = ask_about(admin, "devices/{laptop.id}", address)
     if laptop.is_revoked {
       expect to_agent.status() == 401 and to_help_desk.text_at("code") == "revoked"
       continue
@@ -104,9 +106,7 @@ fn Model.expect_same_answers(self, admin: TestClient) {
 }
 
 fn Model.laptops_with_a_path(self) -> List<Int> {
-  @laptops
-    .filter(laptop => laptop.agent.get("/api/{question}").status() == 200)
-    .map(laptop => laptop.id)
+  @laptops.filter(laptop => ask(laptop.agent, address).status() == 200).map(laptop => laptop.id)
 }
 
 fn compare_after(steps: [Step]) {

@@ -4,8 +4,8 @@ import ./samples {
   zoom_direct,
 }
 import ./scenes {
-  add_policy, draft_office, enroll_laptop, joined, publish_draft, race, save_draft, signed_in,
-  with_server, write_by_hand,
+  add_policy, ask, ask_about, draft_office, enroll_laptop, joined, publish_draft, race, save_draft,
+  signed_in, with_server, write_by_hand,
 }
 
 with scenarios
@@ -14,18 +14,17 @@ test "a draft answers any member as a version does, while laptops still get the 
   with_server(() => {
     (admin, hal) = (signed_in("admin"), joined("hal", "help_desk"))
     agent = draft_office(admin, edited_office)
-    question = "lookup?address=10.8.1.1&application=ssh"
-    expect hal.get("/api/policies/1/draft/{question}").body
+    (address, application) = ("10.8.1.1", "ssh")
+    expect ask_about(hal, "policies/1/draft", address, application).body
       == `{"policy_id":1,"revision":2,"path":"direct","matched":{"kind":"rule","prefix":"10.8.0.0/16","action":"direct"}}`
-    expect hal.get("/api/policies/1/draft/lookup?address=::1&application=Crm.exe")
-        .json_at("matched")
+    expect ask_about(hal, "policies/1/draft", "::1", "Crm.exe").json_at("matched")
       == `{"kind":"override","application":"crm.exe","path":"tunnel"}`
 
-    expect agent.get("/api/{question}").body
+    expect ask(agent, address, application).body
       == `{"policy_id":1,"version":1,"path":"tunnel","matched":{"kind":"rule","prefix":"10.0.0.0/8","action":"include"}}`
-    expect agent.get("/api/policies/1/draft/{question}").status() == 401
-    expect hal.get("/api/policies/2/draft/{question}").status() == 404
-    expect hal.get("/api/policies/1/draft/lookup?address=10.8&application=ssh").status() == 400
+    expect ask_about(agent, "policies/1/draft", address, application).status() == 401
+    expect ask_about(hal, "policies/2/draft", address, application).status() == 404
+    expect ask_about(hal, "policies/1/draft", "10.8", "ssh").status() == 400
     expect hal.get("/api/policies/1/draft/lookup?address=10.8.1.1").status() == 400
   })
 }
@@ -34,8 +33,7 @@ test "a draft matches an application that's sent with its folder" {
   with_server(() => {
     admin = signed_in("admin")
     _ = draft_office(admin, edited_office)
-    expect admin.get("/api/policies/1/draft/lookup?address=::1&application=C:%5CApps%5CCrm.exe")
-        .json_at("matched")
+    expect ask_about(admin, "policies/1/draft", "::1", `C:\Apps\Crm.exe`).json_at("matched")
       == `{"kind":"override","application":"crm.exe","path":"tunnel"}`
   })
 }
@@ -46,10 +44,10 @@ test "a draft's new override matches in any folder, and a laptop doesn't get it"
     agent = scenes.publish_overrides(admin)
     draft = office_with([zoom_direct, lab_zoom_tunneled, teams_direct])
     _ = save_draft(admin, 1, 1, draft)
-    question = "lookup?address=10.1.1.1&application=" + `C:\Apps\Teams.exe`.percent_encode()
-    expect admin.get("/api/policies/1/draft/{question}").body
+    (address, application) = ("10.1.1.1", `C:\Apps\Teams.exe`)
+    expect ask_about(admin, "policies/1/draft", address, application).body
       == `{"policy_id":1,"revision":2,"path":"direct","matched":{"kind":"override","application":"teams.exe","path":"direct"}}`
-    expect agent.get("/api/{question}").body
+    expect ask(agent, address, application).body
       == `{"policy_id":1,"version":1,"path":"tunnel","matched":{"kind":"rule","prefix":"10.0.0.0/8","action":"include"}}`
 
     changes = admin.get("/api/policies/1/changes")
@@ -65,9 +63,9 @@ test "a draft that couldn't be published can be asked, and the first of two clas
     admin = signed_in("admin")
     _ = draft_office(admin, edited_office)
     write_by_hand(unpublishable)
-    lookup = "/api/policies/1/draft/lookup?address=10.0.0.1"
-    expect admin.get("{lookup}&application=ssh").text_at("path") == "direct"
-    expect admin.get("{lookup}&application=my%C2%A0crm").text_at("path") == "tunnel"
+    expect ask_about(admin, "policies/1/draft", application: "ssh").text_at("path") == "direct"
+    expect ask_about(admin, "policies/1/draft", application: "my\u{a0}crm").text_at("path")
+      == "tunnel"
   })
 }
 
@@ -77,7 +75,7 @@ test "a draft is asked just when it can be read" {
     _ = draft_office(admin, edited_office)
     for draft in [`{}`, `{"default":"direct"}`, `{"default":"direct","note":"by hand"}`] {
       write_by_hand(draft)
-      expect admin.get("/api/policies/1/draft/lookup?address=::1&application=ssh").status()
+      expect ask_about(admin, "policies/1/draft", "::1", "ssh").status()
         == admin.get("/api/policies/1/draft").status()
     }
   })

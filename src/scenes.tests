@@ -163,6 +163,15 @@ pub fn publish_draft(editor: TestClient, id: Int, revision: Int) -> Reply {
   editor.post("/api/policies/{id}/versions", json.object().put("revision", revision).finish())
 }
 
+// Adds a policy and publishes it as version 1, and returns its id.
+pub fn published(editor: TestClient, name: Str, policy: Str) -> Int {
+  id = add_policy(editor, name, policy).int_at("id")
+  expect publish_draft(editor, id, 1).status() == 201
+  id
+}
+
+// ## Laptops
+
 pub fn enroll_laptop(editor: TestClient, name: Str, policy_id: Int) -> Reply {
   body = json.object()
     .put("name", name)
@@ -171,16 +180,50 @@ pub fn enroll_laptop(editor: TestClient, name: Str, policy_id: Int) -> Reply {
   editor.post("/api/devices", body.finish())
 }
 
-// Adds a policy and publishes it as version 1, and returns its id.
-pub fn published(editor: TestClient, name: Str, policy: Str) -> Int {
-  id = add_policy(editor, name, policy).int_at("id")
-  expect publish_draft(editor, id, 1).status() == 201
-  id
+pub fn move_laptop(editor: TestClient, id: Int, policy_id: Int) -> Reply {
+  editor.put("/api/devices/{id}/policy", json.object().put("policy_id", policy_id).finish())
+}
+
+pub fn revoke_laptop(editor: TestClient, id: Int) -> Reply {
+  editor.post("/api/devices/{id}/revoke", "")
 }
 
 pub fn agent_of(enrollment: Reply) -> TestClient {
-  as_user("agent {enrollment.int_at("id")}")
-    .with_header("authorization", "Bearer {enrollment.text_at("key")}")
+  agent_with(enrollment.int_at("id"), enrollment.text_at("key"))
+}
+
+pub fn agent_with(id: Int, key: Str) -> TestClient {
+  as_user("agent {id}").with_header("authorization", "Bearer {key}")
+}
+
+// ## Lookups
+// These take names as they are, and percent-encode them.
+
+pub fn ask(agent: TestClient, address: Str = "10.0.0.1", application: Str = "curl") -> Reply {
+  agent.get("/api/lookup?{as_query(address, application)}")
+}
+
+// The subject is a laptop, a version or a draft, such as "devices/1" or "policies/1/draft".
+pub fn ask_about(
+  member: TestClient,
+  subject: Str,
+  address: Str = "10.0.0.1",
+  application: Str = "curl",
+) -> Reply {
+  member.get("/api/{subject}/lookup?{as_query(address, application)}")
+}
+
+pub fn ask_help_desk(
+  member: TestClient,
+  laptop: Str,
+  address: Str = "10.0.0.1",
+  application: Str = "curl",
+) -> Reply {
+  member.get("/help-desk?laptop={laptop.percent_encode()}&{as_query(address, application)}")
+}
+
+fn as_query(address: Str, application: Str) -> Text {
+  "address={address}&application={application.percent_encode()}"
 }
 
 // ## Starting points
@@ -190,7 +233,7 @@ pub fn agent_of(enrollment: Reply) -> TestClient {
 pub fn draft_office(editor: TestClient, draft: Str) -> TestClient {
   id = published(editor, "Office", office)
   laptops = ["ann", "bo", "lost"].map(name => enroll_laptop(editor, name, id))
-  expect editor.post("/api/devices/{laptops[2].int_at("id")}/revoke", "").status() == 204
+  expect revoke_laptop(editor, laptops[2].int_at("id")).status() == 204
   expect save_draft(editor, id, 1, draft).int_at("revision") == 2
   agent_of(laptops[0])
 }

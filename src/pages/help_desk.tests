@@ -1,19 +1,11 @@
-import server/scenarios { Reply, TestClient, anonymous }
+import server/scenarios { Reply, anonymous }
 import ../samples { full_office, office }
 import ../scenes {
-  add_policy, disable_member, enroll_laptop, joined, path_of, published, signed_in, with_server,
+  add_policy, ask_help_desk, disable_member, enroll_laptop, joined, path_of, published,
+  revoke_laptop, signed_in, with_server,
 }
 
 with scenarios
-
-fn ask(
-  member: TestClient,
-  laptop: Str,
-  address: Str = "10.0.0.1",
-  application: Str = "curl",
-) -> Reply {
-  member.get("/help-desk?laptop={laptop}&address={address}&application={application}")
-}
 
 test "the help desk is shown the path, the rule that matched and the version" {
   with_server(() => {
@@ -27,7 +19,7 @@ test "the help desk is shown the path, the rule that matched and the version" {
       ("8.8.8.8", "curl", "Straight out", "No rule matched"),
     ]
     for (address, application, verdict, reason) in cases {
-      page = ask(hal, "Ann", address, application).body
+      page = ask_help_desk(hal, "Ann", address, application).body
       expect page.contains(verdict) and page.contains(reason) and page.contains("Office, version 1")
     }
   })
@@ -37,7 +29,7 @@ test "for an application with its folder, the page names the override for its fi
   with_server(() => {
     admin = signed_in("admin")
     _ = scenes.publish_overrides(admin)
-    page = ask(admin, "ann", "8.8.8.8", `D:\HR\payroll.exe`.percent_encode())
+    page = ask_help_desk(admin, "ann", "8.8.8.8", `D:\HR\payroll.exe`)
     expect page.body.contains("Through the tunnel")
     expect page.body.contains("The override for <code>payroll.exe</code> matched.")
     expect filled_in(page)[2] == `D:\HR\payroll.exe`
@@ -61,12 +53,12 @@ test "a laptop's key and a colleague who has left get no answer from the page" {
   with_server(() => {
     (admin, hal) = (signed_in("admin"), joined("hal", "help_desk"))
     agent = scenes.agent_of(enroll_laptop(admin, "ann", published(admin, "Office", office)))
-    expect ask(hal, "ann").status() == 200
+    expect ask_help_desk(hal, "ann").status() == 200
     expect disable_member(admin, path_of("hal")).status() == 204
 
     for outsider in [agent, hal, anonymous()] {
       for laptop in ["ann", "nobody"] {
-        reply = ask(outsider, laptop)
+        reply = ask_help_desk(outsider, laptop)
         link = "/help-desk?laptop={laptop}&address=10.0.0.1&application=curl"
         expect reply.status() == 303
         expect reply.header("location") == "/sign-in?next={link.percent_encode()}"
@@ -82,16 +74,17 @@ test "the page says why there's no answer, and keeps what was typed" {
     id = published(admin, "Office", office)
     _ = enroll_laptop(admin, "lost", id)
     _ = enroll_laptop(admin, "new", add_policy(admin, "Draft", office).int_at("id"))
-    _ = admin.post("/api/devices/1/revoke", "")
+    _ = revoke_laptop(admin, 1)
 
-    mistyped = ask(admin, "lost", "10.0.0")
+    mistyped = ask_help_desk(admin, "lost", "10.0.0")
     expect mistyped.status() == 400 and mistyped.body.contains(`value="10.0.0"`)
-    expect ask(admin, "lost", application: "").status() == 400
-    expect ask(admin, "nobody").status() == 404 and ask(admin, "%00").status() == 404
-    expect ask(admin, "new").contains("no published version")
-    expect ask(admin, "lost").contains("was revoked")
+    expect ask_help_desk(admin, "lost", application: "").status() == 400
+    expect ask_help_desk(admin, "nobody").status() == 404
+    expect ask_help_desk(admin, "\u{0}").status() == 404
+    expect ask_help_desk(admin, "new").contains("no published version")
+    expect ask_help_desk(admin, "lost").contains("was revoked")
     _ = enroll_laptop(admin, "lost", id)
-    expect ask(admin, "lost").contains("Through the tunnel")
+    expect ask_help_desk(admin, "lost").contains("Through the tunnel")
   })
 }
 
@@ -110,7 +103,7 @@ test "a link from a support case fills in the form, and a whole one is still che
     expect partial.status() == 200 and filled_in(partial) == ["ann", "", "ssh"]
     expect not partial.body.contains("role='alert'") and not partial.body.contains("role='status'")
 
-    whole = ask(admin, "ann", "nonsense", "ssh")
+    whole = ask_help_desk(admin, "ann", "nonsense", "ssh")
     expect whole.status() == 400 and filled_in(whole) == ["ann", "nonsense", "ssh"]
   })
 }
@@ -151,7 +144,7 @@ test "names are shown as text, and never as markup" {
     admin = signed_in("admin")
     policy = `{"default":"direct","overrides":[{"application":"<i>","path":"tunnel"}]}`
     _ = enroll_laptop(admin, "<i>", published(admin, "<i>", policy))
-    page = ask(admin, "%3Ci%3E", application: "%3Ci%3E").body
+    page = ask_help_desk(admin, "<i>", application: "<i>").body
     expect page.contains("<code>&lt;i&gt;</code>") and not page.contains("<i>")
     expect not admin.get("/help-desk?laptop=%22%3E%3Ci%3E").body.contains("<i>")
   })

@@ -5,7 +5,8 @@ import ../samples {
   teams_direct, unpublishable, zoom_direct,
 }
 import ../scenes {
-  add_policy, draft_office, joined, published, race, save_draft, signed_in, with_server,
+  add_policy, ask, ask_about, draft_office, joined, published, race, save_draft, signed_in,
+  with_server,
 }
 
 with scenarios
@@ -284,7 +285,7 @@ test "the button only publishes the revision that its page compared" {
     expect lines_of(stale).has("10.8.0.0 to 10.8.255.255 | tunnel | direct")
 
     expect lines_of(press_publish(ed, stale))[1] == "Version 2 has been published."
-    expect agent.get("/api/lookup?address=10.8.1.1&application=ssh").text_at("path") == "direct"
+    expect ask(agent, "10.8.1.1", "ssh").text_at("path") == "direct"
     done = ed.get("/policies/1")
     expect lines_of(done).has("This draft is published, as version 2.") and not has_button(done)
 
@@ -344,9 +345,7 @@ test "a draft that can't be read isn't compared, even if an earlier build publis
     if each(false, true) {
       publish_as_earlier_build()
       expect admin.get("/api/policies/1/changes?from=1&to=1").status() == 200
-      expect admin.get("/api/policies/1/versions/1/lookup?address=::1&application=ssh")
-          .text_at("path")
-        == "direct"
+      expect ask_about(admin, "policies/1/versions/1", "::1", "ssh").text_at("path") == "direct"
     }
 
     expect lines_of(admin.get("/policies/1")) == [
