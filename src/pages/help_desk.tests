@@ -1,9 +1,10 @@
-import server/scenarios { Reply, anonymous }
+import server/scenarios { anonymous }
 import ../samples { full_office, office }
 import ../scenes {
   add_policy, ask_help_desk, disable_member, enroll_laptop, joined, path_of, published,
   revoke_laptop, signed_in, with_server,
 }
+import ./reading { field_of }
 
 with scenarios
 
@@ -32,7 +33,7 @@ test "for an application with its folder, the page names the override for its fi
     page = ask_help_desk(admin, "ann", "8.8.8.8", `D:\HR\payroll.exe`)
     expect page.body.contains("Through the tunnel")
     expect page.body.contains("The override for <code>payroll.exe</code> matched.")
-    expect filled_in(page)[2] == `D:\HR\payroll.exe`
+    expect field_of(page, "application") == `D:\HR\payroll.exe`
   })
 }
 
@@ -88,23 +89,19 @@ test "the page says why there's no answer, and keeps what was typed" {
   })
 }
 
-// What's in the form's laptop, address and application.
-fn filled_in(page: Reply) -> List<Text> {
-  ["laptop", "address", "application"].map(name => {
-    rest = page.body.cut_text("name=\"{name}\" value=\"").1 else panic("the form has no such field")
-    Text(rest.cut('"').0)
-  })
-}
+const field_names: [Str; 3] = ["laptop", "address", "application"]
 
 test "a link from a support case fills in the form, and a whole one is still checked" {
   with_server(() => {
     admin = signed_in("admin")
     partial = admin.get("/help-desk?laptop=ann&application=ssh")
-    expect partial.status() == 200 and filled_in(partial) == ["ann", "", "ssh"]
+    expect partial.status() == 200
+    expect field_names.map(name => field_of(partial, name)) == ["ann", "", "ssh"]
     expect not partial.body.contains("role='alert'") and not partial.body.contains("role='status'")
 
     whole = ask_help_desk(admin, "ann", "nonsense", "ssh")
-    expect whole.status() == 400 and filled_in(whole) == ["ann", "nonsense", "ssh"]
+    expect whole.status() == 400
+    expect field_names.map(name => field_of(whole, name)) == ["ann", "nonsense", "ssh"]
   })
 }
 
@@ -122,7 +119,7 @@ test "the form keeps whatever a link gives, and only all three fields get an ans
   fields = [each(Field.all), each(Field.all), each(Field.all)]
   values = [fields[0].value("ann"), fields[1].value("10.0.0.1"), fields[2].value("ssh")]
   var link = "/help-desk?case=7"
-  for at, name in ["laptop", "address", "application"] {
+  for at, name in field_names {
     if fields[at] != :left_out { link.add("&{name}={values[at]}") }
   }
 
@@ -132,7 +129,7 @@ test "the form keeps whatever a link gives, and only all three fields get an ans
     page = admin.get(link)
     has_answer = fields.all(field => field == :right)
     has_error = not has_answer and not fields.has(:left_out)
-    expect filled_in(page) == values
+    expect field_names.map(name => field_of(page, name)) == values
     expect page.body.contains("role='status'") == has_answer
     expect page.body.contains("role='alert'") == has_error
     expect (page.status() == 200) == not has_error

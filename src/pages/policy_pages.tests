@@ -8,21 +8,9 @@ import ../scenes {
   add_policy, ask, ask_about, draft_office, joined, published, race, save_draft, signed_in,
   with_server,
 }
+import ./reading { action_of, field_of, lines_of, lines_under }
 
 with scenarios
-
-// The page's headings, paragraphs and rows as they're read, with a bar between cells.
-fn lines_of(page: Reply) -> List<Text> {
-  lines_in(page.body.cut_text("<main>").1 else panic("it isn't a page"))
-}
-
-fn lines_in(part: Str) -> List<Text> {
-  var html = Text(part)
-  for tag in ["h1", "h2", "p", "li", "tr", "button"] { html = html.replace("</{tag}>", "\n") }
-  html = html.replace("</td><td>", " | ").replace("</th><th>", " | ").replace("&#39;", "'")
-  text = html.split('<').map(piece => piece.cut('>').1 else piece).join("")
-  text.lines().map(line => Text(line.trim())).filter(line => not line.is_empty())
-}
 
 test "the policies are listed, with links to their pages and to and from the help desk" {
   with_server(() => {
@@ -100,19 +88,8 @@ test "before the first version, what will go straight out comes first" {
   })
 }
 
-// What the page has between this heading and the next.
-fn lines_under(page: Reply, heading: Str) -> List<Text> {
-  html = page.body.replace("&#39;", "'")
-  lines_in((html.cut_text("<h2>{heading}</h2>").1 else return []).cut_text("<h2>").0)
-}
-
-// What the page has between its first heading and its second.
-fn risks_on(page: Reply) -> List<Text> {
-  lines = lines_of(page)
-  [_, risks, ..] = lines.split_where(line => line.starts_with("Traffic that"))
-    else panic("the page has no such heading")
-  copy risks
-}
+const leaving: Str = "Traffic that leaves the tunnel"
+const entering: Str = "Traffic that enters the tunnel"
 
 test "the page counts the overrides that may take traffic out, in place of None" {
   with_server(() => {
@@ -127,7 +104,8 @@ test "the page counts the overrides that may take traffic out, in place of None"
 
     _ = save_draft(admin, 1, 2, office_with([payroll_tunneled, lab_zoom_tunneled]))
     page = admin.get("/policies/1")
-    expect risks_on(page) == ["None."] and lines_of(page).has("zoom.exe | direct | no override")
+    expect lines_under(page, leaving) == ["None."]
+      and lines_of(page).has("zoom.exe | direct | no override")
   })
 }
 
@@ -151,7 +129,7 @@ test "an override counts if it becomes direct, or if it was to the tunnel and is
 
       id = published(admin, "Case {at}", policies[0])
       _ = save_draft(admin, id, 1, policies[1])
-      expect risks_on(admin.get("/policies/{id}")) == [told]
+      expect lines_under(admin.get("/policies/{id}"), leaving) == [told]
     }
   })
 }
@@ -174,7 +152,7 @@ test "the count includes the overrides that their list leaves out" {
     admin = signed_in("admin")
     _ = published(admin, "Office", office_with([]))
     _ = save_draft(admin, 1, 1, office_with(numbered(203, "direct app#")))
-    expect risks_on(admin.get("/policies/1")) == ["203 overrides may take traffic out."]
+    expect lines_under(admin.get("/policies/1"), leaving) == ["203 overrides may take traffic out."]
   })
 }
 
@@ -184,9 +162,8 @@ test "an override that's warned of comes first, and those to the tunnel are coun
     _ = published(admin, "Office", office_with([payroll_tunneled]))
     _ = save_draft(admin, 1, 1, office_with(numbered(200, "tunnel a#")))
     page = admin.get("/policies/1")
-    expect risks_on(page) == ["1 override may take traffic out."]
-    expect lines_under(page, "Traffic that enters the tunnel")
-      == ["200 overrides may bring traffic in."]
+    expect lines_under(page, leaving) == ["1 override may take traffic out."]
+    expect lines_under(page, entering) == ["200 overrides may bring traffic in."]
     expect lines_under(page, "Overrides that change")[..4] == [
       "This list leaves out 1 more.",
       "Application | Before | After",
@@ -199,7 +176,7 @@ test "an override that's warned of comes first, and those to the tunnel are coun
     expect changes.text_at("applications.200.application") == "payroll.exe"
 
     _ = save_draft(admin, 1, 2, office_with([]))
-    expect lines_under(admin.get("/policies/1"), "Traffic that enters the tunnel") == ["None."]
+    expect lines_under(admin.get("/policies/1"), entering) == ["None."]
   })
 }
 
@@ -251,14 +228,9 @@ test "names are shown as text, and never as markup" {
 
 // ## Publishing
 
-fn between(page: Reply, start: Str, end: Str) -> Text {
-  (page.body.cut_text(start).1 else panic("the page has no {start}")).cut_text(end).0
-}
-
 // Sends the page's form, and follows where it leads.
 fn press_publish(member: TestClient, page: Reply) -> Reply {
-  revision = between(page, `name="revision" value="`, `"`)
-  reply = member.post(between(page, `action="`, `"`), "revision={revision}", :form)
+  reply = member.post(action_of(page), "revision={field_of(page, "revision")}", :form)
   if reply.status() == 303 { member.get(reply.header("location")) } else { reply }
 }
 
@@ -416,9 +388,9 @@ test "beside such a version, only an unchanged direct override with no folder ad
     expect lines_of(admin.get("/policies/1")).has("No path changes.")
 
     _ = save_draft(admin, 2, 1, office_with([payroll_tunneled]))
-    expect risks_on(admin.get("/policies/2")) == ["None."]
+    expect lines_under(admin.get("/policies/2"), leaving) == ["None."]
     _ = save_draft(admin, 2, 2, office_with([zoom_direct, teams_direct]))
-    expect risks_on(admin.get("/policies/2")) == [
+    expect lines_under(admin.get("/policies/2"), leaving) == [
       "2 overrides may take traffic out.",
       "1 unchanged override will start to match in any folder, which may take traffic out.",
     ]

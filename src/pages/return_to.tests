@@ -1,15 +1,15 @@
 import server/scenarios { Reply, anonymous }
 import ../samples { edited_office }
 import ../scenes { draft_office, signed_in, with_server }
+import ./reading { field_of }
 
 with scenarios
 
 const right_password: Str = "email=admin@example.com&password=the+password+of+admin"
 
-// What a browser would send for the sign-in form's hidden field.
-fn hidden_field(form: Reply) -> Text {
-  rest = form.body.cut_text(`name="next" value="`).1 else panic("the form has no such field")
-  "next={rest.cut('"').0.replace("&amp;", "&").percent_encode()}"
+// What a browser would send for the sign-in form, with these typed in.
+fn submitted(form: Reply, credentials: Str) -> Text {
+  "{credentials}&next={field_of(form, "next").percent_encode()}"
 }
 
 test "a link that's opened while signed out is returned to, even after a wrong password" {
@@ -24,9 +24,9 @@ test "a link that's opened while signed out is returned to, even after a wrong p
     _ = draft_office(signed_in("admin"), edited_office)
     var browser = anonymous().with_cookies()
     form = browser.get(link)
-    again = browser.post("/sign-in", "email=admin@example.com&password=x&{hidden_field(form)}")
+    again = browser.post("/sign-in", submitted(form, "email=admin@example.com&password=x"))
     expect again.status() == 401
-    arrived = browser.post("/sign-in", "{right_password}&{hidden_field(again)}")
+    arrived = browser.post("/sign-in", submitted(again, right_password))
     expect browser.path == link.replace(`\`, "%5C")
     expect arrived.status() == 200 and arrived.body.contains(shown)
   })
@@ -37,7 +37,7 @@ test "an editor whose session has ended returns to the comparison, with nothing 
     _ = draft_office(signed_in("admin"), edited_office)
     var browser = anonymous().with_cookies()
     form = browser.post("/policies/1", "revision=2")
-    arrived = browser.post("/sign-in", "{right_password}&{hidden_field(form)}")
+    arrived = browser.post("/sign-in", submitted(form, right_password))
     expect browser.path == "/policies/1" and arrived.body.contains("<button>Publish")
 
     _ = browser.post("/sign-out", "")
