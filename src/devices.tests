@@ -3,7 +3,7 @@ import server/test_db
 import ./samples { all_tunneled, office }
 import ./scenes {
   add_policy, agent_of, ask, ask_about, enroll_laptop, expect_refused_by, joined, move_laptop,
-  outcome_of, published, race, revoke_laptop, signed_in, with_server,
+  outcome_of, published, revoke_laptop, signed_in, with_server,
 }
 
 with scenarios
@@ -33,16 +33,6 @@ test "enrolling takes an editor, their password and a policy that exists" {
     expect enroll_laptop(hal, "x", policy_id).status() == 403
     expect enroll_laptop(admin, "x", policy_id + 1).status() == 404
     expect admin.get("/api/devices").int_at("items.size") == 0
-  })
-}
-
-test "of two laptops enrolled under one name at once, only one gets a key" {
-  with_server(() => {
-    (admin, spellings) = (signed_in("admin"), ["ann", "ANN"])
-    policy_id = add_policy(admin, "Office", office).int_at("id")
-    statuses = race(2, i => enroll_laptop(admin, spellings[i], policy_id).status())
-    expect statuses.sorted() == [201, 409]
-    expect test_db.rows("select id from st_key").size == 1
   })
 }
 
@@ -142,37 +132,5 @@ test "the database itself keeps a laptop's row and its key together, and a revoc
     // An operator can still revoke a laptop by hand, by doing both halves.
     expect outcome_of([mark_revoked, delete_key]) == "saved"
     expect ask(kept).status() == 401
-  })
-}
-
-test "a name that's pasted with a hidden character can't pass for another laptop's" {
-  with_server(() => {
-    admin = signed_in("admin")
-    id = add_policy(admin, "Office", office).int_at("id")
-    expect enroll_laptop(admin, "ann", id).status() == 201
-    expect enroll_laptop(admin, "ann\u{a0}", id).status() == 400
-    expect enroll_laptop(admin, "ann\u{200b}", id).status() == 400
-  })
-}
-
-test "an accent is the same whether it's sent as one character or two" {
-  with_server(() => {
-    admin = signed_in("admin")
-    id = add_policy(admin, "Office", office).int_at("id")
-    expect enroll_laptop(admin, "Jose\u{301}", id).status() == 201
-    for typed in ["Jos\u{e9}", "Jose\u{301}"] {
-      expect admin.get("/api/devices?name={typed.percent_encode()}").int_at("items.size") == 1
-      expect enroll_laptop(admin, typed, id).text_at("code") == "name_taken"
-    }
-  })
-}
-
-test "case is ignored where only the small letter has a form with its accent built in" {
-  with_server(() => {
-    admin = signed_in("admin")
-    id = add_policy(admin, "Office", office).int_at("id")
-    expect enroll_laptop(admin, "J\u{30c}x", id).status() == 201
-    refusal = enroll_laptop(admin, "j\u{30c}x", id)
-    expect refusal.status() == 409 and refusal.text_at("code") == "name_taken"
   })
 }

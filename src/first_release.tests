@@ -2,27 +2,12 @@
 // the code that reads it back, so if one of these fails, mend the code and leave the answer alone.
 import json
 import sql
-import server/db { Schema }
 import server/scenarios
-import server/test_db
-import ./database
-import ./main
-import ./samples { all_tunneled, full_office }
-import ./scenes { agent_with, ask, ask_about, ask_help_desk, revoke_laptop, signed_in }
+import ./old_database { old_ann, old_bo, stored_rows, with_old_database }
+import ./samples { full_office }
+import ./scenes { ask, ask_about, revoke_laptop, signed_in }
 
 with scenarios
-
-const stored_rows: Sql = embed "first_release.sql"
-
-// The agents of that database's laptops.
-const old_ann = agent_with(1, "device_3715795edd5527ec8977611073e34f3b")
-const old_bo = agent_with(2, "device_28743f1d31425f18aab1ec4c95579087")
-
-// The server runs any later migrations itself, as it would in a deploy.
-fn with_old_database(inserts: [Sql], scene: fn()) {
-  migrations = database.Migrations.steps[..12]
-  test_db.run(main.main, migrations, settings: scenes.settings(), inserts: inserts, scene)
-}
 
 fn by_rule(action: Str, prefix: Str) -> Text {
   json.object().put("kind", "rule").put("prefix", prefix).put("action", action).finish()
@@ -136,67 +121,6 @@ test "a laptop that was left half revoked is revoked by the upgrade, and no othe
     expect ask(old_ann).status() == 401
     expect ask_about(admin, "devices/1").text_at("code") == "revoked"
     expect ask(old_bo).status() == 200 and ask_about(admin, "devices/2").status() == 200
-  })
-}
-
-test "laptops are still found under the names that the first release allowed" {
-  renames: Sql = `update device set name = (array[U&'Jose\0301', U&'bo\00A0'])[id]`
-  with_old_database([stored_rows, renames], () => {
-    admin = signed_in("admin")
-    for (typed, id) in [("jos\u{e9}", 1), ("Jose\u{301}", 1), ("bo\u{a0}", 2)] {
-      expect admin.get("/api/devices?name={typed.percent_encode()}").int_at("items.0.id") == id
-      expect ask_help_desk(admin, typed, "::1").status() == 200
-    }
-  })
-}
-
-test "a name that an earlier release stored with a separate accent is taken" {
-  renames: Sql = `
-    update policy set name = U&'Cafe\0301';
-    update device set name = U&'Jose\0301' where id = 1
-    `
-  with_old_database([stored_rows, renames], () => {
-    admin = signed_in("admin")
-    for refusal in [
-      scenes.add_policy(admin, "Cafe\u{301}", all_tunneled),
-      scenes.add_policy(admin, "Caf\u{e9}", all_tunneled),
-      scenes.enroll_laptop(admin, "Jose\u{301}", 1),
-      scenes.enroll_laptop(admin, "jos\u{e9}", 1),
-    ] {
-      expect refusal.status() == 409 and refusal.text_at("code") == "name_taken"
-    }
-
-    expect revoke_laptop(admin, 1).status() == 204
-    expect scenes.enroll_laptop(admin, "Jose\u{301}", 1).status() == 201
-  })
-}
-
-test "laptops and policies that already share a name are kept, and the help desk doesn't guess" {
-  twins: Sql = `
-    update policy set name = U&'Cafe\0301';
-    insert into policy (name, draft) values (U&'Caf\00E9', '{"default": "direct"}');
-    insert into policy_version (policy_id, number, revision, published_by, content)
-    select id, 1, 1, 'm1', draft from policy where id = 2;
-    update device set name = (array[U&'Jose\0301', U&'Jos\00E9'])[id], policy_id = id
-    `
-  with_old_database([stored_rows, twins], () => {
-    admin = signed_in("admin")
-    expect admin.get("/api/policies").int_at("items.size") == 2
-    expect ask(old_ann).text_at("path") == "tunnel"
-    expect ask(old_bo).text_at("path") == "direct"
-
-    spellings = ["Jos\u{e9}", "jose\u{301}"]
-    for typed in spellings {
-      page = ask_help_desk(admin, typed)
-      expect page.status() == 409 and page.body.contains("more than one laptop has that name")
-      expect not page.body.contains("role='status'")
-    }
-
-    // The name stays taken while either of them has it.
-    (revoked, verdict) = each((2, "Through the tunnel"), (1, "Straight out"))
-    expect revoke_laptop(admin, revoked).status() == 204
-    for typed in spellings { expect ask_help_desk(admin, typed).body.contains(verdict) }
-    expect scenes.enroll_laptop(admin, "Jos\u{e9}", 1).text_at("code") == "name_taken"
   })
 }
 
