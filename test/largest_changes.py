@@ -8,12 +8,9 @@ import json
 import os
 import random
 import time
-import urllib.error
-import urllib.request
 
-from portal import call, compact, enroll, send, sign_in, two_servers
+from portal import MAX_BODY, ask, call, compact, enroll, send, sign_in, two_servers
 
-MAX_BODY = 2_000_000
 ADDRESS = {32: ipaddress.IPv4Address, 128: ipaddress.IPv6Address}
 rng = random.Random(1)
 
@@ -102,16 +99,6 @@ def timed(port, path, caller):
     return time.monotonic() - began, text
 
 
-def press_publish(port, editor, id, revision):
-    request = urllib.request.Request(f"http://127.0.0.1:{port}/policies/{id}", f"revision={revision}".encode(), editor)
-    try:
-        reply = urllib.request.urlopen(request, timeout=60)
-    except urllib.error.HTTPError as refusal:
-        reply = refusal
-    with reply:
-        return reply.status, reply.read().decode()
-
-
 # With one core to serve on, no idle one can take the lookups and hide a stall.
 os.environ["STET_CORES"] = "1"
 
@@ -131,14 +118,14 @@ with two_servers() as (port, _):
         assert (changes["addresses"], changes["unused"]) == expected_changes(before, after)
         for change in rng.sample(changes["addresses"], 3):
             for side, asked in [("before", "versions/1"), ("after", "draft")]:
-                answer = call(port, "GET", f"{path}/{asked}/lookup?address={change['last']}&application=ssh", admin)[1]
+                answer = ask(port, admin, change["last"], "ssh", f"{path}/{asked}")
                 assert answer["path"] == change[side], (change, answer)
 
         leaving = sum(change["after"] == "direct" for change in changes["addresses"])
-        status, page = press_publish(port, admin, id, 1)
-        assert status == 409 and f"leaves out {leaving - 200} more" in page, (status, page[:2000])
-        status, page = press_publish(port, admin, id, 2)
-        assert status == 200 and "Version 2 has been published" in page, (status, page[:2000])
+        reply, page = send(port, "POST", f"/policies/{id}", admin, form={"revision": 1})
+        assert reply.status == 409 and f"leaves out {leaving - 200} more" in page, (reply.status, page[:2000])
+        reply, page = send(port, "POST", f"/policies/{id}", admin, form={"revision": 2})
+        assert reply.status == 200 and "Version 2 has been published" in page, (reply.status, page[:2000])
 
     agent = enroll(port, admin, "ann")
     lookup = "/api/lookup?address=10.0.0.1&application=ssh"

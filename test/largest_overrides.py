@@ -4,11 +4,9 @@ lookups of names in folders, and the counts and the list on the policy's page, a
 import random
 import re
 import time
-import urllib.parse
 
-from portal import call, compact, enroll, sign_in, two_servers
+from portal import MAX_BODY, ask, call, compact, enroll, sign_in, two_servers
 
-MAX_BODY = 2_000_000
 FOLDERS = ["", "/", "c:\\", "c:/", "c:\\ "]
 rng = random.Random(1)
 
@@ -52,8 +50,7 @@ with two_servers() as (writer, reader):
         began = time.monotonic()
         for _ in range(count):
             sent = random_name(FOLDERS + ["D:\\" * 83 + "/"]).upper()
-            query = urllib.parse.urlencode({"address": "10.0.0.1", "application": sent})
-            answer = call(reader, "GET", f"{route}/lookup?{query}", caller)[1]
+            answer = ask(reader, caller, application=sent, subject=route)
             matched = expected_match(paths, sent)
             assert (answer["path"], answer["matched"]) == (matched.get("path", "tunnel"), matched), (sent, answer)
         print(f"{count} lookups of {route} in {len(paths)} overrides took {time.monotonic() - began:.2f} s")

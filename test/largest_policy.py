@@ -6,11 +6,9 @@ import concurrent.futures
 import ipaddress
 import random
 import time
-import urllib.parse
 
-from portal import call, compact, enroll, sign_in, two_servers
+from portal import MAX_BODY, ask, call, compact, enroll, sign_in, two_servers
 
-MAX_BODY = 2_000_000
 rng = random.Random(1)
 
 
@@ -53,11 +51,6 @@ def expected_answer(policy, actions, address, application):
     return policy["default"], {"kind": "default"}
 
 
-def ask(port, caller, address="10.0.0.1", application="curl", path="/api/lookup", status=200):
-    query = urllib.parse.urlencode({"address": address, "application": application})
-    return call(port, "GET", f"{path}?{query}", caller, status=status)[1]
-
-
 with two_servers() as (writer, reader):
     admin = sign_in(writer)
 
@@ -97,4 +90,4 @@ with two_servers() as ports:
         assert ask(port, kept)["version"] == 2
         ask(port, lost, status=401)
         for question, answer in zip(questions, answers):
-            assert ask(port, admin, *question, path="/api/policies/1/versions/1/lookup") == answer, question
+            assert ask(port, admin, *question, subject="/api/policies/1/versions/1") == answer, question

@@ -6,8 +6,10 @@ import pathlib
 import subprocess
 import time
 import urllib.error
+import urllib.parse
 import urllib.request
 
+MAX_BODY = 2_000_000
 PASSWORD = "the password of admin"
 PORTS = [int(os.environ["PORT"]), int(os.environ["PORT"]) + 1]
 
@@ -59,9 +61,13 @@ def compact(value):
     return json.dumps(value, separators=(",", ":"))
 
 
-def send(port, method, path, headers, body=None):
-    data = None if body is None else compact(body).encode()
-    headers = headers | {"content-type": "application/json"}
+def send(port, method, path, headers, body=None, form=None):
+    """Sends `body` as JSON, or `form` as a browser would, and follows any redirect."""
+    if form is None:
+        data, content_type = None if body is None else compact(body).encode(), "application/json"
+    else:
+        data, content_type = urllib.parse.urlencode(form).encode(), "application/x-www-form-urlencoded"
+    headers = headers | {"content-type": content_type}
     request = urllib.request.Request(f"http://127.0.0.1:{port}{path}", data, headers, method=method)
     try:
         reply = urllib.request.urlopen(request, timeout=60)
@@ -86,3 +92,9 @@ def sign_in(port, email="admin@example.com"):
 def enroll(port, editor, name):
     laptop = {"name": name, "policy_id": 1, "password": PASSWORD}
     return {"authorization": "Bearer " + call(port, "POST", "/api/devices", editor, laptop, 201)[1]["key"]}
+
+
+def ask(port, caller, address="10.0.0.1", application="curl", subject="/api", status=200):
+    """An agent asks about itself. A member gives the path of a laptop, a version or a draft as the subject."""
+    query = urllib.parse.urlencode({"address": address, "application": application})
+    return call(port, "GET", f"{subject}/lookup?{query}", caller, status=status)[1]

@@ -6,7 +6,7 @@ import re
 import threading
 import time
 
-from portal import PASSWORD, PORTS, call, enroll, send, sign_in, two_servers
+from portal import PASSWORD, PORTS, ask, call, enroll, send, sign_in, two_servers
 
 RACERS = 4
 QUESTION = "lookup?address=10.0.0.1&application=curl"
@@ -58,8 +58,8 @@ def race_on_a_revocation(admin):
         statuses = race(lambda i: requests[i])
         assert statuses in ([204, 204, 200, 200], [204, 204, 200, 401]), statuses
         for port in PORTS:
-            call(port, "GET", f"/api/{QUESTION}", lost, status=401)
-            call(port, "GET", f"/api/devices/{device_id}/{QUESTION}", admin, status=409)
+            ask(port, lost, status=401)
+            ask(port, admin, subject=f"/api/devices/{device_id}", status=409)
 
 
 def race_on_a_name(admin):
