@@ -71,6 +71,15 @@ test "a link ends after an hour, or when a newer one is sent" {
   })
 }
 
+test "asking again at once sends nothing, and leaves the first link working" {
+  with_server(() => {
+    (code, since) = (new_link("admin"), checkpoint())
+    expect ask_for_link("admin").status() == 202
+    expect consistently(20s, () => since.outgoing_calls("MAIL").is_empty())
+    expect use_code(code, "my new password").status() == 204
+  })
+}
+
 test "a link is right when the site's address ends with a slash" {
   with_server(() => {
     kill()

@@ -51,6 +51,7 @@ test "an invitation lasts a week, or until the next one" {
     expect use_code(newest, password_of("ed")).status() == 204
     move_clock(24h * 2)
     expect use_code(late, password_of("lee")).status() == 403
+    expect listed("lee", "status") == "invited"
   })
 }
 
@@ -248,5 +249,34 @@ test "asking for a link renews an invitation for a week, unless it has expired" 
     since = scenarios.checkpoint()
     expect ask_for_link("lee").status() == 202
     expect scenarios.consistently(20s, () => since.outgoing_calls("MAIL").is_empty())
+  })
+}
+
+test "an ordinary admin who has invited an admin can only withdraw that" {
+  with_server(() => {
+    bea = joined("bea", "admin")
+    _ = invited_by(bea, "dan", "admin")
+    path = path_of("dan")
+    for refusal in [give_role(bea, path, "editor"), send_invitation(bea, "dan", "admin")] {
+      expect refusal.status() == 403 and refusal.text_at("code") == "outranked"
+    }
+
+    expect disable_member(bea, path).status() == 204 and listed("dan", "status") == "disabled"
+    expect enable_member(bea, path).status() == 403
+    expect enable_member(signed_in("admin"), path).status() == 204
+    expect listed("dan", "status") == "invited"
+  })
+}
+
+test "an invitation that was refused for its disabled sender works once they're enabled" {
+  with_server(() => {
+    (admin, code) = (signed_in("admin"), invited_by(joined("bea", "admin"), "ed", "editor"))
+    expect disable_member(admin, path_of("bea")).status() == 204
+    expect use_code(code, password_of("ed")).status() == 409
+
+    expect enable_member(admin, path_of("bea")).status() == 204
+    expect use_code(code, password_of("ed")).status() == 204
+    again = use_code(code, password_of("ed"))
+    expect again.status() == 403 and again.text_at("code") == "bad_code"
   })
 }

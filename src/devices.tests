@@ -134,3 +134,18 @@ test "the database itself keeps a laptop's row and its key together, and a revoc
     expect ask(kept).status() == 401
   })
 }
+
+test "revoking a laptop again leaves its time alone, and the laptop that has taken its name" {
+  with_server(() => {
+    admin = signed_in("admin")
+    _ = enroll_laptop(admin, "ann", published(admin, "Office", office))
+    expect revoke_laptop(admin, 1).status() == 204
+    revoked_at = admin.get("/api/devices").text_at("items.0.revoked_at")
+    successor = agent_of(enroll_laptop(admin, "ANN", 1))
+
+    scenarios.move_clock(1h)
+    expect revoke_laptop(admin, 1).status() == 204
+    expect admin.get("/api/devices").text_at("items.0.revoked_at") == revoked_at
+    expect ask(successor).text_at("path") == "tunnel"
+  })
+}

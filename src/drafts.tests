@@ -26,6 +26,7 @@ fn expect_unreadable(editor: TestClient, revision: Int, place: Str) {
 
   refusal = publish_draft(editor, 1, revision)
   expect refusal.status() == 400 and refusal.text_at("field") == place
+  expect refusal.text_at("code") == "unreadable_draft"
   forced = editor.post("/policies/1", "revision={revision}", :form)
   expect forced.status() == 400 and forced.body.contains("Nothing was published: {place}: ")
   expect editor.get("/api/policies/1/versions").int_at("items.size") == 1
@@ -48,6 +49,10 @@ test "a mistyped draft isn't published, everyone is told where it's wrong, and i
       "policy.rules[0].prefix",
     ),
     (`{"rules":[]}`, "policy.default"),
+    (
+      `{"default":"direct","overrides":[{"application":"crm\t.exe","path":"tunnel"}]}`,
+      "policy.overrides[0].application",
+    ),
   )
   with_server(() => {
     admin = signed_in("admin")

@@ -37,6 +37,18 @@ test "a new first admin shuts out the old one, whose address doesn't bring them 
   })
 }
 
+test "a new address whose password is refused adds nobody, and the first admin stays" {
+  with_server(() => {
+    (_, since) = (joined("bea", "admin"), scenarios.checkpoint())
+    start(["ADMIN_EMAIL={email_of("new")}", "ADMIN_PASSWORD=short"])
+    admin = signed_in("admin")
+    members = admin.get("/api/members")
+    expect members.int_at("items.size") == 2 and not members.contains(email_of("new"))
+    expect since.was_logged("ADMIN_PASSWORD")
+    expect disable_member(admin, path_of("bea")).status() == 204
+  })
+}
+
 // Bea is an ordinary admin, Ed is an editor and Dan has been invited. Sam is a stranger, unless an
 // earlier release added him as a second first admin.
 type Owner = admin | bea | ed | dan | sam | new | newer

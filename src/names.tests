@@ -74,6 +74,20 @@ test "case is ignored where only the small letter has a form with its accent bui
   })
 }
 
+test "a search finds revoked laptops too, and an empty one finds every laptop" with scenarios {
+  with_server(() => {
+    admin = signed_in("admin")
+    _ = enroll_laptop(admin, "ann", published(admin, "Office", office))
+    expect revoke_laptop(admin, 1).status() == 204
+    for name in ["ANN", "bo"] { expect enroll_laptop(admin, name, 1).status() == 201 }
+
+    found = admin.get("/api/devices?name=ann")
+    expect found.int_at("items.size") == 2
+    expect found.text_at("items.0.name") == "ann" and found.text_at("items.1.name") == "ANN"
+    expect admin.get("/api/devices?name=").int_at("items.size") == 3
+  })
+}
+
 // Sets the name of policy 1 and laptop 1 byte for byte, as any release might have stored it.
 fn store_name(name: Str) {
   expect scenes.outcome_of([

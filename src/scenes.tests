@@ -48,6 +48,16 @@ pub fn write_by_hand(draft: Str) {
   expect outcome == "saved"
 }
 
+// Publishes every draft as an earlier build does, which doesn't say how the version matches.
+pub fn publish_as_earlier_build() {
+  expect outcome_of([
+    """
+      insert into policy_version (policy_id, number, revision, content, published_by)
+      select policy.id, 1, revision, draft, st_member.id from policy, st_member
+      """,
+  ]) == "saved"
+}
+
 pub fn expect_refused_by(rule: Str, statements: [sql.Statement]) {
   expect outcome_of(statements).contains("the rule {rule}")
 }

@@ -2,9 +2,10 @@ import server/account
 import server/scenarios
 import server/test_db
 import ./policy { Unambiguous }
-import ./samples { all_tunneled, full_office }
+import ./samples { all_tunneled, full_office, office }
 import ./scenes {
-  add_policy, joined, publish_draft, race, save_draft, signed_in, with_server, write_by_hand,
+  add_policy, ask_about, joined, publish_as_earlier_build, publish_draft, race, save_draft,
+  signed_in, with_server, write_by_hand,
 }
 
 with scenarios
@@ -108,6 +109,20 @@ test "a draft that another program wrote is checked before it's published for go
     expect publish_draft(admin, id, 4).int_at("number") == 1
     expect test_db.rows("select content->'rules'->0->>'prefix' from policy_version")
       == [["10.0.0.0/8"]]
+  })
+}
+
+test "a version that wouldn't pass for a draft is shown, asked and compared alike" {
+  with_server(() => {
+    admin = signed_in("admin")
+    _ = add_policy(admin, "Office", office)
+    write_by_hand(each(`{"default":"tunnel","note":"x"}`, `{"default":"tunnel","rules":null}`))
+    publish_as_earlier_build()
+    expect admin.get("/api/policies/1/versions/1").json_at("policy")
+      == `{"default":"tunnel","rules":[],"overrides":[]}`
+    expect ask_about(admin, "policies/1/versions/1").text_at("path") == "tunnel"
+    expect admin.get("/api/policies/1/changes?from=1&to=1").body
+      == `{"from":1,"to":1,"revision":null,"laptops":0,"addresses":[],"applications":[],"unused":[]}`
   })
 }
 

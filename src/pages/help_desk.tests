@@ -37,6 +37,14 @@ test "for an application with its folder, the page names the override for its fi
   })
 }
 
+test "the top of the site leads a member to the help desk, and a stranger to sign in" {
+  with_server(() => {
+    (to_member, to_stranger) = (signed_in("admin").get("/"), anonymous().get("/"))
+    expect to_member.status() == 303 and to_member.header("location") == "/help-desk"
+    expect to_stranger.status() == 303 and to_stranger.header("location") == "/sign-in"
+  })
+}
+
 test "a stranger is sent to sign in, and then reaches the form" {
   with_server(() => {
     var browser = anonymous().with_cookies()

@@ -5,8 +5,8 @@ import ../samples {
   teams_direct, unpublishable, zoom_direct,
 }
 import ../scenes {
-  add_policy, ask, ask_about, draft_office, joined, published, race, save_draft, signed_in,
-  with_server,
+  add_policy, ask, ask_about, draft_office, joined, publish_as_earlier_build, published, race,
+  save_draft, signed_in, with_server,
 }
 import ./reading { action_of, field_of, lines_of, lines_under }
 
@@ -337,16 +337,6 @@ test "the page suggests the field that was meant" {
     lines = lines_of(admin.post("/policies/1", "revision=2", :form))
     expect lines.count(line => line.ends_with("Did you mean overrides?")) == 2
   })
-}
-
-// Publishes every draft as an earlier build does, which doesn't say how the version matches.
-fn publish_as_earlier_build() {
-  expect scenes.outcome_of([
-    """
-      insert into policy_version (policy_id, number, revision, content, published_by)
-      select policy.id, 1, revision, draft, st_member.id from policy, st_member
-      """,
-  ]) == "saved"
 }
 
 test "beside a version that only matches whole names, the page shows what starts to match" {
