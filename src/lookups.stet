@@ -5,11 +5,11 @@ import json { Json }
 import sql { Row }
 import server/db
 import server/http
-import server/row
 import server/verbs { Verbs }
 import ./access { Agent, Member, Versions }
 import ./ip { Address }
 import ./policy { Application, Matched, Matching, Policy, TrafficPath }
+import ./stored_versions
 import ./version_cache { VersionCache, VersionKey }
 
 pub fn add_routes(edit router: http.Router<Text>) {
@@ -62,16 +62,9 @@ fn by_newest(versions: sql.Rows<Versions>, question: Question) -> Answer? {
   }
 }
 
-data Version is Row { policy_id: Int, number: Int, content: json.AsText<Policy> }
-
 fn content_of(versions: sql.Rows<Versions>, key: VersionKey) -> Frozen<Policy> {
   if VersionCache.get(key) is some(cached) { return cached }
-  stored = row.required(
-    db.one<Version>(
-      "select * from {versions} where policy_id = {key.policy_id} and number = {key.number}"
-    )
-  )
-  content = Frozen.of(stored.content.value)
+  content = Frozen.of(stored_versions.find(versions, key.policy_id, key.number).policy())
   VersionCache.put(key, content)
   content
 }

@@ -11,8 +11,9 @@ import ./access { Member }
 import ./changes { OverrideChange, RangeChange }
 import ./drafts { StoredDraft }
 import ./lookups { Question }
-import ./policy { Matched, Matching, Override, Policy, Rule, TrafficPath, current_matching }
+import ./policy { Matched, Override, Policy, Rule, TrafficPath, current_matching }
 import ./policy_rows
+import ./stored_versions { StoredVersion }
 
 pub fn add_routes(edit router: http.Router<Text>) {
   router.read("GET /api/policies/:id/draft/lookup", ask_draft)
@@ -51,11 +52,14 @@ Sides is http.Query { null_is_none = false }
 
 fn show_changes(member: Member, request: Request, id: Int, sides: Sides) -> Response {
   stored = read_policy(member, id)
-  from = (sides.from else stored.current_version).map(number => read_version(member, id, number))
-  to = sides.to.map(number => read_version(member, id, number))
+  from = (sides.from else stored.current_version).map(
+    number => stored_versions.find(access.versions(member), id, number)
+  )
+  to = sides.to.map(number => stored_versions.find(access.versions(member), id, number))
   request.compute(() => {
-    version = to else return stored.draft.respond(draft => compare(stored, from, none, draft))
-    http.json(200, json.encode(compare(stored, from, version.number, version.read())))
+    version = to.map(found => found.read())
+      else return stored.draft.respond(draft => compare(stored, from, none, draft))
+    http.json(200, json.encode(compare(stored, from, version.number, version.policy)))
   })
 }
 
@@ -74,7 +78,8 @@ pub type Obstacle = published_as(Int) | refused(Text)
 
 pub fn review_draft(member: Member, request: Request, id: Int) -> Frozen<Review> {
   stored = read_policy(member, id)
-  current = stored.current_version.map(number => read_version(member, id, number))
+  current =
+    stored.current_version.map(number => stored_versions.find(access.versions(member), id, number))
   request.compute(() => Frozen.of(review(stored, current)))
 }
 
@@ -95,9 +100,9 @@ fn review(stored: StoredPolicy, current: StoredVersion?) -> Review {
 }
 
 fn widened_since(current: StoredVersion?, draft: Policy) -> List<Override> {
-  version = current else return []
+  version = (current else return []).read()
   match version.matching {
-    :whole_name => changes.widened_overrides(version.read(), draft)
+    :whole_name => changes.widened_overrides(version.policy, draft)
     :whole_or_file_name => []
   }
 }
@@ -130,30 +135,16 @@ fn read_policy(member: Member, id: Int) -> StoredPolicy {
     """))
 }
 
-data StoredVersion is Row { number: Int, content: Text, matching: Matching }
-
-fn read_version(member: Member, id: Int, number: Int) -> StoredVersion {
-  error.found(db.one<StoredVersion>("""
-    select number, content::text as content, matching from {access.versions(member)}
-    where policy_id = {id} and number = {number}
-    """))
-}
-
 // `after` is version `to`, or with no `to`, the draft.
 fn compare(stored: StoredPolicy, from: StoredVersion?, to: Int?, after: Policy) -> Comparison {
   before = from.map(version => version.read())
   Comparison {
-    from: from?.number,
+    from: before?.number,
     to,
     revision: if to is none { stored.draft.revision } else { none },
     laptops: stored.laptops,
-    addresses: changes.changed_ranges(before, after),
-    applications: changes.changed_overrides(before, after),
+    addresses: changes.changed_ranges(before?.policy, after),
+    applications: changes.changed_overrides(before?.policy, after),
     unused: changes.unused_rules(after),
   }
-}
-
-// Like a json.AsText column, which is what lookups read, this skips fields that it doesn't know.
-fn StoredVersion.read(self) -> Policy {
-  json.decode<Policy>(@content) catch e { fail error.other("a stored policy is damaged: {e}") }
 }

@@ -10,6 +10,7 @@ import ./access { Editor, Member }
 import ./policies
 import ./policy { Policy }
 import ./policy_rows { Published }
+import ./stored_versions
 
 pub fn add_routes(edit router: http.Router<Text>) {
   router.change("POST /api/policies/:id/versions", publish)
@@ -30,13 +31,9 @@ fn list(member: Member, edit tx: Tx, id: Int, paging: owned.Wanted<100>) -> Page
   tx.page<Summary>(access.versions(member).where("policy_id = {id}"), "number desc", paging.page())
 }
 
-data Version is Json { number: Int, policy: Policy }
+data ShownVersion is Json { number: Int, policy: Policy }
 
-fn show(member: Member, id: Int, number: Int) -> Version {
-  content = error.found(
-    db.one<json.AsText<Policy>>(
-      "select content from {access.versions(member)} where policy_id = {id} and number = {number}"
-    )
-  )
-  Version { number, policy: content.value }
+fn show(member: Member, id: Int, number: Int) -> ShownVersion {
+  stored = stored_versions.find(access.versions(member), id, number)
+  ShownVersion { number, policy: stored.policy() }
 }
