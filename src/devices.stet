@@ -24,7 +24,7 @@ pub fn add_routes(edit router: http.Router<Text>) {
   )
 }
 
-data Device is Row {
+pub data Device {
   id: Int,
   name: Text,
   policy_id: Int,
@@ -33,7 +33,8 @@ data Device is Row {
   revoked_at: Moment?,
 }
 
-Device is Json { writes_null = true }
+pub Device is Row
+pub Device is Json { writes_null = true }
 
 data Filter is http.Query { name: Sought? = none }
 

@@ -7,6 +7,7 @@ import server/db
 import server/http
 import server/verbs { Verbs }
 import ./access { Agent, Member, Versions }
+import ./devices { Device }
 import ./ip { Address }
 import ./policy { Application, Matched, Matching, Policy, TrafficPath }
 import ./stored_versions
@@ -25,10 +26,8 @@ fn for_agent(agent: Agent, question: Question) -> Answer {
   by_current_version(access.own_versions(agent), question)
 }
 
-data Assignment is Row { id: Int, policy_id: Int, revoked_at: Moment? }
-
 pub fn for_device(member: Member, id: Int, question: Question) -> Answer {
-  device = error.found(db.find<Assignment>(access.devices(member), id))
+  device = error.found(db.find<Device>(access.devices(member), id))
   if device.revoked_at is not none {
     fail error.conflict("that laptop was revoked, so it gets no answers", code: "revoked")
   }

@@ -22,10 +22,11 @@ pub fn add_routes(edit router: http.Router<Text>) {
   })
 }
 
-data Summary is Json, Row { id: Int, name: Text }
+pub data PolicyName { id: Int, name: Text }
+pub PolicyName is Json, Row
 
-fn list(member: Member, paging: owned.Wanted<100>) -> Page<Summary> {
-  db.page<Summary>(access.policies(member), "id", paging.page())
+fn list(member: Member, paging: owned.Wanted<100>) -> Page<PolicyName> {
+  db.page<PolicyName>(access.policies(member), "id", paging.page())
 }
 
 // Each save raises the revision. An editor sends back the one that they last saw.
@@ -72,5 +73,5 @@ fn read_body<T: http.Input>(sent: SentJson, body: http.Later<T>) -> T {
 }
 
 pub fn check_exists(member: Member, edit tx: Tx, id: Int) {
-  _ = error.found(tx.find<Summary>(access.policies(member), id))
+  _ = error.found(tx.find<PolicyName>(access.policies(member), id))
 }

@@ -1,16 +1,16 @@
 // The page that says what a laptop's agent would be told, and which rule decided it.
 import error
 import markup
-import sql { Row }
 import server/db
 import server/http { Response }
 import server/row
 import server/verbs { Verbs }
 import ../access { Member }
-import ../devices
+import ../devices { Device }
 import ../ip { Address }
 import ../lookups { Answer, Question }
 import ../names { Sought }
+import ../policies { PolicyName }
 import ../policy { Application }
 import ./layout
 
@@ -51,9 +51,6 @@ fn show(member: Member, query: http.Later<Given>) -> Response {
   respond(200, typed, outcome)
 }
 
-data Laptop is Row { id: Int, revoked_at: Moment? }
-data PolicyName is Row { id: Int, name: Text }
-
 fn look_up(member: Member, typed: Typed) -> Html {
   question = Question {
     address: Address.read(typed.address.trim())
@@ -71,12 +68,11 @@ fn look_up(member: Member, typed: Typed) -> Html {
 
 // Revoked laptops may share a name with one that's in use, which comes first. Earlier releases let
 // two that are in use share one, and either one's path could be wrong for the other.
-fn find_laptop(member: Member, typed: Str) -> Laptop? {
+fn find_laptop(member: Member, typed: Str) -> Device? {
   name = try Sought.of(typed)
-  found = db.all<Laptop>("""
-    select id, revoked_at from {devices.named(member, name)}
-    order by revoked_at desc nulls first limit 2
-    """)
+  found = db.all<Device>(
+    "select * from {devices.named(member, name)} order by revoked_at desc nulls first limit 2"
+  )
   if found.count(laptop => laptop.revoked_at is none) > 1 {
     fail error.conflict("more than one laptop has that name, so no path is given")
   }

@@ -1,11 +1,11 @@
 // The list of policies, and the page that shows what publishing a policy's draft would change.
 import markup
-import sql { Row }
 import server/db
 import server/http { Request, Response }
 import server/verbs { Verbs }
 import ../access { Editor, Member }
 import ../changes { OverrideChange, RangeChange }
+import ../policies { PolicyName }
 import ../policy { Override, Rule, TrafficPath }
 import ../policy_rows
 import ../previews { Comparison, Review }
@@ -17,11 +17,9 @@ pub fn add_routes(edit router: http.Router<Text>) {
   router.write("POST /policies/:id", publish)
 }
 
-data ListedPolicy is Row { id: Int, name: Text }
-
 fn list(member: Member) -> Response {
   var items = List<Html>()
-  for policy in db.all<ListedPolicy>(
+  for policy in db.all<PolicyName>(
     "select id, name from {access.policies(member)} order by lower(name)"
   ) {
     items.push("<li><a href='/policies/{policy.id}'>{policy.name}</a></li>")
