@@ -20,21 +20,6 @@ pub Name is FromText {
   fn read(text: Str) -> Name? { Name.of(unicode.nfc(text)) }
 }
 
-// A joiner is in order between the letters of some scripts, so each character is also tried beside
-// its neighbors.
-pub fn first_unseen(text: Str) -> Char? {
-  chars = text.char_list()
-  for at, char in chars {
-    if char == ' ' or account.is_visible_name("{char}") { continue }
-    is_inside = 0 < at < chars.size - 1
-    if not (is_inside and account.is_visible_name("{chars[at - 1]}{char}{chars[at + 1]}")) {
-      return char
-    }
-  }
-
-  none
-}
-
 // What someone searches for. It needn't be a Name, since an earlier release stored some that
 // aren't.
 pub type Sought = Text

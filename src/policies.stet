@@ -11,12 +11,14 @@ import ./drafts
 import ./names { Name }
 import ./policy { Policy }
 import ./policy_rows { Saved }
+import ./storable
+import ./unseen
 
 pub fn add_routes(edit router: http.Router<Text>) {
   router.read("GET /api/policies", list)
   router.read("GET /api/policies/:id/draft", show_draft)
 
-  router.with(http.Options { max_body: policy_rows.max_request_bytes }, group => {
+  router.with(http.Options { max_body: storable.max_request_bytes }, group => {
     group.change("POST /api/policies", add)
     group.change("PUT /api/policies/:id/draft", replace_draft)
   })
@@ -41,7 +43,7 @@ data NewPolicy is Json { name: Name, policy: Policy }
 
 fn add(editor: Editor, edit tx: Tx, sent: SentJson, body: http.Later<NewPolicy>) -> Created<Saved> {
   new = read_body(sent, body)
-  Created(policy_rows.add(editor, edit tx, new.name, policy_rows.check(new.policy)))
+  Created(policy_rows.add(editor, edit tx, new.name, storable.check(new.policy)))
 }
 
 fn replace_draft(
@@ -52,7 +54,7 @@ fn replace_draft(
   body: http.Later<Draft>,
 ) -> Saved {
   draft = read_body(sent, body)
-  policy_rows.replace_draft(editor, edit tx, id, draft.revision, policy_rows.check(draft.policy))
+  policy_rows.replace_draft(editor, edit tx, id, draft.revision, storable.check(draft.policy))
 }
 
 type SentJson = http.Later<json.Doc>
@@ -64,7 +66,7 @@ fn read_body<T: http.Input>(sent: SentJson, body: http.Later<T>) -> T {
     doc = sent.read() catch _ { fail e }
     for at, override in doc.at("policy").at("overrides").as_list() else fail e {
       if override.at("application").as_text() is some(name) {
-        policy_rows.check_visible(at, name.trim())
+        unseen.check_override(at, name.trim())
       }
     }
 

@@ -12,7 +12,7 @@ import ./changes { OverrideChange, RangeChange }
 import ./drafts { StoredDraft }
 import ./lookups { Question }
 import ./policy { Matched, Override, Policy, Rule, TrafficPath, current_matching }
-import ./policy_rows
+import ./storable
 import ./stored_versions { StoredVersion }
 
 pub fn add_routes(edit router: http.Router<Text>) {
@@ -109,7 +109,7 @@ fn widened_since(current: StoredVersion?, draft: Policy) -> List<Override> {
 
 fn obstacle_to(stored: StoredPolicy, take draft: Policy) -> Obstacle? {
   if stored.published_as is some(number) { return :published_as(number) }
-  _ = policy_rows.check(draft) catch e { return :refused(e.public_message()) }
+  _ = storable.check(draft) catch e { return :refused(e.public_message()) }
   none
 }
 

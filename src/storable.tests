@@ -1,4 +1,5 @@
 import unicode
+import ./names { Name }
 import ./policy { Application, Override }
 
 // Returns "stored", or what the editor is told.
