@@ -65,16 +65,14 @@ fn confirm_password(
 // Only the key's hash is stored, so this reply is the one place where it's shown.
 fn enroll(editor: Editor, edit tx: Tx, new: NewDevice) -> Response {
   policies.check_exists(editor.caller, edit tx, new.policy_id)
-  taken = error.conflict("another laptop has that name", code: "name_taken")
-  namesakes = named(editor.caller, Text(new.name)).where("revoked_at is null")
-  if tx.one<Int>("select id from {namesakes} limit 1") is not none { fail taken }
-
-  device = tx.execute_one<Enrolled>("""
-    insert into {access.devices_to_manage(editor)} (name, policy_id, enrolled_by)
-    values ({new.name}, {new.policy_id}, {editor.caller.id})
-    on conflict do nothing returning id
-    """)
-    else fail taken
+  rivals = access.devices(editor.caller).where("revoked_at is null")
+  device = names.add_if_free(edit tx, new.name, rivals, "laptop", same => {
+    same.execute_one<Enrolled>("""
+      insert into {access.devices_to_manage(editor)} (name, policy_id, enrolled_by)
+      values ({new.name}, {new.policy_id}, {editor.caller.id})
+      on conflict do nothing returning id
+      """)
+  })
 
   key = auth.new_prefixed_token("device_")
   access.add_device_key(editor, edit tx, device.id, key)

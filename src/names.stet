@@ -1,8 +1,10 @@
 // The name of a policy or a laptop. People type these to find one, so a name can't have anything
 // that they wouldn't see, and its accents are stored one way.
+import error
 import sql
 import unicode
 import server/account
+import server/db { Tx }
 
 pub type Name = distinct Text where is_name(it)
 
@@ -33,13 +35,29 @@ fn is_sought(text: Str) -> Bool {
 // spelled. Lowercasing doesn't keep a normal form, so each is tried. Only the composed one takes İ
 // for i, as most locales do, and only the other takes it for an i with a dot added.
 //
-// No unique index can say this, since older rows may share a name. So look in the transaction that
-// adds the name. src/database.stet has an index for each side of the `or`.
+// src/database.stet has an index for each side of the `or`.
 pub fn is_same_as(name: Str) -> sql.Fragment<Name> {
   """
     (normalize(lower(normalize(name, nfc)), nfc) = normalize(lower({unicode.nfc(name)}), nfc)
       or lower(normalize(name, nfd)) = lower({unicode.nfd(name)}))
     """
+}
+
+// Adds a row with `insert`, or fails with 409 if one of `rivals` has its name. Both refusals are
+// needed. The search finds other spellings, which no unique index can cover, since older rows may
+// share a name. The table's unique index on `lower(name)` also refuses a few names that the search
+// misses, so `insert` has to say `on conflict do nothing`, and return none for those.
+pub fn add_if_free<Table: sql.Named, Added>(
+  edit tx: Tx,
+  name: Name,
+  rivals: sql.Rows<Table>,
+  noun: Literal,
+  insert: fn(edit Tx) -> Added? fails error.Error,
+) -> Added {
+  taken = error.conflict("another {noun} has that name", code: "name_taken")
+  namesakes = rivals.where("{is_same_as(Text(name))}")
+  if tx.one<Int>("select id from {namesakes} limit 1") is not none { fail taken }
+  insert(edit tx) else fail taken
 }
 
 expect Name.of("Ann's laptop") is not none

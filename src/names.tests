@@ -168,6 +168,20 @@ test "the same goes for the spellings that are easiest to get wrong" with scenar
   expect_one_name(families[each(0..families.size)])
 }
 
+// One of these letters only matches when it's composed, and the other only when it isn't.
+test "a name that only the unique index takes for another is refused in the same way"
+    with scenarios {
+  with_server(() => {
+    admin = signed_in("admin")
+    _ = enroll_laptop(admin, "ann", published(admin, "Office", all_tunneled))
+    store_name("I\u{307}\u{130}")
+    refusals = take_name(admin, "i\u{307}i")
+    expect refusals.all(reply => reply.status() == 409 and reply.text_at("code") == "name_taken")
+    expect refusals.map(reply => reply.text_at("error"))
+      == ["another policy has that name", "another laptop has that name"]
+  })
+}
+
 test "of two spellings of a name that are sent at once, only one is given out" with scenarios {
   with_server(() => {
     (admin, spellings) = (signed_in("admin"), ["J\u{30c}x", "j\u{30c}x"])

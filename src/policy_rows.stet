@@ -18,15 +18,11 @@ pub data Saved { id: Int, revision: Int }
 pub Saved is Json, Row
 
 pub fn add(editor: Editor, edit tx: Tx, name: Name, draft: Storable) -> Saved {
-  taken = error.conflict("another policy has that name", code: "name_taken")
-  namesakes = access.policies(editor.caller).where("{names.is_same_as(Text(name))}")
-  if tx.one<Int>("select id from {namesakes} limit 1") is not none { fail taken }
-
-  tx.execute_one<Saved>("""
+  rivals = access.policies(editor.caller)
+  names.add_if_free(edit tx, name, rivals, "policy", same => same.execute_one<Saved>("""
     insert into {access.policies_to_edit(editor)} (name, draft) values ({name}, {as_column(draft)})
     on conflict do nothing returning id, revision
-    """)
-    else fail taken
+    """))
 }
 
 pub fn replace_draft(editor: Editor, edit tx: Tx, id: Int, seen: Int, draft: Storable) -> Saved {
