@@ -10,8 +10,9 @@ import server/verbs { Verbs }
 import ./access { Member }
 import ./changes { OverrideChange, RangeChange }
 import ./drafts { StoredDraft }
+import ./effects { Effects }
 import ./lookups { Question }
-import ./policy { Matched, Override, Policy, Rule, TrafficPath, current_matching }
+import ./policy { Matched, Policy, Rule, TrafficPath, current_matching }
 import ./storable
 import ./stored_versions { StoredVersion }
 
@@ -35,7 +36,7 @@ fn ask_draft(member: Member, request: Request, id: Int, question: Question) -> R
   }))
 }
 
-pub data Comparison {
+data Comparison {
   from: Int?,
   to: Int?,
   revision: Int?,
@@ -45,7 +46,7 @@ pub data Comparison {
   unused: List<Rule>,
 }
 
-pub Comparison is Json { writes_null = true }
+Comparison is Json { writes_null = true }
 
 data Sides { from: Int?, to: Int? }
 Sides is http.Query { null_is_none = false }
@@ -68,8 +69,8 @@ pub data Review {
   name: Text,
   revision: Int,
   current_version: Int?,
-  comparison: Comparison? = none,  // It's none if the draft can't be read.
-  widened: List<Override> = [],    // These are unchanged, but will start to match in any folder.
+  laptops: Int,
+  effects: Effects? = none,  // It's none if the draft can't be read.
   obstacle: Obstacle?,
 }
 
@@ -86,24 +87,22 @@ pub fn review_draft(member: Member, request: Request, id: Int) -> Frozen<Review>
 fn review(stored: StoredPolicy, current: StoredVersion?) -> Review {
   (name, revision, current_version) = (stored.name, stored.draft.revision, stored.current_version)
   draft = stored.draft.read() catch e {
-    return Review { name, revision, current_version, obstacle: :refused(e.public_message()) }
+    return Review {
+      name,
+      revision,
+      current_version,
+      laptops: stored.laptops,
+      obstacle: :refused(e.public_message()),
+    }
   }
 
   Review {
     name,
     revision,
     current_version,
-    comparison: compare(stored, current, none, draft),
-    widened: widened_since(current, draft),
+    laptops: stored.laptops,
+    effects: effects.of_publishing(draft, current.map(version => version.read())),
     obstacle: obstacle_to(stored, draft),
-  }
-}
-
-fn widened_since(current: StoredVersion?, draft: Policy) -> List<Override> {
-  version = (current else return []).read()
-  match version.matching {
-    :whole_name => changes.widened_overrides(version.policy, draft)
-    :whole_or_file_name => []
   }
 }
 

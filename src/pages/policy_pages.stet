@@ -5,10 +5,11 @@ import server/http { Request, Response }
 import server/verbs { Verbs }
 import ../access { Editor, Member }
 import ../changes { OverrideChange, RangeChange }
+import ../effects { Effects, Movement }
 import ../policies { PolicyName }
 import ../policy { Override, Rule, TrafficPath }
 import ../policy_rows
-import ../previews { Comparison, Review }
+import ../previews { Review }
 import ./layout
 
 pub fn add_routes(edit router: http.Router<Text>) {
@@ -70,9 +71,8 @@ fn publish(editor: Editor, request: Request, id: Int, reviewed: Reviewed) -> Res
 }
 
 fn respond(status: u16, member: Member, id: Int, review: Review, notice: Html) -> Response {
-  compared: Html = match review.comparison {
-    some(comparison) =>
-      "{summary(review.revision, comparison)}{differences(comparison, review.widened)}"
+  compared: Html = match review.effects {
+    some(effects) => "{summary(review)}{differences(effects, review.current_version)}"
     none => "<p>The draft, at revision {review.revision}, can't be read, so there's nothing to compare.</p>"
   }
 
@@ -88,7 +88,8 @@ fn respond(status: u16, member: Member, id: Int, review: Review, notice: Html) -
 // The form sends the revision that was compared, so it can't publish any other.
 fn button_or_reason(member: Member, id: Int, review: Review) -> Html {
   match review.obstacle {
-    some(:published_as(number)) if not review.widened.is_empty() => "<p>This draft is published, as version {number}. To match file names, save it again and publish that.</p>"
+    some(:published_as(number))
+      if review.effects is some(effects) and not effects.widened.is_empty() => "<p>This draft is published, as version {number}. To match file names, save it again and publish that.</p>"
     some(:published_as(number)) => "<p>This draft is published, as version {number}.</p>"
     some(:refused(reason)) => layout.alert("This draft would be refused: {with_stop(reason)}")
     none if access.may_edit(member) => """
@@ -106,69 +107,63 @@ fn with_stop(reason: Str) -> Text {
   if reason.ends_with("?") { reason } else { "{reason}." }
 }
 
-fn summary(revision: Int, comparison: Comparison) -> Html {
-  compared = match comparison.from {
-    some(number) => "This compares version {number} with the draft, at revision {revision}."
-    none =>
-      "This shows the draft, at revision {revision}. There's no version to compare it with yet."
+fn summary(review: Review) -> Html {
+  draft = "the draft, at revision {review.revision}"
+  compared = match review.current_version {
+    some(number) => "This compares version {number} with {draft}."
+    none => "This shows {draft}. There's no version to compare it with yet."
   }
 
-  "<p>{compared} The policy is followed by {comparison.laptops.with_noun("laptop")}.</p>"
+  "<p>{compared} The policy is followed by {review.laptops.with_noun("laptop")}.</p>"
 }
 
-fn differences(comparison: Comparison, widened: [Override]) -> Html {
+const range_columns: Html = "<th>Addresses</th><th>Before</th><th>After</th>"
+const override_columns: Html = "<th>Application</th><th>Before</th><th>After</th>"
+const rule_columns: Html = "<th>Rule that exclusions and longer prefixes cover</th>"
+
+fn differences(effects: Effects, current_version: Int?) -> Html {
   // Before the first version, there's no traffic in the tunnel to leave it.
-  (risk_heading, others_heading) = if comparison.from is none {
+  (leaving_heading, entering_heading) = if current_version is none {
     ("Traffic that won't use the tunnel", "Traffic that will use the tunnel")
   } else {
     ("Traffic that leaves the tunnel", "Traffic that enters the tunnel")
   }
 
-  // A list may be cut short, so the overrides that the first heading counts come first.
-  changed = comparison.applications.sorted_by(change => not change.may_move_traffic_to(:direct))
-  override_columns: Html = "<th>Application</th><th>Before</th><th>After</th>"
-  is_same =
-    comparison.addresses.is_empty() and comparison.applications.is_empty() and widened.is_empty()
-  paths: Html = if is_same {
+  paths: Html = if effects.changes_no_path() {
     "<p role='status'>No path changes.</p>"
   } else {
     """
-      <h2>{risk_heading}</h2>{moves_to(:direct, comparison, widened)}
-      <h2>{others_heading}</h2>{moves_to(:tunnel, comparison, widened)}
-      {section("Overrides that change", override_columns, changed, override_cells)}
-      {widened_section(widened.sorted_by(override => override.path != :direct))}
+      <h2>{leaving_heading}</h2>{describe(effects.leaving, "may take traffic out")}
+      <h2>{entering_heading}</h2>{describe(effects.entering, "may bring traffic in")}
+      {section("Overrides that change", override_columns, effects.changed, override_cells)}
+      {widened_section(effects.widened)}
       """
   }
 
-  rule_columns: Html = "<th>Rule that exclusions and longer prefixes cover</th>"
-  "{paths}{section("Unused rules", rule_columns, comparison.unused, rule_cells)}"
+  "{paths}{section("Unused rules", rule_columns, effects.unused, rule_cells)}"
 }
 
-const range_columns: Html = "<th>Addresses</th><th>Before</th><th>After</th>"
-
-fn moves_to(path: TrafficPath, comparison: Comparison, widened: [Override]) -> Html {
-  effect = match path {
-    :direct => "may take traffic out"
-    :tunnel => "may bring traffic in"
-  }
+fn describe(movement: Movement, consequence: Str) -> Html {
+  if movement.is_empty() { return "<p>None.</p>" }
 
   var parts = List<Html>()
-  changed = comparison.applications.count(change => change.may_move_traffic_to(path))
-  if changed > 0 {
-    parts.push("<p><strong>{changed.with_noun("override")} {effect}.</strong></p>")
+  if movement.changed_count > 0 {
+    counted = movement.changed_count.with_noun("override")
+    parts.push("<p><strong>{counted} {consequence}.</strong></p>")
   }
 
-  unchanged = widened.count(override => override.path == path)
-  if unchanged > 0 {
-    counted = unchanged.with_noun("unchanged override")
+  if movement.widened_count > 0 {
+    counted = movement.widened_count.with_noun("unchanged override")
     parts.push(
-      "<p><strong>{counted} will start to match in any folder, which {effect}.</strong></p>"
+      "<p><strong>{counted} will start to match in any folder, which {consequence}.</strong></p>"
     )
   }
 
-  ranges = comparison.addresses.filter(range => range.after == path)
-  if not ranges.is_empty() { parts.push(table_of(range_columns, ranges, range_cells)) }
-  if parts.is_empty() { "<p>None.</p>" } else { "{parts}" }
+  if not movement.ranges.is_empty() {
+    parts.push(table_of(range_columns, movement.ranges, range_cells))
+  }
+
+  "{parts}"
 }
 
 fn widened_section(widened: [Override]) -> Html {
@@ -206,13 +201,13 @@ fn range_cells(range: RangeChange) -> Html {
 }
 
 fn override_cells(change: OverrideChange) -> Html {
-  "<td>{change.application}</td><td>{in_words(change.before)}</td><td>{in_words(change.after)}</td>"
+  "<td>{change.application}</td><td>{override_label(change.before)}</td><td>{override_label(change.after)}</td>"
 }
 
 fn widened_cells(override: Override) -> Html {
   "<td>{override.application}</td><td>{override.path.name}</td>"
 }
 
-fn in_words(override: TrafficPath?) -> Str { override?.name else "no override" }
+fn override_label(override: TrafficPath?) -> Str { override?.name else "no override" }
 
 fn rule_cells(rule: Rule) -> Html { "<td>{rule.action.name} {rule.prefix.text()}</td>" }
