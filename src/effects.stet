@@ -14,11 +14,11 @@ pub data Effects {
 // The traffic that goes over to one path: how many overrides may move some, and which ranges do.
 pub data Movement { changed_count: Int, widened_count: Int, ranges: List<RangeChange> }
 
-pub fn of_publishing(draft: Policy, current: Version?) -> Effects {
+pub fn of_publishing(draft: Policy, take current: Version?) -> Effects {
+  widened = widened_since(current, draft)
   before = current?.policy
   ranges = changes.changed_ranges(before, draft)
   changed = changes.changed_overrides(before, draft)
-  widened = widened_since(current, draft)
   Effects {
     leaving: movement_to(:direct, ranges, changed, widened),
     entering: movement_to(:tunnel, ranges, changed, widened),

@@ -8,7 +8,7 @@ import ./policy { Matching, Policy }
 
 // This isn't parsed yet, so that a comparison can do that on another thread. The text is private,
 // so the only ways to it are below.
-pub type StoredVersion { number: Int, matching: Text, content: Text }
+pub type StoredVersion { pub readonly number: Int, matching: Text, content: Text }
 pub StoredVersion is Row
 
 pub fn find(versions: sql.Rows<Versions>, policy_id: Int, number: Int) -> StoredVersion {
@@ -24,10 +24,10 @@ pub fn StoredVersion.policy(self) -> Policy {
   json.decode<Policy>(@content) catch e { fail error.other("a stored policy is damaged: {e}") }
 }
 
-pub data Version { number: Int, matching: Matching, policy: Policy }
+pub data Version { matching: Matching, policy: Policy }
 
 // For a comparison. A version can be shown without knowing how it matches, so `policy` doesn't ask.
 pub fn StoredVersion.read(self) -> Version {
   matching = Matching.from_name(@matching) else fail error.other("a stored matching is unknown")
-  Version { number: @number, matching, policy: @policy() }
+  Version { matching, policy: @policy() }
 }

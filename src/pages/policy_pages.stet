@@ -9,7 +9,7 @@ import ../effects { Effects, Movement }
 import ../policies { PolicyName }
 import ../policy { Override, Rule, TrafficPath }
 import ../policy_rows
-import ../previews { Review }
+import ../reviews { Review }
 import ./layout
 
 pub fn add_routes(edit router: http.Router<Text>) {
@@ -39,7 +39,7 @@ fn list(member: Member) -> Response {
 data Arrival is http.Query { published: Int? }
 
 fn show(member: Member, request: Request, id: Int, arrival: Arrival) -> Response {
-  review = previews.review_draft(member, request, id)
+  review = reviews.of_draft(member, request, id)
   var notice: Html = ""
   if arrival.published is some(number) and 1 <= number <= (review.current_version else 0) {
     notice = "<p role='status'>Version {number} has been published.</p>"
@@ -56,7 +56,7 @@ fn publish(editor: Editor, request: Request, id: Int, reviewed: Reviewed) -> Res
     tx => policy_rows.publish(editor, edit tx, id, reviewed.revision)
   ) catch e {
     if e.status >= 500 { fail e }
-    review = previews.review_draft(editor.caller, request, id)
+    review = reviews.of_draft(editor.caller, request, id)
     reason = if e.client_code() == "stale_revision" {
       "the draft has changed since you saw revision {reviewed.revision}. Check the new comparison below"
     } else {
@@ -71,35 +71,48 @@ fn publish(editor: Editor, request: Request, id: Int, reviewed: Reviewed) -> Res
 }
 
 fn respond(status: u16, member: Member, id: Int, review: Review, notice: Html) -> Response {
-  compared: Html = match review.effects {
-    some(effects) => "{summary(review)}{differences(effects, review.current_version)}"
-    none => "<p>The draft, at revision {review.revision}, can't be read, so there's nothing to compare.</p>"
+  (compared, next_step): (Html, Html) = match review.draft {
+    :compared(effects, verdict) => (
+      "{summary(review)}{differences(effects, review.current_version)}",
+      match verdict {
+        :publishable => if access.may_edit(member) { publish_form(id, review.revision) } else { "" }
+        :published_as(number) => already_published(number, effects)
+        :refused(reason) => refusal(reason)
+      },
+    )
+    :unreadable(reason) => (
+      "<p>The draft, at revision {review.revision}, can't be read, so there's nothing to compare.</p>",
+      refusal(reason),
+    )
   }
 
   layout.respond(status, review.name, """
     {notice}
     {compared}
     <hr>
-    {button_or_reason(member, id, review)}
+    {next_step}
     <p><a href="/policies">All policies</a></p>
     """)
 }
 
 // The form sends the revision that was compared, so it can't publish any other.
-fn button_or_reason(member: Member, id: Int, review: Review) -> Html {
-  match review.obstacle {
-    some(:published_as(number))
-      if review.effects is some(effects) and not effects.widened.is_empty() => "<p>This draft is published, as version {number}. To match file names, save it again and publish that.</p>"
-    some(:published_as(number)) => "<p>This draft is published, as version {number}.</p>"
-    some(:refused(reason)) => layout.alert("This draft would be refused: {with_stop(reason)}")
-    none if access.may_edit(member) => """
-      <form method="post" action="/policies/{id}">
-        <input type="hidden" name="revision" value="{review.revision}">
-        <button>Publish</button>
-      </form>
-      """
-    none => ""
-  }
+fn publish_form(id: Int, revision: Int) -> Html {
+  """
+    <form method="post" action="/policies/{id}">
+      <input type="hidden" name="revision" value="{revision}">
+      <button>Publish</button>
+    </form>
+    """
+}
+
+fn already_published(number: Int, effects: Effects) -> Html {
+  told = "This draft is published, as version {number}."
+  if effects.widened.is_empty() { return "<p>{told}</p>" }
+  "<p>{told} To match file names, save it again and publish that.</p>"
+}
+
+fn refusal(reason: Str) -> Html {
+  layout.alert("This draft would be refused: {with_stop(reason)}")
 }
 
 // A reason may end with a question, as when it suggests a field's name.
