@@ -1,6 +1,7 @@
 // The only statements that nothing checks. The library has no call for these jobs, and its tables
 // can't be named without `db.unchecked`. An upgrade could break one, so each has a test.
 import server/db { Tx }
+import ./database { password_mail_queue }
 
 // The library can't read a member inside a transaction, and a read outside could be stale by the
 // commit.
@@ -15,7 +16,7 @@ pub fn others_of_rank(edit tx: Tx, least: Int, member_id: Str) -> List<Text> {
 pub fn cancel_password_mail(edit tx: Tx, member_id: Str) {
   tx.execute(
     db.unchecked(
-      "delete from st_call where queue = 'st_password_reset/' and body = {member_id.bytes}"
+      "delete from st_call where queue = {password_mail_queue} and body = {member_id.bytes}"
     )
   )
 }

@@ -1,6 +1,5 @@
 // Helpers for the tests that start today's server on a database that the first release left.
 import sql
-import server/db { Schema }
 import server/test_db
 import ./database
 import ./main
@@ -14,6 +13,6 @@ pub const old_bo = agent_with(2, "device_28743f1d31425f18aab1ec4c95579087")
 
 // The server runs any later migrations itself, as it would in a deploy.
 pub fn with_old_database(inserts: [Sql], scene: fn()) {
-  migrations = database.Migrations.steps[..12]
+  migrations = database.first_release
   test_db.run(main.main, migrations, settings: scenes.settings(), inserts: inserts, scene)
 }
