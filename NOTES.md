@@ -45,7 +45,6 @@ None.
 
 ### Applications
 - Every lookup has to name an application. Spaces, tabs and line breaks at either end of the whole name are ignored.
-- ASCII case is ignored, and the whole name has up to 255 bytes.
 - A space after the last slash is part of the file name, and a name that ends in a slash has no file name.
 - An override with a folder matches only that whole name, with the same slashes. It may disagree with the override
   for its file name.

@@ -1,102 +1,75 @@
 # Split-tunnel policy portal
 
-An HTTP service on Postgres that says whether a laptop's traffic goes through the office tunnel or
-straight out. Editors write policies and publish them as numbered versions, each laptop's agent asks
-with its own key, and a help-desk page shows the rule that matched. Any member can see what a draft will
-change before it's published.
+A network team uses this portal to decide which traffic from staff laptops goes through the office tunnel, and which
+goes straight out. Editors write policies and publish them as numbered versions. Each laptop's agent asks, with its
+own key, which path an address and an application take. A help-desk page answers the same question, and shows the
+rule that matched. The portal is an HTTP service that keeps its data in Postgres.
 
-An override for the application's whole name decides first, and then one for its file name, which follows
-its last `\` or `/`. Otherwise any `exclude` prefix that covers the address sends it straight out. Otherwise
-the longest `include` (tunnel) or `direct` prefix decides, and then the policy's default. NOTES.md has the
-finer rules.
-
-## Running it
-`stet release` builds out/main. It needs Postgres 14 or later, with the encoding UTF8, and any number of copies
-can share one database.
-
-| Setting | Meaning |
-|-|-|
-| `DATABASE_URL` | The Postgres database. The server creates its tables. |
-| `ADMIN_EMAIL`, `ADMIN_PASSWORD` | The first admin, who is added once, and who alone can disable or demote other admins. |
-| `SMTP`, `SMTP_LOGIN` | The mail relay's `HOST:PORT`, and `user:password@HOST` if it needs a login. `SMTP=log` prints mail instead. |
-| `MAIL_FROM`, `SITE_URL` | Who password links come from, and the address that they lead to. |
-| `HOST`, `PORT` | Where it listens, which is 127.0.0.1:8080 by default. |
-| `HOSTS`, `STET_BEHIND_PROXY=https` | When it's deployed: its host names, and that a proxy in front provides TLS. |
-
-When the first admin leaves, restart with a new `ADMIN_EMAIL`. That admin takes over as the only first admin,
-and earlier ones become ordinary admins, so sign in and disable them. An address that was used before, or
-that's already a member's, changes nobody's rights.
-
-To try it on a development database:
+## An example
+You need Stet, Postgres 14 or later, and curl 7.82 or later. In this folder, start the portal on a new development
+database:
 
     export ADMIN_EMAIL=admin@example.com ADMIN_PASSWORD='a long first password'
     export SMTP=log MAIL_FROM=portal@example.com SITE_URL=http://127.0.0.1:8080
-    kit/bin/with-database out/main
+    stet build
+    kit/bin/with-database tmp/main
 
-In another shell, sign in, publish a policy, enroll a laptop and ask as its agent:
+In another shell, sign in as that admin:
 
     api=http://127.0.0.1:8080/api cookies=$(mktemp)
     curl -c $cookies $api/session --json '{"email": "admin@example.com", "password": "a long first password"}'
+
+Add a policy that tunnels 10.0.0.0/8, except for 10.9.0.0/16 and for Zoom. It starts as a draft at revision 1, so
+publish that revision:
+
     curl -b $cookies $api/policies --json '{"name": "Office", "policy": {
       "default": "direct",
       "rules": [{"prefix": "10.0.0.0/8", "action": "include"}, {"prefix": "10.9.0.0/16", "action": "exclude"}],
       "overrides": [{"application": "zoom.exe", "path": "direct"}]}}'
     curl -b $cookies $api/policies/1/versions --json '{"revision": 1}'
-    key=$(curl -b $cookies $api/devices --json '{"name": "ann-laptop", "policy_id": 1, "password": "a long first password"}' | grep -o 'device_[^"]*')
+
+Enroll a laptop on that policy, and keep its key, which is only shown once. Then ask as its agent:
+
+    key=$(curl -s -b $cookies $api/devices --json '{"name": "ann", "policy_id": 1,
+      "password": "a long first password"}' | grep -o 'device_[^"]*')
     curl -H "Authorization: Bearer $key" "$api/lookup?address=10.1.2.3&application=ssh"
 
-The last prints:
+The answer gives the path, and the rule that decided it:
 
     {"policy_id":1,"version":1,"path":"tunnel","matched":{"kind":"rule","prefix":"10.0.0.0/8","action":"include"}}
 
-The help-desk page is at http://127.0.0.1:8080/help-desk. A link can fill in its `laptop`, `address` or
-`application`, as in `/help-desk?laptop=ann`, and one with all three shows the answer. Earlier releases could give
-two laptops one name. While both are in use the page says so, and gives no path. `/api/devices?name=…` lists them,
-so revoke one and enroll it under another name.
+To see it as the help desk does, open http://127.0.0.1:8080/help-desk?laptop=ann&address=10.1.2.3&application=ssh
+and sign in.
 
-/policies lists the policies. Each one's page, such as /policies/1, compares its current version with its draft,
-and starts with the traffic that would leave the tunnel: how many changed overrides may take some out, and which
-ranges do. The same follows for traffic that would enter it. It shows up to 200 lines of each list, starting with
-the overrides that may take traffic out, and the API gives them all. Editors and admins can publish from there,
-and do the rest of their work through the API. Someone who opens one of these links while signed out returns to
-it after signing in.
+## How a path is chosen
+A path is either `tunnel` or `direct`, which is straight out. Nothing is ever blocked. The first of these that applies
+decides:
+1. An override for the application's whole name gives its path.
+2. An override for the application's file name, which follows its last `\` or `/`, gives its path.
+3. Any `exclude` prefix that covers the address sends it straight out, however short the prefix is.
+4. The longest `include` or `direct` prefix that covers the address sends it through the tunnel or straight out.
+5. The policy's default gives the path.
 
-### Versions that only match whole names
-A published version's answers never change, so one that was published before the portal matched file names still
-matches whole names only. To upgrade:
-1. Stop every copy of the earlier build before anyone publishes, since it would match a new version by whole names
-   too. Once the new build has started on a database, the earlier one refuses to.
-2. For each policy, save the draft again, even unchanged, and publish it. Its page lists the overrides that will
-   start to match in any folder, and warns of the `direct` ones. The API's comparison leaves those out, since the
-   overrides themselves don't change.
+An application's name is matched with only ASCII case ignored, and its accents have to be sent the same way as in the
+override. So `ZOOM.exe` matches `zoom.exe`, but `écran.exe` doesn't match `Écran.exe`. A name of over 255 bytes,
+counting its folders, gets 400 and no path. NOTES.md has the finer rules.
 
-### Policies in memory
-Each server keeps up to 1,000 versions in memory, with up to 500,000 rules and overrides in all, which is
-about twelve of the largest policies. With more than that in use, the answers are the same, but a lookup can
-take about 35 ms in place of 2. The limit is in src/version_cache.stet.
+## The pages
+/help-desk shows any member what a laptop would be told. A link can fill in its `laptop`, `address` or `application`,
+as in `/help-desk?laptop=ann`, and one with all three shows the answer.
 
-### After restoring a backup
-A restore undoes all that happened since the backup, so keep a record of revocations and of who has left
-outside the database. Before starting a server, run `update st_origin set is_copy = true`. That has the next
-start end every session, password link and invitation, including those that had been used or withdrawn, and those
-still waiting to be mailed. Make that start with this build, since an earlier one would send the waiting mail.
-Then, before letting people back in:
-1. Revoke again each laptop that was revoked since, because its key works again.
-2. Disable again whoever was disabled or had their invitation withdrawn, and repeat any change of role. If
-   the first admin has changed, start with the current `ADMIN_EMAIL`, which takes over again.
-3. Send again the invitations that are still wanted, and invite again whoever joined since. Anyone who changed
-   their password has the old one back, and should ask for a link.
-4. Save and publish again any later policy. Version numbers are handed out again, so a number that was noted
-   since the backup may come to mean another version. So are revisions, so reload any policy's page that was
-   left open before pressing Publish.
-5. Enroll again the laptops that were enrolled since, whose keys are gone, and repeat any change of a
-   laptop's policy.
+/policies lists the policies. Each one's page, such as /policies/1, compares its current version with its draft, so
+any member can see what will change before it's published. It starts with the traffic that would leave the tunnel: how
+many changed overrides may take some out, and which ranges do. The same follows for traffic that would enter it. The
+page shows up to 200 lines of each list, starting with the overrides that may take traffic out, and the API gives them
+all. Editors and admins can publish from there, and do the rest of their work through the API.
+
+Someone who opens one of these pages while signed out returns to it after signing in. Any other sign-in leads to the
+help desk.
 
 ## The API
 Paths are under /api, and bodies are JSON. The roles are `help_desk`, `editor` and `admin`, and each may
-do all that those before it may. Each lookup takes `?address=…&application=…`. Percent-encode the name,
-since a plain `+`, as in `notepad++.exe`, is read as a space. The lists of policies, versions and laptops
-come 100 at a time, so pass a reply's `next` as `?after=`.
+do all that those before it may.
 
 | Who | Route | Body | What it does |
 |-|-|-|-|
@@ -123,18 +96,14 @@ come 100 at a time, so pass a reply's `next` as `?after=`.
 | | `PUT /members/:id/role` | `role` | Changes their role |
 | | `POST /members/:id/disable`, `…/enable` | | Shuts them out or withdraws their invitation, or lets them back in |
 
-Adding, saving or publishing a policy gets 400 if an override's application has an unseen character, such as
-a no-break space. The reply names the field, and gives the character's number, such as U+00A0. So an
-application whose real name has one can't be given a new override, though a lookup may still ask about it.
-Older drafts and versions that have such an override can be read, and the versions answer as before. To
-publish that draft, or go back to that version, first mend or remove the override.
-
-### A draft that can't be read
-A draft that's edited in the database is read as strictly as a request is, so a misspelled field is never skipped.
-If it can't be read in full as a policy, its page says why and has no button, and publishing it gets 400. Reading,
-asking or comparing it gets 409, with the `revision` at which to save over it:
-
-    {"error":"the draft, at revision 2, can't be read: policy.default: is needed","code":"unreadable_draft","field":"policy.default","revision":2}
+- Each lookup takes `?address=…&application=…`. Percent-encode the name, since a plain `+`, as in `notepad++.exe`,
+  is read as a space.
+- The lists of policies, versions and laptops come 100 at a time, so pass a reply's `next` as `?after=`.
+- `GET /api/devices?name=`, with an empty name, lists laptops as if no name were given.
+- `GET /api/members` says `invited` even once the invitation has ended.
+- Adding, saving or publishing a policy gets 400 if an override's application has an unseen character, such as a
+  no-break space. The reply names the field, and gives the character's number, such as U+00A0. So an application whose
+  real name has one can't be given a new override, though a lookup may still ask about it.
 
 ### Comparing
 In `/policies/:id/changes`, `?from=N` puts version N in place of the current one, and `?to=N` in place of the
@@ -150,6 +119,78 @@ draft. A draft that's only ambiguous, too large or has an unseen character can s
 
 Two of the largest policies take 0.2 to 0.6 s to compare, and the reply can be about 10 MB. That's done on other
 threads than laptops' lookups.
+
+### A draft that can't be read
+A draft that's edited in the database is read as strictly as a request is, so a misspelled field is never skipped.
+If it can't be read in full as a policy, its page says why and has no button, and publishing it gets 400. Reading,
+asking or comparing it gets 409, with the `revision` at which to save over it:
+
+    {"error":"the draft, at revision 2, can't be read: policy.default: is needed","code":"unreadable_draft","field":"policy.default","revision":2}
+
+## Running it
+`stet release` builds out/main, which is the program to deploy. It needs Postgres 14 or later, with the encoding UTF8,
+and any number of copies can share one database.
+
+| Setting | Meaning |
+|-|-|
+| `DATABASE_URL` | The Postgres database. The server creates its tables. |
+| `ADMIN_EMAIL`, `ADMIN_PASSWORD` | The first admin, who is added once, and who alone can disable or demote other admins. |
+| `SMTP`, `SMTP_LOGIN` | The mail relay's `HOST:PORT`, and `user:password@HOST` if it needs a login. `SMTP=log` prints mail instead. |
+| `MAIL_FROM`, `SITE_URL` | Who password links come from, and the address that they lead to. |
+| `HOST`, `PORT` | Where it listens, which is 127.0.0.1:8080 by default. |
+| `HOSTS`, `STET_BEHIND_PROXY=https` | When it's deployed: its host names, and that a proxy in front provides TLS. |
+
+`/healthz` only shows that a server is running. It says `ok` even while the database can't be reached.
+
+### Replacing the first admin
+When the first admin leaves, restart with a new `ADMIN_EMAIL` and its `ADMIN_PASSWORD`. That admin takes over as the
+only first admin, and earlier ones become ordinary admins, so sign in and disable them. An address that was used
+before, or that's already a member's, changes nobody's rights.
+
+A new first admin isn't added if `ADMIN_PASSWORD` is refused, as a short one is. The server starts, and only its log
+says so.
+
+### Policies in memory
+Each server keeps up to 1,000 versions in memory, with up to 500,000 rules and overrides in all, which is
+about twelve of the largest policies. With more than that in use, the answers are the same, but a lookup can
+take about 35 ms in place of 2. The limit is in src/version_cache.stet.
+
+## Upgrades and restores
+
+### Versions that only match whole names
+A published version's answers never change, so one that was published before the portal matched file names still
+matches whole names only. To upgrade:
+1. Stop every copy of the earlier build before anyone publishes, since it would match a new version by whole names
+   too. Once the new build has started on a database, the earlier one refuses to.
+2. For each policy, save the draft again, even unchanged, and publish it. Its page lists the overrides that will
+   start to match in any folder, and warns of the `direct` ones. The API's comparison leaves those out, since the
+   overrides themselves don't change.
+
+### Laptops that share a name
+Earlier releases could give two laptops one name. While both are in use, the help-desk page says so and gives no path.
+`/api/devices?name=…` lists them, so revoke one and enroll it under another name.
+
+### Overrides with unseen characters
+Earlier releases accepted an override whose application has an unseen character. Drafts and versions that have one can
+be read, and the versions answer as they always did. To publish that draft, or go back to that version, first mend or
+remove the override.
+
+### After restoring a backup
+A restore undoes all that happened since the backup, so keep a record of revocations and of who has left
+outside the database. Before starting a server, run `update st_origin set is_copy = true`. That has the next
+start end every session, password link and invitation, including those that had been used or withdrawn, and those
+still waiting to be mailed. Make that start with this build, since an earlier one would send the waiting mail.
+Then, before letting people back in:
+1. Revoke again each laptop that was revoked since, because its key works again.
+2. Disable again whoever was disabled or had their invitation withdrawn, and repeat any change of role. If
+   the first admin has changed, start with the current `ADMIN_EMAIL`, which takes over again.
+3. Send again the invitations that are still wanted, and invite again whoever joined since. Anyone who changed
+   their password has the old one back, and should ask for a link.
+4. Save and publish again any later policy. Version numbers are handed out again, so a number that was noted
+   since the backup may come to mean another version. So are revisions, so reload any policy's page that was
+   left open before pressing Publish.
+5. Enroll again the laptops that were enrolled since, whose keys are gone, and repeat any change of a
+   laptop's policy.
 
 ## What's proved, and what isn't
 The proofs are about what's worked out from a policy, and hold for every policy, address and application. The
@@ -214,33 +255,33 @@ checked against the schema when the tests run, except for the three in src/libra
 These are triggers, so they don't bind someone who turns triggers off or restores an older backup.
 
 **Only tested:**
-- That a version's answers never change. One test holds versions as the first release stored them, with
+- A version's answers never change. One test holds versions as the first release stored them, with
   the answers that they must always give. A script compares the built server's answers with Python's
   `ipaddress` on a policy of about 40,000 rules, and asks again after a restart.
-- Finding and caching the right version for a lookup, which is compared with a plain model, and showing
-  the answer in JSON or on the page.
-- That an application's case and outer spaces are ignored, and which spellings of a prefix are accepted.
-- Which names of laptops and policies are accepted, and which count as the same, however they were stored.
+- A lookup finds and caches the right version, which is compared with a plain model. Its answer is shown rightly, in
+  JSON and on the page.
+- An application's ASCII case and outer spaces are ignored, and a malformed prefix is refused.
+- The right names of laptops and policies are accepted, and the right ones count as the same, however they were stored.
   The routes look for a taken name, so that doesn't bind plain SQL, or an earlier build that's still running.
-- That a password link works at most once, and that revoking a laptop cuts off that one alone. Both are
-  tried with crashes and lost replies.
-- What each role and each laptop's key may do, and that editors can't overwrite or publish an edit that
-  they haven't seen.
-- That the Publish button only publishes the revision that its page compared, that a comparison describes one
-  moment while a colleague saves and publishes, and that a draft never answers a laptop.
-- That a draft which can't be read in full is never published, and that every route says where it's wrong. Six
-  kinds of slip are tried in each field.
-- A comparison's count of laptops.
-- That comparing the largest policies takes under two seconds, and doesn't hold up lookups. A script times that
+- A password link works at most once, and revoking a laptop cuts off that one alone. Both are tried with crashes and
+  lost replies.
+- Each role and each laptop's key can do only what it may, and editors can't overwrite or publish an edit that they
+  haven't seen.
+- The Publish button only publishes the revision that its page compared, a comparison describes one moment while a
+  colleague saves and publishes, and a draft never answers a laptop.
+- A draft that can't be read in full is never published, and every route says where it's wrong. Six kinds of slip are
+  tried in each field.
+- A comparison counts the right laptops.
+- Comparing the largest policies takes under two seconds, and doesn't hold up lookups. A script times that
   on the built server, and checks every range and unused rule against a model in Python.
-- Who may disable or demote whom, and that a withdrawn invitation's link lets nobody in.
-- That after a restore no earlier link works or is mailed, whatever the relay had done with it, and that an
-  ordinary restart still sends what's waiting. The tests mark a database as a copy, and don't run `pg_restore`.
-- That just a new `ADMIN_EMAIL` takes over, and that two servers which start together leave one first admin.
-- Races on one link, one withdrawal, one revocation, one name and one draft. Each runs in a sample of orders from
-  ten starting positions, and a script repeats them on two real servers.
-- That a key or a stranger learns nothing of drafts or of other policies and laptops, and that the
-  replies to a sign-in or a request for a link don't show who has an account. Timing isn't compared.
+- Admins can only disable or demote those whom they may, and a withdrawn invitation's link lets nobody in.
+- After a restore no earlier link works or is mailed, whatever the relay had done with it, and an ordinary restart
+  still sends what's waiting. The tests mark a database as a copy, and don't run `pg_restore`.
+- Just a new `ADMIN_EMAIL` takes over, and two servers that start together leave one first admin.
+- The rules hold in races on one link, one withdrawal, one revocation, one name and one draft. Each runs in a sample of
+  orders from ten starting positions, and a script repeats them on two real servers.
+- A key or a stranger learns nothing of drafts or of other policies and laptops, and the replies to a sign-in or a
+  request for a link don't show who has an account. Timing isn't compared.
 
-**Not tested:** the pages in a real browser, including the script that copies a link's code into the form.
-A test reads that script, and none runs it.
+**Not tested:** no test opens the pages in a real browser. One reads the script that copies a link's code into the
+form, and none runs it.
