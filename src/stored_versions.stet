@@ -13,7 +13,7 @@ pub StoredVersion is Row
 
 pub fn find(versions: sql.Rows<Versions>, policy_id: Int, number: Int) -> StoredVersion {
   error.found(db.one<StoredVersion>("""
-    select number, matching, content::text as content from {versions}
+    select number, matching, content from {versions}
     where policy_id = {policy_id} and number = {number}
     """))
 }
